@@ -1,0 +1,3 @@
+# regrid
+
+Moves rain, or any other amount, between two climate grids without losing any. SPEC.md describes it.
