@@ -1,0 +1,59 @@
+// Splits a whole number into whole shares that add up to it exactly.
+//
+// Think of an amount as a ribbon that's cut at some points along its length. Each cut is rounded to
+// a whole number, and a share is the distance between two rounded cuts. Whatever one share gains
+// by rounding, its neighbor loses, so each can be worked out alone, on any thread.
+
+pub const fraction_bits = 62
+
+// The fraction that stands for 1.
+pub const whole = 1 << fraction_bits
+
+pub type Fraction = Int where 0 <= it <= whole
+
+// The part of an amount that lies between two cuts.
+pub data Span { from: Fraction, to: Fraction } where from <= to
+
+// Returns that fraction of the amount, to the nearest whole number. A half is rounded away from
+// zero, so that evaporation exactly undoes the same amount of rain.
+pub fn portion(amount: Int, fraction: Fraction) -> Int {
+  claim never panics
+  claim 2 * (result * whole - amount * fraction).abs() <= whole
+
+  half = whole / 2 - Int(amount < 0)
+  Int((i128(amount) * fraction + half) >> fraction_bits)
+}
+
+pub fn Span.share_of(self, amount: Int) -> Int {
+  claim never panics
+
+  // A share has the amount's sign, and is no larger than the amount.
+  claim if amount >= 0 { 0 <= result <= amount } else { amount <= result <= 0 }
+
+  // It's less than one unit from its exact value.
+  claim (result * whole - amount * (@to - @from)).abs() < whole
+
+  portion(amount, @to) - portion(amount, @from)
+}
+
+// However an amount is cut up, its shares add up to it.
+pub fn add_up_shares(amount: Int, cuts: [Fraction]) -> Int {
+  require cuts.first() == 0, cuts.last() == whole
+  require every i in 1..cuts.size { cuts[i - 1] <= cuts[i] }
+  claim never panics
+  claim result == amount
+
+  var total = 0
+  for i in 1..cuts.size {
+    invariant total == portion(amount, cuts[i - 1])
+
+    total += Span { from: cuts[i - 1], to: cuts[i] }.share_of(amount)
+  }
+
+  total
+}
+
+pub proof fn opposite_amounts_cancel(span: Span, amount: Int) {
+  require amount > Int.min_value()
+  claim span.share_of(amount) + span.share_of(-amount) == 0
+}
