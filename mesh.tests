@@ -1,0 +1,92 @@
+import ./geometry { twice_area }
+import ./shapes { points, rectangle }
+
+// Returns a cell as it's stored on a map that's 360 wide.
+fn stored(corners: [Point]) -> List<Point> {
+  var mesh = Mesh.new(360)
+  mesh.add_cell(corners)
+  corners_of(mesh, 0).map(corner => corner.point())
+}
+
+test "a cell on the seam is stored in one piece, however it's written" {
+  (west, east) = each((350, 10), (350, 370), (-10, 10), (-370, 730))
+  expect stored(rectangle(west, 0, east, 5)) == rectangle(350, 0, 370, 5)
+}
+
+test "a clockwise cell is turned around" {
+  expect stored(rectangle(1, 2, 3, 4).reversed()) == rectangle(1, 2, 3, 4)
+}
+
+test "repeated corners are dropped" {
+  padded = points([(0, 0), (4, 0), (364, 0), (0, 4), (0, 4), (0, 0)])
+  expect stored(padded) == points([(0, 0), (4, 0), (0, 4)])
+}
+
+test "corners along its edges let a cell be as wide as the map" {
+  band = points([(0, 0), (120, 0), (240, 0), (360, 0), (360, 9), (240, 9), (120, 9), (0, 9)])
+  expect stored(band) == band
+}
+
+test "a bad cell is refused, and the mesh is left as it was" {
+  (corners, reason) = each(
+    (points([]), CellError.no_area),
+    (points([(1, 1), (1, 1), (1, 1)]), CellError.no_area),
+    (points([(0, 0), (2, 2), (5, 5)]), CellError.no_area),
+    (rectangle(0, 0, 360, 9), CellError.no_area),
+    (points([(0, 0), (9, 0), (2, 2), (0, 9)]), CellError.not_convex),
+    (points([(0, 0), (9, 9), (9, 0), (0, 9)]), CellError.not_convex),
+    (points([(0, 10), (6, -8), (-10, 3), (10, 3), (-6, -8)]), CellError.not_convex),
+    (points([(0, 0), (9, 0), (5, 0), (9, 0), (0, 9)]), CellError.not_convex),
+    (rectangle(0, 0, 9, 9) + rectangle(0, 0, 9, 9), CellError.not_convex),
+    (rectangle(0, 0, 180, 9), CellError.ambiguous_edge),
+    (points([(0, 80), (120, 80), (240, 80)]), CellError.circles_the_map),
+    (points([(0, 0), (130, -1), (260, -1), (390, 0), (260, 1), (130, 1)]), CellError.too_wide),
+    (rectangle(0, 0, 9, max_extent + 1), CellError.y_out_of_range),
+    (rectangle(0, Int.min_value(), 9, 0), CellError.y_out_of_range),
+  )
+
+  var mesh = Mesh.new(360)
+  mesh.add_cell(corners) catch e {
+    expect e == reason and mesh == Mesh.new(360)
+    return
+  }
+
+  expect false
+}
+
+test "masked cells are numbered with the others" {
+  var mesh = Mesh.new(360)
+  mesh.add_masked_cell()
+  mesh.add_cell(rectangle(0, 0, 9, 9))
+  expect mesh.size() == 2 and mesh.is_masked(0) and not mesh.is_masked(1)
+}
+
+// Whether a stored cell has some area, and has every corner on or to the left of every edge.
+fn is_sound(corners: [Corner], width: Int) -> Bool {
+  outline = corners.map(corner => corner.point())
+  for i, from in outline {
+    edge = outline[(i + 1) % outline.size].minus(from)
+    if outline.any(point => edge.cross(point.minus(from)) < 0) { return false }
+  }
+
+  twice_area(corners) > 0 and outline.any(point => point.x < width) and outline.all(p => p.x >= 0)
+}
+
+test "any corners are either refused or stored as a convex cell" (width: Width, corners: [Point]) {
+  var mesh = Mesh.new(width)
+  mesh.add_cell(corners) catch _ { return }
+  expect is_sound(corners_of(mesh, 0), width)
+}
+
+test "of all five-cornered outlines on a 3 by 3 lattice, only convex ones are stored" {
+  var accepted = 0
+  for code in 0..9.pow(5) {
+    corners = List.filled_by(5, i => Point { x: code / 9.pow(i) % 3, y: code / 9.pow(i) % 9 / 3 })
+    var mesh = Mesh.new(360)
+    mesh.add_cell(corners) catch _ { continue }
+    expect is_sound(corners_of(mesh, 0), 360)
+    accepted += 1
+  }
+
+  expect accepted > 10_000
+}
