@@ -14,6 +14,8 @@ pub fn Point.minus(self, other: Point) -> Point { Point { x: @x - other.x, y: @y
 // Twice the area of the triangle between two steps. It's positive if `other` points to the left.
 pub fn Point.cross(self, other: Point) -> Int { @x * other.y - @y * other.x }
 
+pub fn Point.dot(self, other: Point) -> Int { @x * other.x + @y * other.y }
+
 // A point as a mesh stores it, in half the memory.
 pub data Corner { x: i32, y: i32 }
 

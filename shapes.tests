@@ -1,8 +1,47 @@
 // Shapes and meshes that several modules' tests use.
+import random { Rng }
 import ./geometry { Point }
 
 pub fn points(pairs: [(Int, Int)]) -> List<Point> { pairs.map(((x, y)) => Point { x, y }) }
 
 pub fn rectangle(west: Int, south: Int, east: Int, north: Int) -> List<Point> {
   points([(west, south), (east, south), (east, north), (west, north)])
+}
+
+pub fn moved_east(polygon: [Point], shift: Int) -> List<Point> {
+  polygon.map(point => Point { x: point.x + shift, y: point.y })
+}
+
+// Returns a counterclockwise convex polygon with x from 0 to `width` and y within `height` of 0.
+// It may have corners along its edges, and may start at any corner.
+pub fn random_polygon(edit rng: Rng, width: Int, height: Int) -> List<Point> {
+  loop {
+    var cloud = List.filled_by(rng.between(3, 9), _ => {
+      (rng.between(0, width), rng.between(-height, height))
+    })
+
+    cloud.sort()
+    cloud.dedup()
+    hull = half_hull(points(cloud)) + half_hull(points(cloud.reversed()))
+    if hull.any(p => turn(hull[0], hull[1], p) > 0) {
+      start = rng.below(hull.size)
+      return hull[start..] + hull[..start]
+    }
+  }
+}
+
+fn turn(a: Point, b: Point, c: Point) -> Int {
+  (b.x - a.x) * (c.y - a.y) - (b.y - a.y) * (c.x - a.x)
+}
+
+// Follows sorted points along one side of their convex hull, and stops before the last.
+fn half_hull(sorted: [Point]) -> List<Point> {
+  var chain = List<Point>()
+  for point in sorted {
+    while chain is [.., a, b] and turn(a, b, point) < 0 { chain.pop() }
+    chain.push(point)
+  }
+
+  chain.pop()
+  chain
 }

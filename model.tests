@@ -1,0 +1,77 @@
+// A slow and obvious way to find shared areas, in exact fractions. It cuts one polygon down by each
+// side of the other in turn, and shares no code with the package.
+import big { Integer }
+import ./geometry { Point }
+
+// The denominator is positive.
+pub data Ratio { top: Integer, bottom: Integer }
+
+pub fn Ratio.new(n: i128) -> Ratio {
+  Ratio { top: Integer.from_i128(n), bottom: Integer.from_int(1) }
+}
+
+fn reduced(top: Integer, bottom: Integer) -> Ratio {
+  common = Integer.from_sign_and_magnitude(bottom.negative, top.magnitude.gcd(bottom.magnitude))
+  Ratio {
+    top: top.div_rounded(common, :half_even) else panic("division by zero"),
+    bottom: bottom.div_rounded(common, :half_even) else panic("division by zero"),
+  }
+}
+
+pub fn Ratio.plus(self, other: Ratio) -> Ratio {
+  reduced(@top.mul(other.bottom).add(other.top.mul(@bottom)), @bottom.mul(other.bottom))
+}
+
+pub fn Ratio.minus(self, other: Ratio) -> Ratio { @plus(Ratio { ..other, top: other.top.neg() }) }
+
+pub fn Ratio.times(self, other: Ratio) -> Ratio {
+  reduced(@top.mul(other.top), @bottom.mul(other.bottom))
+}
+
+pub fn Ratio.over(self, other: Ratio) -> Ratio {
+  reduced(@top.mul(other.bottom), @bottom.mul(other.top))
+}
+
+pub fn Ratio.sign(self) -> Int { @top.sign() }
+
+pub fn Ratio.is_less(self, other: Ratio) -> Bool { @minus(other).sign() < 0 }
+
+data Vertex { x: Ratio, y: Ratio }
+
+fn vertices(polygon: [Point]) -> List<Vertex> {
+  polygon.map(point => Vertex { x: Ratio(point.x), y: Ratio(point.y) })
+}
+
+fn twice_triangle(a: Vertex, b: Vertex, c: Vertex) -> Ratio {
+  b.x.minus(a.x).times(c.y.minus(a.y)).minus(b.y.minus(a.y).times(c.x.minus(a.x)))
+}
+
+// Returns the part of a polygon that's on or to the left of the line from a to b.
+fn left_part(polygon: [Vertex], a: Vertex, b: Vertex) -> List<Vertex> {
+  depths = polygon.map(vertex => twice_triangle(a, b, vertex))
+  var kept = List<Vertex>()
+  for i, p in polygon {
+    j = (i + 1) % polygon.size
+    if depths[i].sign() >= 0 { kept.push(p) }
+    if depths[i].sign() * depths[j].sign() < 0 {
+      t = depths[i].over(depths[i].minus(depths[j]))
+      x = p.x.plus(t.times(polygon[j].x.minus(p.x)))
+      y = p.y.plus(t.times(polygon[j].y.minus(p.y)))
+      kept.push(Vertex { x, y })
+    }
+  }
+
+  kept
+}
+
+// Returns twice the area that two counterclockwise convex polygons share.
+pub fn twice_overlap(first: [Point], second: [Point]) -> Ratio {
+  var overlap = vertices(first), total = Ratio(0)
+  sides = vertices(second)
+  for i, a in sides { overlap = left_part(overlap, a, sides[(i + 1) % sides.size]) }
+  for i in 2..overlap.size {
+    total = total.plus(twice_triangle(overlap[0], overlap[i - 1], overlap[i]))
+  }
+
+  total
+}
