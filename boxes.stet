@@ -1,0 +1,141 @@
+// A tree of bounding boxes, for finding the cells that may overlap a given one.
+//
+// It's packed once, in the order of a space-filling curve. Unlike equal bins, it doesn't slow down
+// when a mesh is far finer in one region than in the rest.
+import masks
+import parallel
+import ./geometry { Corner, max_extent }
+
+pub data Bounds { west: i32, south: i32, east: i32, north: i32 }
+
+// The bounds of no points. They overlap nothing, and joining them to others changes nothing.
+const nowhere = Bounds {
+  west: i32.max_value(),
+  south: i32.max_value(),
+  east: i32.min_value(),
+  north: i32.min_value(),
+}
+
+pub fn Bounds.around(corners: [Corner]) -> Bounds {
+  var bounds = nowhere
+  for corner in corners {
+    bounds =
+      bounds.join(Bounds { west: corner.x, south: corner.y, east: corner.x, north: corner.y })
+  }
+
+  bounds
+}
+
+fn Bounds.join(self, other: Bounds) -> Bounds {
+  Bounds {
+    west: min(@west, other.west),
+    south: min(@south, other.south),
+    east: max(@east, other.east),
+    north: max(@north, other.north),
+  }
+}
+
+const fanout = 16
+
+// The bounds of a node's children, side by side so that they're all tested at once.
+data Node { west: [i32; fanout], south: [i32; fanout], east: [i32; fanout], north: [i32; fanout] }
+
+fn Node.of(children: [Bounds]) -> Node {
+  var node = Node {
+    west: [nowhere.west; fanout],
+    south: [nowhere.south; fanout],
+    east: [nowhere.east; fanout],
+    north: [nowhere.north; fanout],
+  }
+
+  for k, child in children {
+    node.west[k] = child.west
+    node.south[k] = child.south
+    node.east[k] = child.east
+    node.north[k] = child.north
+  }
+
+  node
+}
+
+// Returns a bit for each child that shares some area with the box.
+inline fn Node.overlapping(self, box: Bounds) -> u16 {
+  masks.bitmask_x16(k => {
+    (@west[k] < box.east)
+      & (box.west < @east[k])
+      & (@south[k] < box.north)
+      & (box.south < @north[k])
+  })
+}
+
+// Child k of node n is number n * fanout + k in the level below, or in `cells` below level 0.
+pub type BoxTree { levels: List<List<Node>>, cells: List<u32>, bounds: Bounds }
+
+data Placed { position: Int, cell: u32 }
+
+// Builds a tree in which box i stands for cell i. The bounds of no corners are left out.
+pub fn BoxTree.new(boxes: [Bounds]) -> BoxTree {
+  var order = List<Placed>()
+  for cell, box in boxes {
+    if box != nowhere {
+      order.push(Placed { position: curve_position(box), cell: u32(cell) })
+    }
+  }
+
+  parallel.sort_by_int(edit order, placed => placed.position)
+
+  var levels = List<List<Node>>(), children = parallel.map(order, placed => boxes[placed.cell])
+  while children.size > 1 or (children.size == 1 and levels.is_empty()) {
+    groups = children.chunks(fanout).list()
+    levels.push(parallel.map(groups, group => Node.of(group)))
+    children = parallel.map(groups, group => join_all(group))
+  }
+
+  BoxTree { levels, cells: order.map(placed => placed.cell), bounds: join_all(children) }
+}
+
+fn join_all(boxes: [Bounds]) -> Bounds {
+  var all = nowhere
+  for box in boxes { all = all.join(box) }
+  all
+}
+
+// Returns where a box's center is along the Z-order curve, which keeps most neighbors together.
+fn curve_position(box: Bounds) -> Int {
+  x = (Int(box.west) + box.east) / 2
+  y = (Int(box.south) + box.north) / 2 + max_extent
+  Int(spread_bits(u32(x)) | (spread_bits(u32(y)) << 1))
+}
+
+// Moves bit i to bit 2 * i.
+fn spread_bits(n: u32) -> u64 {
+  var bits = u64(n)
+  bits = (bits | (bits << 16)) & 0x0000_ffff_0000_ffff
+  bits = (bits | (bits << 8)) & 0x00ff_00ff_00ff_00ff
+  bits = (bits | (bits << 4)) & 0x0f0f_0f0f_0f0f_0f0f
+  bits = (bits | (bits << 2)) & 0x3333_3333_3333_3333
+  (bits | (bits << 1)) & 0x5555_5555_5555_5555
+}
+
+// Replaces `found` with the cells whose boxes share some area with `box` once they're moved east by
+// `shift`, in no particular order.
+pub fn BoxTree.find(self, box: Bounds, shift: Int, edit found: List<u32>) {
+  found.clear()
+
+  // The part of the box that's outside the tree can't matter, and might not fit in 32 bits.
+  west = max(Int(box.west) - shift, Int(@bounds.west))
+  east = min(Int(box.east) - shift, Int(@bounds.east))
+  if west >= east { return }
+  @search(@levels.size - 1, 0, Bounds { ..box, west: i32(west), east: i32(east) }, edit found)
+}
+
+simd fn BoxTree.search(self, level: Int, node: Int, box: Bounds, edit found: List<u32>) {
+  decreases level
+
+  var hits = u64(@levels[level][node].overlapping(box))
+  while hits != 0 {
+    child = node * fanout + masks.first_set_bit(hits)
+    hits = masks.clear_first_set_bit(hits)
+    if level == 0 { found.push(@cells[child]) } else { @search(level - 1, child, box, edit found) }
+  }
+}
