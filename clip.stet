@@ -102,19 +102,19 @@ fn slice_of(triangle: Int, enters: Position, leaves: Position) -> i128 {
   }
 }
 
-data Bounds { floor: i128, ceiling: i128 }
+data Rounded { floor: i128, ceiling: i128 }
 
 // Multiplies a number by this position, and gives the answer in units of 2^-62.
-inline fn Position.times(self, size: u64) -> Bounds {
-  if @numerator == 0 { return Bounds { floor: 0, ceiling: 0 } }
+inline fn Position.times(self, size: u64) -> Rounded {
+  if @numerator == 0 { return Rounded { floor: 0, ceiling: 0 } }
   if @numerator == @denominator {
-    return Bounds { floor: i128(size) << fraction_bits, ceiling: i128(size) << fraction_bits }
+    return Rounded { floor: i128(size) << fraction_bits, ceiling: i128(size) << fraction_bits }
   }
 
   (units, rest) = divide(i128(size) * @numerator, u64(@denominator))
   (fraction, remainder) = divide(i128(rest) << fraction_bits, u64(@denominator))
   floor = (i128(units) << fraction_bits) + fraction
-  Bounds { floor, ceiling: floor + Int(remainder != 0) }
+  Rounded { floor, ceiling: floor + Int(remainder != 0) }
 }
 
 // Returns a quotient and a remainder. The quotient has to fit in 64 bits, which makes this a single

@@ -1,6 +1,7 @@
 // Shapes and meshes that several modules' tests use.
 import random { Rng }
 import ./geometry { Point }
+import ./mesh { Mesh }
 
 pub fn points(pairs: [(Int, Int)]) -> List<Point> { pairs.map(((x, y)) => Point { x, y }) }
 
@@ -44,4 +45,44 @@ fn half_hull(sorted: [Point]) -> List<Point> {
 
   chain.pop()
   chain
+}
+
+// Makes a mesh in which a cell with no corners is masked.
+pub fn mesh_of(width: Int, cells: [List<Point>]) -> Mesh {
+  var mesh = Mesh.new(width)
+  for cell in cells {
+    if cell.is_empty() { mesh.add_masked_cell() } else { mesh.add_cell(cell) }
+  }
+
+  mesh
+}
+
+// Returns triangles that exactly tile a map that's `4 * step * count` wide, from y = 0 to
+// y = `4 * step * count`. Their corners are moved at random, so their edges have all slopes.
+pub fn random_tiling(edit rng: Rng, count: Int, step: Int) -> List<List<Point>> {
+  require count >= 4
+
+  origin = rng.below(4 * step * count)
+  nudges = List.filled_by(count * (count + 1), _ => {
+    Point { x: rng.between(0, step), y: rng.between(0, step) }
+  })
+
+  var cells = List<List<Point>>()
+  for row in 0..count {
+    for column in 0..count {
+      quad = [(0, 0), (1, 0), (1, 1), (0, 1)].map(((east, north)) => {
+        (i, j) = (column + east, row + north)
+        nudge = nudges[j * count + i % count]
+        Point {
+          x: origin + 4 * step * i + nudge.x,
+          y: 4 * step * j + if 0 < j < count { nudge.y } else { 0 },
+        }
+      })
+
+      cells.push([quad[0], quad[1], quad[2]])
+      cells.push([quad[0], quad[2], quad[3]])
+    }
+  }
+
+  cells
 }
