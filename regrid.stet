@@ -4,8 +4,12 @@ pub module
 
 import ./geometry
 import ./mesh
+import ./weights
 
 pub type Point = geometry.Point
 pub type Width = geometry.Width
 pub type Mesh = mesh.Mesh
 pub type CellError = mesh.CellError
+pub type Weights = weights.Weights
+pub type Weight = weights.Weight
+pub type DifferentWidths = weights.DifferentWidths
