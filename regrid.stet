@@ -13,3 +13,5 @@ pub type CellError = mesh.CellError
 pub type Weights = weights.Weights
 pub type Weight = weights.Weight
 pub type DifferentWidths = weights.DifferentWidths
+pub type Transfer = weights.Transfer
+pub type TransferError = weights.TransferError

@@ -1,4 +1,4 @@
-// The weights between two meshes.
+// The weights between two meshes, and the transfers that use them.
 //
 // Destination cells are grouped in blocks. A block lists every share that its cells receive, so one
 // thread can add them up without writing anywhere else. All sums are of integers, so their order
@@ -93,6 +93,72 @@ fn join_links(batches: [Batch], block: Int) -> List<Link> {
   links.reserve_exact(batches.sum(batch => batch.blocks[block].size))
   for batch in batches { links.extend(batch.blocks[block]) }
   links
+}
+
+// What each destination cell received, and the total of what none did.
+pub data Transfer { received: List<Int>, unmapped: Int }
+
+pub type TransferError =
+  | wrong_size(Int)     // The number of amounts that there should have been.
+  | cell_overflow(Int)  // The first destination cell whose total doesn't fit in an Int.
+  | unmapped_overflow
+
+TransferError is Shown {
+  fn text(self) -> Text {
+    match self {
+      :wrong_size(size) => "there has to be one amount for each of the {size} source cells"
+      :cell_overflow(cell) => "destination cell {cell}'s total doesn't fit in 64 bits"
+      :unmapped_overflow => "the unmapped total doesn't fit in 64 bits"
+    }
+  }
+}
+
+// Splits each source cell's amount among the destination cells, on all cores. An amount is a cell's
+// whole quantity, such as grams of rain, and not a depth or a rate per area.
+pub fn Weights.transfer(self, amounts: [Int]) -> Transfer fails TransferError {
+  if amounts.size != @source_size { fail :wrong_size(@source_size) }
+
+  // This is added up from its own shares. Taking it to be whatever wasn't delivered would hide a
+  // share that was lost.
+  unmapped = parallel.reduce(
+    @leftovers,
+    i128(0),
+    (total, leftover) => total + leftover.span.share_of(amounts[leftover.source]),
+    (a, b) => a + b,
+  )
+
+  var received = List.filled(@destination_size, 0)
+  received.parallel_chunks(block_size, (start, edit cells) => {
+    gather(@blocks[start / block_size], amounts, start, edit cells)
+  })
+
+  Transfer { received, unmapped: Int.of(unmapped) else fail :unmapped_overflow }
+}
+
+// Sets a block's cells, the first of which is number `start`, to the totals of their shares.
+fn gather(links: [Link], amounts: [Int], start: Int, edit cells: [Int]) fails TransferError {
+  // With amounts of both signs, a total that fits in an Int may not fit along the way.
+  var totals = [i128(0); block_size]
+  for link in links {
+    totals[link.slot] += link.span.share_of(amounts[link.source])
+  }
+
+  for slot, edit cell in cells {
+    cell = Int.of(totals[slot]) else fail :cell_overflow(start + slot)
+  }
+}
+
+// Returns the part of this amount that a transfer would report as unmapped if it were in this
+// source cell. A coupler can give that part to another model, such as the land's.
+pub fn Weights.unmapped_part(self, source: Int, amount: Int) -> Int {
+  require 0 <= source < @source_size
+
+  at = @leftovers.partition_point(leftover => leftover.source < source)
+  if @leftovers.get(at) is some(leftover) and leftover.source == source {
+    leftover.span.share_of(amount)
+  } else {
+    0
+  }
 }
 
 // The fraction of a source cell's amount that a destination cell receives.

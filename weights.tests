@@ -34,3 +34,47 @@ test "weights reach across blocks and batches" {
 
   expect Weights(ring(count, 1), ring(count, 0)).list() == expected.flatten()
 }
+
+test "rain on a masked cell, off the mesh or from a masked cell is unmapped" {
+  source = mesh_of(360, [rectangle(0, 0, 8, 8), rectangle(90, 0, 99, 8), []])
+  weights = Weights(source, mesh_of(360, [rectangle(0, 0, 6, 8), []]))
+  expect weights.transfer([100, 7, 1000]) == Transfer { received: [75, 0], unmapped: 1032 }
+  expect [0, 1, 2].map(cell => weights.unmapped_part(cell, 100)) == [25, 100, 100]
+}
+
+test "either mesh may be empty" {
+  (empty, one) = (Mesh.new(360), mesh_of(360, [rectangle(0, 0, 8, 8)]))
+  expect Weights(empty, empty).transfer([]) == Transfer { received: [], unmapped: 0 }
+  expect Weights(empty, one).transfer([]) == Transfer { received: [0], unmapped: 0 }
+  expect Weights(one, empty).transfer([5]) == Transfer { received: [], unmapped: 5 }
+}
+
+test "a transfer needs one amount for each source cell" {
+  expect Weights(ring(4, 0), ring(4, 1)).transfer(List.filled(each(0, 3, 5), 1)) fails :wrong_size(
+    4
+  )
+}
+
+test "a transfer reaches across blocks" {
+  count = 2 * block_size + 1
+  transfer = Weights(ring(count, 1), ring(count, 0)).transfer(List.filled_by(count, i => 2 * i))
+  expect transfer.received == List.filled_by(count, i => i + (i - 1).floor_mod(count))
+  expect transfer.unmapped == 0
+}
+
+test "a transfer fails only if a final total is too large" {
+  (most, least) = (Int.max_value(), Int.min_value())
+  source = mesh_of(360, List.filled_by(3, i => rectangle(i, 0, i + 1, 1)))
+  into_one = Weights(source, mesh_of(360, [[], rectangle(0, 0, 3, 1)]))
+  expect into_one.transfer([most, most, least]).received == [0, most - 1]
+  expect into_one.transfer([least, least + 1, most]).received == [0, least]
+  expect into_one.transfer([most, 1, 0]) fails :cell_overflow(1)
+  expect into_one.transfer([least, 0, -1]) fails :cell_overflow(1)
+
+  into_none = Weights(source, Mesh.new(360))
+  expect into_none.transfer([most, most, least]).unmapped == most - 1
+  expect into_none.transfer([most, 1, 0]) fails :unmapped_overflow
+
+  // The source total needn't fit.
+  expect Weights(source, source).transfer([most, most, most]).received == [most, most, most]
+}
