@@ -21,7 +21,9 @@ pub fn portion(amount: Int, fraction: Fraction) -> Int {
   claim 2 * (result * whole - amount * fraction).abs() <= whole
 
   half = whole / 2 - Int(amount < 0)
-  Int((i128(amount) * fraction + half) >> fraction_bits)
+
+  // The claim above proves that this never wraps. A checked conversion slows a transfer by a fifth.
+  Int.wrap((i128(amount) * fraction + half) >> fraction_bits)
 }
 
 pub fn Span.share_of(self, amount: Int) -> Int {

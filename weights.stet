@@ -15,6 +15,9 @@ const block_size = 2048
 // The source cells are searched in this many batches, which is enough to keep threads evenly busy.
 const batch_count = 256
 
+// How many links ahead a transfer asks for memory. Without this, it takes over twice as long.
+const prefetch_distance = 128
+
 // A destination cell's position in its block.
 type Slot = u16 where it < block_size
 
@@ -139,7 +142,8 @@ pub fn Weights.transfer(self, amounts: [Int]) -> Transfer fails TransferError {
 fn gather(links: [Link], amounts: [Int], start: Int, edit cells: [Int]) fails TransferError {
   // With amounts of both signs, a total that fits in an Int may not fit along the way.
   var totals = [i128(0); block_size]
-  for link in links {
+  for i, link in links {
+    links.prefetch(i + prefetch_distance)
     totals[link.slot] += link.span.share_of(amounts[link.source])
   }
 
