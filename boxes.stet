@@ -85,12 +85,15 @@ pub fn BoxTree.new(boxes: [Bounds]) -> BoxTree {
   parallel.sort_by_int(edit order, placed => placed.position)
 
   var levels = List<List<Node>>(), children = parallel.map(order, placed => boxes[placed.cell])
-  while children.size > 1 or (children.size == 1 and levels.is_empty()) {
-    groups = children.chunks(fanout).list()
-    levels.push(parallel.map(groups, group => Node.of(group)))
-    children = parallel.map(groups, group => join_all(group))
+  while children.size > fanout {
+    decreases children.size
+
+    count = children.size.ceil_div(fanout)
+    levels.push(parallel.filled_by(count, node => Node.of(children.chunk_up_to(node, fanout))))
+    children = parallel.filled_by(count, node => join_all(children.chunk_up_to(node, fanout)))
   }
 
+  levels.push([Node.of(children)])
   BoxTree { levels, cells: order.map(placed => placed.cell), bounds: join_all(children) }
 }
 
@@ -129,6 +132,7 @@ pub fn BoxTree.find(self, box: Bounds, shift: Int, edit found: List<u32>) {
   @search(@levels.size - 1, 0, Bounds { ..box, west: i32(west), east: i32(east) }, edit found)
 }
 
+// allow(deep-input): A tree of 2^32 cells has 8 levels.
 simd fn BoxTree.search(self, level: Int, node: Int, box: Bounds, edit found: List<u32>) {
   decreases level
 
