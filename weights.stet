@@ -119,16 +119,17 @@ TransferError is Shown {
 // Splits each source cell's amount among the destination cells, on all cores. An amount is a cell's
 // whole quantity, such as grams of rain, and not a depth or a rate per area.
 pub fn Weights.transfer(self, amounts: [Int]) -> Transfer fails TransferError {
+  claim if succeeds { result.received.size == @destination_size }
+  claim if succeeds and is_nonnegative(amounts) {
+    is_nonnegative(result.received) and result.unmapped >= 0
+  }
+
   if amounts.size != @source_size { fail :wrong_size(@source_size) }
 
   // This is added up from its own shares. Taking it to be whatever wasn't delivered would hide a
   // share that was lost.
-  unmapped = parallel.reduce(
-    @leftovers,
-    i128(0),
-    (total, leftover) => total + leftover.span.share_of(amounts[leftover.source]),
-    (a, b) => a + b,
-  )
+  runs = @leftovers.chunks(block_size).list()
+  unmapped = parallel.map(runs, run => add_up(run, amounts)).sum()
 
   var received = List.filled(@destination_size, 0)
   received.parallel_chunks(block_size, (start, edit cells) => {
@@ -138,16 +139,34 @@ pub fn Weights.transfer(self, amounts: [Int]) -> Transfer fails TransferError {
   Transfer { received, unmapped: Int.of(unmapped) else fail :unmapped_overflow }
 }
 
+spec fn is_nonnegative(amounts: [Int]) -> Bool {
+  every amount in amounts { amount >= 0 }
+}
+
+fn add_up(leftovers: [Leftover], amounts: [Int]) -> i128 {
+  claim if is_nonnegative(amounts) { result >= 0 }
+
+  leftovers.sum(leftover => i128(leftover.span.share_of(amounts[leftover.source])))
+}
+
 // Sets a block's cells, the first of which is number `start`, to the totals of their shares.
 fn gather(links: [Link], amounts: [Int], start: Int, edit cells: [Int]) fails TransferError {
+  claim if succeeds and is_nonnegative(amounts) { is_nonnegative(cells) }
+
   // With amounts of both signs, a total that fits in an Int may not fit along the way.
   var totals = [i128(0); block_size]
   for i, link in links {
+    invariant if is_nonnegative(amounts) {
+      every total in totals { total >= 0 }
+    }
+
     links.prefetch(i + prefetch_distance)
     totals[link.slot] += link.span.share_of(amounts[link.source])
   }
 
   for slot, edit cell in cells {
+    invariant if is_nonnegative(amounts) { is_nonnegative(cells[..slot]) }
+
     cell = Int.of(totals[slot]) else fail :cell_overflow(start + slot)
   }
 }
