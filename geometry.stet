@@ -9,12 +9,12 @@ pub type Width = Int where 1 <= it <= max_extent
 // A place on the map, or the step from one place to another. East and north are positive.
 pub data Point { x: Int, y: Int }
 
-pub fn Point.minus(self, other: Point) -> Point { Point { x: @x - other.x, y: @y - other.y } }
+internal fn Point.minus(self, other: Point) -> Point { Point { x: @x - other.x, y: @y - other.y } }
 
 // Twice the area of the triangle between two steps. It's positive if `other` points to the left.
-pub fn Point.cross(self, other: Point) -> Int { @x * other.y - @y * other.x }
+internal fn Point.cross(self, other: Point) -> Int { @x * other.y - @y * other.x }
 
-pub fn Point.dot(self, other: Point) -> Int { @x * other.x + @y * other.y }
+internal fn Point.dot(self, other: Point) -> Int { @x * other.x + @y * other.y }
 
 // A point as a mesh stores it, in half the memory.
 pub data Corner { x: i32, y: i32 }

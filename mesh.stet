@@ -10,7 +10,7 @@ pub type Mesh { pub readonly width: Width, corners: List<Corner>, starts: List<I
 const max_cells = 1 << 32
 
 pub table CellError | reason: Str {
-  no_area           | "the cell has no area"
+  no_area           | "the cell has no area, when each edge takes the shorter way around the map"
   not_convex        | "the cell isn't convex"
   ambiguous_edge    | "an edge is half as wide as the map, so it could go either way around"
   circles_the_map   | "the cell's edges go all the way around the map"
