@@ -16,3 +16,12 @@
 5. Rain lands where it fell: a source cell's amount is split by shared area, across the map's seam
    too, and a cell that only touches it gets none.
 6. Nothing is reported as unmapped from an unmasked source cell that unmasked cells cover completely.
+
+## Other rules
+- A source cell is cut in the order of the destination cells' numbers, with the unmapped part last.
+  Each cut is rounded to the nearest unit, and a half away from zero. So renumbering the destination
+  cells can move a unit between them.
+- A cell is refused if it has no area, is wider than the map, circles the map as a polar cap would,
+  or has an edge exactly half as wide as the map. A mesh holds at most 2^32 cells.
+- Only a transfer's final totals have to fit in 64 bits. If several cells' don't, the failure names
+  the first.

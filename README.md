@@ -1,3 +1,93 @@
 # regrid
 
-Moves rain, or any other amount, between two climate grids without losing any. SPEC.md describes it.
+Moves rain, or any other amount, from one climate grid to another without losing any. Give it two
+meshes of convex cells on a map that wraps east to west. It finds their overlaps once, on all cores,
+and each transfer then takes a few milliseconds for a million cells. What's delivered plus what's
+reported as unmapped is exactly the source total.
+
+Add it to a program with `stet add PATH/TO/THIS/FOLDER climate/regrid`.
+
+```stet
+import climate/regrid { Mesh, Point, Weights }
+
+fn band(west: Int, east: Int) -> List<Point> {
+  [(west, 0), (east, 0), (east, 10), (west, 10)].map(((x, y)) => Point { x, y })
+}
+
+fn main() {
+  var air = Mesh.new(360), sea = Mesh.new(360)
+  air.add_cell(band(350, 20))  // This one crosses the seam.
+  air.add_cell(band(20, 50))
+  sea.add_cell(band(340, 360))
+  sea.add_cell(band(0, 40))
+  sea.add_masked_cell()  // Land.
+
+  weights = Weights.new(air, sea)  // Keep these, and use them at every step.
+  transfer = weights.transfer([100, 900])
+  Console.print("{transfer.received} and {transfer.unmapped} unmapped")
+}
+```
+```text
+[33, 667, 0] and 300 unmapped
+```
+
+For a larger example, which draws a storm on an ocean of hexagons, run
+`stet build demo/main.stet -o tmp/demo && tmp/demo`.
+
+| Call | What it does |
+|-|-|
+| `Mesh.new(width)` | Starts a mesh on a map where x and x + width are the same place. |
+| `mesh.add_cell(corners)` | Adds a convex cell, or fails with a `CellError`. Cells are numbered from 0. |
+| `mesh.add_masked_cell()` | Adds a cell that has a number, and takes no part in transfers. |
+| `Weights.new(source, destination)` | Finds the shared areas. It fails if the maps' widths differ. |
+| `weights.transfer(amounts)` | Returns each destination cell's total, and the unmapped total. It fails if there isn't one amount for each source cell, or if a total doesn't fit in 64 bits. |
+| `weights.unmapped_part(cell, amount)` | Says how much of one source cell's amount is unmapped, so that you can give it to a land model. |
+| `weights.list()` | Lists each overlapping pair, with its fraction of the source cell. |
+
+## Describing your data
+- **Coordinates are integers,** such as millionths of a degree. The width can be up to 10^9, y can
+  be up to 10^9 either side of 0, and x can be anything.
+- **Areas are those on the flat map.** For true areas on a globe, make y proportional to the sine of
+  the latitude, as demo/grids.stet does.
+- **Each edge takes the shorter way around the map,** so 350 to 20 and -10 to 20 are the same edge.
+  For a cell that spans half the map or more, add corners along its edges. Corners may go in either
+  direction, and may repeat.
+- **Amounts are totals,** such as grams in a cell, and not depths or rates per area. They may be
+  negative. Each share is rounded by less than one unit, and the same way at every step, so choose a
+  unit that's small beside a typical amount.
+- **An amount is unmapped** if it's in a masked source cell, or falls where there's no unmasked
+  destination cell.
+- **Cells of one mesh shouldn't overlap.** If they do, nothing is lost or made up, but the area
+  counts for each of them. To find such pairs, look in `Weights.new(mesh, mesh).list()` for a source
+  that differs from its destination.
+
+## Speed
+From 1,036,800 rectangles (a quarter of a degree) to 1,520,640 hexagons, on a Xeon:
+
+| | 1 core | 4 cores |
+|-|-:|-:|
+| `Weights.new` | 1.1 s | 0.33 s |
+| `transfer` | 16 ms | 5 ms |
+
+With 16 times the cells, 4 cores take 6 s and 0.1 s. Weights keep 24 bytes for each overlap, and need
+two to three times that while they're built. `STET_CORES` limits the threads. To time your own
+machine, run `stet build bench/main.stet -o tmp/bench && tmp/bench`.
+
+## What's proved
+- If a transfer succeeds and no source amount is negative, then no cell's result is, and nor is the
+  unmapped total.
+- However one amount is cut up from end to end, its shares add up to it exactly.
+- A share is less than one unit from the amount times its stored weight, and opposite amounts have
+  opposite shares. Working one out never overflows.
+
+## What's only tested
+- That a whole transfer loses nothing. The proof covers splitting an amount, but not that the weights
+  cut each source cell from end to end, or that each share is gathered once.
+- That masked cells receive nothing, and that nothing is unmapped from a cell that's fully covered.
+- That the weights match the shared areas, and that cells which only touch get no weight. Random
+  meshes are compared with a slow clipper that uses exact fractions.
+- That results don't depend on the threads. test/threads.sh compares million-cell transfers with
+  `STET_CORES` set to 1, 2, 3 and 8.
+- That a transfer fails only for the reasons above, and that cells which aren't convex are refused.
+
+Indexes and arithmetic that aren't proved safe are checked at run time.
