@@ -1,4 +1,5 @@
-import ./shapes { mesh_of, rectangle }
+import ./geometry { Point }
+import ./shapes { mesh_of, points, rectangle }
 
 test "the weights are the fractions of each source cell that the destination cells cover" {
   source = mesh_of(360, [rectangle(0, 0, 8, 8), [], rectangle(358, 0, 0, 8)])
@@ -77,4 +78,44 @@ test "a transfer fails only if a final total is too large" {
 
   // The source total needn't fit.
   expect Weights(source, source).transfer([most, most, most]).received == [most, most, most]
+}
+
+fn band(west: Int, east: Int) -> List<Point> { rectangle(west, 0, east, 10) }
+
+// Transfers an amount from a mesh of one cell.
+fn split(amount: Int, cell: List<Point>, destination: [List<Point>], width: Int = 360) -> Transfer {
+  Weights(mesh_of(width, [cell]), mesh_of(width, destination)).transfer([amount])
+}
+
+fn delivered(received: [Int]) -> Transfer { Transfer { received, unmapped: 0 } }
+
+test "a cut on a half goes away from zero" {
+  (cell, parts) = (band(0, 6), [band(0, 1), band(1, 6)])
+  expect split(3, cell, parts) == delivered([1, 2])
+  expect split(-3, cell, parts) == delivered([-1, -2])
+  expect split(999_999_999_999, cell, parts) == delivered([166_666_666_667, 833_333_333_332])
+}
+
+test "a cut on a half goes away from zero beside a masked cell" {
+  expect split(3, band(0, 6), [band(0, 1), []]) == Transfer { received: [1, 0], unmapped: 2 }
+}
+
+test "a cut on a half goes away from zero across the seam" {
+  parts = List.filled_by(10, i => band(355 + i, 356 + i))
+  expect split(25, band(355, 5), parts) == delivered([3, 2, 3, 2, 3, 2, 3, 2, 3, 2])
+}
+
+test "a cut on a half goes away from zero in a triangle" {
+  parts = [points([(0, 0), (5, 0), (1, 7)]), points([(5, 0), (6, 0), (1, 7)])]
+  expect split(9, points([(0, 0), (6, 0), (1, 7)]), parts) == delivered([8, 1])
+}
+
+test "a cut on a half goes away from zero among cells that overlap" {
+  expect split(3, band(0, 6), [band(0, 6), band(0, 4), band(0, 2)]) == delivered([2, 1, 0])
+}
+
+test "a cut that's only near a half goes to the nearest unit" {
+  (cell, parts) = (band(0, 1001), [band(0, 500), band(500, 1001)])
+  expect split(900, cell, parts, width: 3600) == delivered([450, 450])
+  expect split(101, cell, parts, width: 3600) == delivered([50, 51])
 }
