@@ -75,3 +75,16 @@ pub fn twice_overlap(first: [Point], second: [Point]) -> Ratio {
 
   total
 }
+
+// Whether the rule lets a cut with this exact value be rounded to this number. It goes to the
+// nearest, and a half away from zero. Within a hundredth of a half, but not on it, it may go either
+// way.
+pub fn Ratio.may_round_to(self, cut: Int) -> Bool {
+  hundredths = @bottom.mul_int(cut).sub(@top).abs().mul_int(100)
+  if hundredths == @bottom.mul_int(50) { return @bottom.mul_int(cut).abs().compare(@top.abs()) > 0 }
+  hundredths.compare(@bottom.mul_int(51)) <= 0
+}
+
+pub fn Ratio.is_within(self, distance: Int, n: Int) -> Bool {
+  @bottom.mul_int(n).sub(@top).abs().compare(@bottom.mul_int(distance)) <= 0
+}
