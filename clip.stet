@@ -5,7 +5,16 @@
 // clipped by itself, and no crossing point is ever rounded: a crossing is kept as an exact fraction
 // of its edge. Whether cells overlap or only touch is therefore decided exactly.
 import ./geometry { Corner, Point }
-import ./shares { fraction_bits }
+
+// How many binary places an area is worked out to.
+pub type Places = Int where 0 <= it <= 96
+
+// A number that may have been rounded. Its true value is from `low` to `high`.
+pub data Estimate { low: i128 = 0, high: i128 = 0 }
+
+pub fn Estimate.plus(self, other: Estimate) -> Estimate {
+  Estimate { low: @low + other.low, high: @high + other.high }
+}
 
 // How far along an edge a point is, from 0 to 1.
 data Position { numerator: Int, denominator: Int }
@@ -18,15 +27,15 @@ const edge_end = Position { numerator: 1, denominator: 1 }
 type SharedEdge = count | skip
 
 // Returns twice the area that `first` shares with `second` moved east by `shift`, in units of
-// 2^-62. It's 0 exactly when they share no area. Otherwise it's rounded up, by less than two units
-// for each edge, so the parts of a cell that's covered never add up to less than the cell.
+// 2^-places. Each end of the estimate is off by less than two units for each edge, and the high end
+// is 0 exactly when they share no area.
 //
 // The cells' bounding boxes have to meet, which keeps each cross product within an Int.
-pub fn shared_area(first: [Corner], second: [Corner], shift: Int) -> i128 {
+pub fn shared_area(first: [Corner], second: [Corner], shift: Int, places: Places) -> Estimate {
   origin = first[0].point()
   shifted_origin = Point { x: origin.x - shift, y: origin.y }
-  area_inside(first, origin, second, shifted_origin, :count)
-    + area_inside(second, shifted_origin, first, origin, :skip)
+  area_inside(first, origin, second, shifted_origin, :count, places)
+    .plus(area_inside(second, shifted_origin, first, origin, :skip, places))
 }
 
 // Adds up the triangles from the origin to the parts of a cell's edges that are inside a window.
@@ -37,13 +46,14 @@ inline fn area_inside(
   window: [Corner],
   window_origin: Point,
   shared_edge: SharedEdge,
-) -> i128 {
-  var total: i128 = 0, from = cell[cell.size - 1].point().minus(origin)
+  places: Places,
+) -> Estimate {
+  var total = Estimate {}, from = cell[cell.size - 1].point().minus(origin)
   for corner in cell {
     to = corner.point().minus(origin)
     triangle = from.cross(to)
     if triangle != 0 and clip_edge(from, to, window, window_origin, shared_edge) is some((a, b)) {
-      total += slice_of(triangle, a, b)
+      total = total.plus(slice_of(triangle, a, b, places))
     }
 
     from = to
@@ -92,29 +102,35 @@ fn Position.is_before(self, other: Position) -> Bool {
 }
 
 // Returns the part of a triangle's signed area that's between two positions on its far edge, in
-// units of 2^-62 and rounded up.
-fn slice_of(triangle: Int, enters: Position, leaves: Position) -> i128 {
+// units of 2^-places.
+inline fn slice_of(triangle: Int, enters: Position, leaves: Position, places: Places) -> Estimate {
   size = u64(triangle.abs())
-  if triangle > 0 {
-    leaves.times(size).ceiling - enters.times(size).floor
-  } else {
-    enters.times(size).ceiling - leaves.times(size).floor
-  }
+  (start, end) = (enters.times(size, places), leaves.times(size, places))
+  area = (i128(end.units - start.units) << places) + end.fraction - start.fraction
+  (low, high) = (area - Int(start.is_rounded), area + Int(end.is_rounded))
+  if triangle > 0 { Estimate { low, high } } else { Estimate { low: -high, high: -low } }
 }
 
-data Rounded { floor: i128, ceiling: i128 }
+// A number that's rounded down to some binary places. Its parts are kept apart because they may not
+// fit in an i128 together, even though a slice's area does.
+data Product { units: u64, fraction: i128 = 0, is_rounded: Bool = false }
 
-// Multiplies a number by this position, and gives the answer in units of 2^-62.
-inline fn Position.times(self, size: u64) -> Rounded {
-  if @numerator == 0 { return Rounded { floor: 0, ceiling: 0 } }
-  if @numerator == @denominator {
-    return Rounded { floor: i128(size) << fraction_bits, ceiling: i128(size) << fraction_bits }
+// Multiplies a number by this position.
+inline fn Position.times(self, size: u64, places: Places) -> Product {
+  if @numerator == 0 { return Product { units: 0 } }
+  if @numerator == @denominator { return Product { units: size } }
+
+  (units, units_rest) = divide(i128(size) * @numerator, u64(@denominator))
+  if units_rest == 0 { return Product { units } }
+
+  // One division gives at most 64 places, so any more take a second.
+  (upper, upper_rest) = divide(i128(units_rest) << min(places, 64), u64(@denominator))
+  if places <= 64 {
+    return Product { units, fraction: upper, is_rounded: upper_rest != 0 }
   }
 
-  (units, rest) = divide(i128(size) * @numerator, u64(@denominator))
-  (fraction, remainder) = divide(i128(rest) << fraction_bits, u64(@denominator))
-  floor = (i128(units) << fraction_bits) + fraction
-  Rounded { floor, ceiling: floor + Int(remainder != 0) }
+  (lower, lower_rest) = divide(i128(upper_rest) << (places - 64), u64(@denominator))
+  Product { units, fraction: (i128(upper) << (places - 64)) + lower, is_rounded: lower_rest != 0 }
 }
 
 // Returns a quotient and a remainder. The quotient has to fit in 64 bits, which makes this a single

@@ -1,5 +1,5 @@
 import random
-import ./geometry { max_extent }
+import ./geometry { max_extent, twice_area }
 import ./model { Ratio, twice_overlap }
 import ./shapes { moved_east, points, random_polygon, rectangle }
 
@@ -7,11 +7,13 @@ fn corners(polygon: [Point]) -> List<Corner> {
   polygon.map(point => Corner { x: i32(point.x), y: i32(point.y) })
 }
 
-fn shared(first: [Point], second: [Point], shift: Int = 0) -> i128 {
-  shared_area(corners(first), corners(second), shift)
+fn shared(first: [Point], second: [Point], shift: Int = 0, places: Places = 62) -> Estimate {
+  shared_area(corners(first), corners(second), shift, places)
 }
 
-fn units(area: Int) -> i128 { i128(2 * area) << 62 }
+fn units(area: Int) -> Estimate {
+  Estimate { low: i128(2 * area) << 62, high: i128(2 * area) << 62 }
+}
 
 test "rectangles share an exact area" {
   square = rectangle(0, 0, 10, 10)
@@ -25,16 +27,20 @@ test "rectangles share an exact area" {
 test "cells that only touch share nothing" {
   triangle = points([(0, 0), (9, 0), (0, 9)])
   other = each(points([(9, 0), (9, 9), (0, 9)]), rectangle(4, 5, 9, 9), rectangle(2, -3, 5, 0))
-  expect shared(triangle, other) == 0 and shared(other, triangle) == 0
+  expect shared(triangle, other) == units(0) and shared(other, triangle) == units(0)
 }
 
-// Checks the promise that shared_area makes.
+// Checks the promise that shared_area makes, with few places and with as many as there's room for.
 fn expect_like_model(first: [Point], second: [Point], shift: Int) {
-  exact = twice_overlap(first, moved_east(second, shift)).times(Ratio(1 << 62))
-  found = shared(first, second, shift)
-  expect (found == 0) == (exact.sign() == 0)
-  expect not Ratio(found).is_less(exact)
-  expect Ratio(found - 2 * (first.size + second.size)).is_less(exact)
+  area = twice_overlap(first, moved_east(second, shift))
+  error = 2 * (first.size + second.size)
+  for places in [32, 62, min(96, 124 - u64(twice_area(corners(first))).bit_width())] {
+    exact = area.times(Ratio(i128(1) << places))
+    found = shared(first, second, shift, places)
+    expect (found.high == 0) == (exact.sign() == 0)
+    expect not Ratio(found.high).is_less(exact) and not exact.is_less(Ratio(found.low))
+    expect Ratio(found.high - error).is_less(exact) and exact.is_less(Ratio(found.low + error))
+  }
 }
 
 // On a small lattice, most pairs have corners or edges that coincide.

@@ -1,7 +1,7 @@
 // Finds the cells of a mesh that overlap a given cell, and the fraction of it that each covers.
 import parallel
 import ./boxes { Bounds, BoxTree }
-import ./clip { divide, shared_area }
+import ./clip { Estimate, divide, shared_area }
 import ./geometry { Corner, twice_area }
 import ./mesh { Mesh, corners_of }
 import ./shares { Fraction, fraction_bits, whole }
@@ -14,9 +14,12 @@ pub fn index_of(mesh: Mesh) -> BoxTree {
 // ends.
 pub data Overlap { cell: u32, cut: Fraction }
 
-// The size is a fraction of the cell that's being divided. Like the area that it comes from, it's
-// rounded up, so a covered cell's pieces can't add up to less than `whole`.
-data Piece { cell: u32, size: u64 }
+// Areas are measured in a unit that gives the cell that's being divided this many bits, however
+// small it is. That's 32 more than a cut has, so that the rounding of millions of pieces adds up to
+// less than a cut's last bit, and the total of 2^32 pieces still fits in an i128.
+const area_bits = 94
+
+data Piece { cell: u32, area: Estimate }
 
 // Holds the lists that one thread reuses from cell to cell.
 pub type Finder {
@@ -28,8 +31,10 @@ pub type Finder {
 pub fn Finder.new() -> Finder { Finder {} }
 
 // Sets `overlaps` to those of the cell with these corners. They're in the order of the mesh's
-// cells, so that no result depends on the shape of the tree. If the mesh covers the cell, the last
-// cut is exactly `whole`.
+// cells, so that no result depends on the shape of the tree.
+//
+// A cut is never less than its true value, and is barely more. So an amount that should be cut on a
+// half reaches that half, and if the mesh covers the cell, the last cut is exactly `whole`.
 pub fn Finder.find(edit self, corners: [Corner], mesh: Mesh, index: BoxTree) {
   @overlaps.clear()
   if corners.is_empty() { return }
@@ -37,40 +42,48 @@ pub fn Finder.find(edit self, corners: [Corner], mesh: Mesh, index: BoxTree) {
   @pieces.clear()
   bounds = Bounds.around(corners)
   own_area = u64(twice_area(corners))
+  places = area_bits - own_area.bit_width()
 
   // Every cell starts on the map and is no wider than it, so these are the only shifts that can
   // bring two together.
   for shift in [0, -mesh.width, mesh.width] {
     index.find(bounds, shift, edit @candidates)
     for cell in @candidates {
-      area = shared_area(corners, corners_of(mesh, cell), shift)
-      if area > 0 {
-        @pieces.push(Piece { cell, size: divide(area + own_area - 1, own_area).0 })
-      }
+      area = shared_area(corners, corners_of(mesh, cell), shift, places)
+      if area.high > 0 { @pieces.push(Piece { cell, area }) }
     }
   }
 
   @pieces.sort_with((a, b) => a.cell < b.cell)
-  cut_up(@pieces, edit @overlaps)
+  cut_up(i128(own_area) << places, @pieces, edit @overlaps)
 }
 
-// Turns the pieces of a cell into cuts.
-fn cut_up(pieces: [Piece], edit overlaps: List<Overlap>) {
-  total = pieces.sum(piece => i128(piece.size))
+// Turns the pieces of a cell into cuts. Each is a high estimate divided by a low one and rounded
+// up, so it can't fall short.
+fn cut_up(own_area: i128, pieces: [Piece], edit overlaps: List<Overlap>) {
+  // The pieces can add up to more than the cell, if the mesh's cells overlap each other.
+  total = max(own_area, pieces.sum(piece => piece.area.low))
   var running: i128 = 0
   for i, piece in pieces {
-    running += piece.size
+    running += piece.area.high
 
     // Two wide cells can overlap at both ends, and those pieces are joined.
     if i + 1 < pieces.size and pieces[i + 1].cell == piece.cell { continue }
-    overlaps.push(Overlap { cell: piece.cell, cut: scale_to_fit(running, total) })
+    overlaps.push(Overlap { cell: piece.cell, cut: fraction_of(running, total) })
   }
 }
 
-// Scales a running total down so that the final total is at most `whole`. It's usually over by a
-// few units of rounding, but can be over by any amount if the mesh's cells overlap each other.
-fn scale_to_fit(running: i128, total: i128) -> Fraction {
-  if total <= whole { return Int(running) }
+// Returns part / total, rounded up, and at most `whole`. i128.mul_div would take up to a
+// microsecond on numbers this large, which is longer than finding the overlap.
+fn fraction_of(part: i128, total: i128) -> Fraction {
+  require part >= 0, 0 < total < 1 << 126
+
+  if part >= total { return whole }
+
+  // The top 64 bits give a guess that's at most 2 short. So the remainder fits in an i128, even
+  // though the products wrap.
   excess_bits = u64(total >> 64).bit_width()
-  Int(divide((running >> excess_bits) << fraction_bits, u64(total >> excess_bits)).0)
+  guess = Int(divide((part >> excess_bits) << fraction_bits, u64(total >> excess_bits)).0)
+  remainder = part *% whole -% total *% i128(guess)
+  guess + Int(remainder > 0) + Int(remainder > total)
 }

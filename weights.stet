@@ -193,7 +193,8 @@ pub fn Weights.list(self) -> List<Weight> {
   var all = List<Weight>()
   for block, links in @blocks {
     for link in links {
-      fraction = F64(link.span.to - link.span.from) / F64(whole)
+      // An overlap can be so thin that both its cuts round to the same place. It still has an area.
+      fraction = F64(max(link.span.to - link.span.from, 1)) / F64(whole)
       all.push(Weight {
         source: link.source,
         destination: block * block_size + link.slot,

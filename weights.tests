@@ -1,4 +1,5 @@
-import ./geometry { Point }
+import random
+import ./geometry { Point, max_extent }
 import ./shapes { mesh_of, points, rectangle }
 
 test "the weights are the fractions of each source cell that the destination cells cover" {
@@ -118,4 +119,36 @@ test "a cut that's only near a half goes to the nearest unit" {
   (cell, parts) = (band(0, 1001), [band(0, 500), band(500, 1001)])
   expect split(900, cell, parts, width: 3600) == delivered([450, 450])
   expect split(101, cell, parts, width: 3600) == delivered([50, 51])
+}
+
+// Returns `count` rows of `count` squares.
+fn squares(count: Int, side: Int) -> Mesh {
+  cells = List.filled_by(count * count, i => {
+    (x, y) = (i % count * side, i / count * side)
+    rectangle(x, y, x + side, y + side)
+  })
+
+  mesh_of(3600, cells)
+}
+
+test "from whole degrees to tenths, every cell gets what the rule gives" {
+  var rng = random.new(1)
+  amounts = List.filled_by(100, _ => rng.below(1_000_000_000))
+  expected = List.filled_by(10_000, i => {
+    (column, row) = (i % 100, i / 100)
+    amount = amounts[row / 10 * 10 + column / 10]
+    earlier = row % 10 * 10 + column % 10
+    (amount * (earlier + 1) + 50) / 100 - (amount * earlier + 50) / 100
+  })
+
+  expect Weights(squares(10, 10), squares(100, 1)).transfer(amounts) == delivered(expected)
+}
+
+test "even the thinnest overlap is listed with a positive fraction" {
+  m = max_extent
+  cell = rectangle(0, -m, 300_000_000, 0)
+  needle = points([(200_000_000, -1), (200_000_001, m), (200_000_000, m)])
+  listed =
+    Weights(mesh_of(m, [cell]), mesh_of(m, [rectangle(0, -m, 100_000_000, 0), needle])).list()
+  expect listed.size == 2 and 0.0 < listed[1].fraction < 1e-18
 }
