@@ -59,3 +59,28 @@ pub proof fn opposite_amounts_cancel(span: Span, amount: Int) {
   require amount > Int.min_value()
   claim span.share_of(amount) + span.share_of(-amount) == 0
 }
+
+// A stored fraction that's no less than the true one, part / total, and at most 10^-14 more, cuts
+// an amount of up to 10^12 as the true one would: to the nearest unit, with a half going up. Only a
+// cut that's within a hundredth below a half may differ. The lemma above covers negative amounts.
+pub proof fn a_slight_excess_keeps_halves(
+  amount: Int,
+  fraction: Fraction,
+  part: i128,
+  total: i128,
+) {
+  require 0 <= amount <= 1_000_000_000_000, total > 0
+
+  spec excess = fraction * total - part * whole
+  spec error = portion(amount, fraction) * total - amount * part
+
+  claim if 0 <= excess * 100_000_000_000_000 <= whole * total {
+    -50 * total < 100 * error <= 51 * total
+  }
+
+  spec rounding = portion(amount, fraction) * whole - amount * fraction
+  prove -whole < 2 * rounding <= whole
+  prove -whole * total < 2 * rounding * total <= whole * total
+  prove error * whole == rounding * total + amount * excess
+  prove if excess >= 0 { 0 <= amount * excess <= 1_000_000_000_000 * excess }
+}
