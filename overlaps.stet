@@ -86,13 +86,11 @@ fn fraction_of(part: i128, total: i128) -> Fraction {
   excess_bits = u64(total >> 64).bit_width()
   guess = Int(divide((part >> excess_bits) << fraction_bits, u64(total >> excess_bits)).0)
   remainder = part *% whole -% total *% i128(guess)
+
   spec unit = 1 << excess_bits
-  prove excess_bits == 0 or 2 * whole * unit <= total by { cases excess_bits }
-  prove 0 <= part - (part >> excess_bits) * unit < unit by { cases excess_bits }
-  prove 0 <= total - (total >> excess_bits) * unit < unit by { cases excess_bits }
-  prove 0 <= (part >> excess_bits) * whole - guess * (total >> excess_bits) < (total >> excess_bits)
   proof guess_is_close(part, total, unit, part >> excess_bits, total >> excess_bits, guess)
   prove remainder == part * whole - total * guess
+
   guess + Int(remainder > 0) + Int(remainder > total)
 }
 
@@ -110,12 +108,7 @@ proof fn guess_is_close(
   require 0 <= top_part * whole - guess * top_total < top_total
   claim -total < part * whole - total * guess < 2 * total
 
-  spec low_part = part - top_part * unit
   spec low_total = total - top_total * unit
-  spec rest = top_part * whole - guess * top_total
-  prove 0 <= top_part <= top_total
   prove 0 <= guess <= whole
   prove 0 <= guess * low_total <= whole * low_total
-  prove 0 <= rest * unit < top_total * unit
-  prove part * whole - total * guess == rest * unit + low_part * whole - guess * low_total
 }

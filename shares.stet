@@ -78,9 +78,9 @@ pub proof fn a_slight_excess_keeps_halves(
     -50 * total < 100 * error <= 51 * total
   }
 
+  // The error has two parts: up to a half from rounding, and up to a hundredth from the excess.
   spec rounding = portion(amount, fraction) * whole - amount * fraction
-  prove -whole < 2 * rounding <= whole
-  prove -whole * total < 2 * rounding * total <= whole * total
   prove error * whole == rounding * total + amount * excess
+  prove -whole * total < 2 * rounding * total <= whole * total
   prove if excess >= 0 { 0 <= amount * excess <= 1_000_000_000_000 * excess }
 }
