@@ -61,6 +61,19 @@ For a larger example, which draws a storm on an ocean of hexagons, run
   counts for each of them. To find such pairs, look in `Weights.new(mesh, mesh).list()` for a source
   that differs from its destination.
 
+## Working out a transfer by hand
+Take the destination cells that overlap a source cell, in the order of their numbers. After each
+comes a *cut*: the amount times the fraction of the source cell's true area that has been shared out
+so far. Round each cut to the nearest unit, and a half away from zero. A cell receives its cut minus
+the one before, and what's left after the last is unmapped. For example, if two cells cover a sixth
+and five sixths, an amount of 3 is cut at 0.5 and 3, so they receive 1 and 2.
+
+A transfer gives exactly those numbers, within two limits:
+- **A cut that's within a hundredth of a unit of a half,** but not on it, may go either way.
+- **The amount is at most 10^12** either side of zero. Larger ones are accepted, and nothing is lost,
+  but the rounding of the weights begins to show. At the largest amounts, near 2^63, a cut can be
+  about 3 units from its exact value.
+
 ## Speed
 From 1,036,800 rectangles (a quarter of a degree) to 1,520,640 hexagons, on a Xeon:
 
@@ -79,6 +92,9 @@ machine, run `stet build bench/main.stet -o tmp/bench && tmp/bench`.
 - However one amount is cut up from end to end, its shares add up to it exactly.
 - A share is less than one unit from the amount times its stored weight, and opposite amounts have
   opposite shares. Working one out never overflows.
+- For amounts up to 10^12, a cut is rounded as described above, provided that its stored fraction is
+  no less than the true one and at most 10^-14 more. The division that makes that fraction rounds
+  up, by less than 2^-62. Finding and adding up the areas that it divides is only tested.
 
 ## What's only tested
 - That a whole transfer loses nothing. The proof covers splitting an amount, but not that the weights
@@ -86,6 +102,9 @@ machine, run `stet build bench/main.stet -o tmp/bench && tmp/bench`.
 - That masked cells receive nothing, and that nothing is unmapped from a cell that's fully covered.
 - That the weights match the shared areas, and that cells which only touch get no weight. Random
   meshes are compared with a slow clipper that uses exact fractions.
+- That whole transfers give the numbers that you'd work out by hand, and that the largest amounts are
+  cut within 3 units. The tests choose amounts that put cuts on halves, on random meshes and on cells
+  with 100,000 pieces.
 - That results don't depend on the threads. test/threads.sh compares million-cell transfers with
   `STET_CORES` set to 1, 2, 3 and 8.
 - That a transfer fails only for the reasons above, and that cells which aren't convex are refused.
