@@ -2,7 +2,11 @@
 import big { Integer }
 import random { Rng }
 import ./model { Ratio, twice_overlap }
-import ./shapes { mesh_of, moved_east, points, random_polygon, random_tiling, rectangle }
+import ./plain { PlainWeights }
+import ./shapes {
+  hexagon_grid, mesh_of, moved_east, points, random_polygon, random_tiling, rectangle,
+  rectangle_grid,
+}
 
 type Cells = List<List<Point>>
 
@@ -220,4 +224,90 @@ test "a transfer from a mesh to itself changes nothing" (seed: u64) {
   cells = mesh_of(16 * step, random_tiling(edit rng, 4, step))
   amounts = random_amounts(edit rng, cells.size(), true)
   expect Weights.new(cells, cells).transfer(amounts) == Transfer { received: amounts, unmapped: 0 }
+}
+
+// Returns a transfer's result, or else the reason that it failed.
+fn outcome(transfer: fn() -> Transfer fails TransferError) -> (Transfer?, TransferError?) {
+  (transfer() catch e { return (none, e) }, none)
+}
+
+// Returns amounts of either sign with up to this many bits, and stretches of zeros among them.
+fn patchy_amounts(edit rng: Rng, count: Int, bits: Int) -> List<Int> {
+  stretch = rng.between(1, 300)
+  List.filled_by(count, cell => {
+    if cell / stretch % 3 == 1 { return 0 }
+    size = rng.below(Int.max_value()) >> (63 - bits)
+    if rng.chance(0.5) { size } else { -1 - size }
+  })
+}
+
+fn expect_like_plain(edit rng: Rng, width: Int, from: Cells, to: Cells) {
+  weights = Weights.new(mesh_of(width, from), mesh_of(width, to))
+  plain = PlainWeights.new(width, from, to)
+  expect weights.list() == plain.list()
+
+  most = Int.max_value()
+  parts = List.filled_by(from.size, cell => weights.unmapped_part(cell, most))
+  expect parts == plain.unmapped_parts(most)
+
+  // Small amounts land on halves, and the largest show a cut's last bit or overflow a total.
+  for bits in [4, 40, rng.between(41, 57), 60, 63] {
+    amounts = patchy_amounts(edit rng, from.size, bits)
+    expect outcome(() => weights.transfer(amounts)) == outcome(() => plain.transfer(amounts))
+  }
+}
+
+// Returns a grid that may be coarse or fine, and may be masked in places, shuffled or doubled.
+fn random_grid(edit rng: Rng, width: Int) -> Cells {
+  (columns, rows) = (3 + (rng.below(58) >> rng.below(4)), rng.between(1, 6))
+  offset = if rng.chance(0.5) { 0 } else { rng.between(-width, width) }
+  grid = if rng.chance(0.5) {
+    rectangle_grid(width, columns, rows)
+  } else {
+    hexagon_grid(width, columns, rows)
+  }
+
+  var cells = grid.map(cell => moved_east(cell, offset))
+  for _ in 0..rng.below(3) {
+    start = rng.below(cells.size)
+    for edit cell in cells[start..min(start + rng.below(40), cells.size)] { cell.clear() }
+  }
+
+  if rng.chance(0.3) {
+    for edit cell in cells { cell.reverse() }
+  }
+
+  if rng.chance(0.2) { rng.shuffle(edit cells) }
+  if rng.chance(0.2) { cells.append(scattered_cells(edit rng, width)) }
+  if rng.chance(0.1) { cells + cells } else { cells }
+}
+
+test "random grids get the plain version's answers" (seed: u64) {
+  var rng = random.new(seed)
+  width = rng.choice([120, 768, 360_000_000, 999_999_937]) else panic("there are choices")
+  (from, to) = (random_grid(edit rng, width), random_grid(edit rng, width))
+  expect_like_plain(edit rng, width, from, to)
+}
+
+test "scattered cells get the plain version's answers" (seed: u64) {
+  var rng = random.new(seed)
+  width = random_width(edit rng)
+  (from, to) = (scattered_cells(edit rng, width), scattered_cells(edit rng, width))
+  expect_like_plain(edit rng, width, from, to)
+}
+
+test "large grids get the plain version's answers, in order or shuffled" {
+  set_time_limit(120s)
+  var rng = random.new(1)
+  width = 360_000_000
+  (columns, rows) = each((330, 48), (331, 40), (36, 6), (3, 1))
+  var air = rectangle_grid(width, 300, 36), sea = hexagon_grid(width, columns, rows)
+  for cell, edit corners in sea {
+    if cell % columns * 7 / columns == cell / columns % 7 { corners.clear() }
+  }
+
+  if each(false, true) { rng.shuffle(edit air) }
+
+  expect_like_plain(edit rng, width, air, sea)
+  expect_like_plain(edit rng, width, sea, air)
 }

@@ -86,3 +86,24 @@ pub fn random_tiling(edit rng: Rng, count: Int, step: Int) -> List<List<Point>> 
 
   cells
 }
+
+// Returns rows of rectangles that tile a map from y = 0 to y = `width`.
+pub fn rectangle_grid(width: Int, columns: Int, rows: Int) -> List<List<Point>> {
+  List.filled_by(columns * rows, cell => {
+    (column, row) = (cell % columns, cell / columns)
+    (west, east) = (width * column / columns, width * (column + 1) / columns)
+    rectangle(west, width * row / rows, east, width * (row + 1) / rows)
+  })
+}
+
+// Returns rows of hexagons that tile a map from y = 0 to y = `width`.
+pub fn hexagon_grid(width: Int, columns: Int, rows: Int) -> List<List<Point>> {
+  List.filled_by(columns * rows, cell => {
+    (column, row) = (cell % columns, cell / columns)
+    [(0, 0), (1, 0), (2, 0), (2, 1), (1, 1), (0, 1)].map(((east, north)) => {
+      (i, j) = (2 * column + row % 2 + east, row + north)
+      rise = if 0 < j < rows { width / rows / 6 } else { 0 }
+      Point { x: width * i / (2 * columns), y: width * j / rows + rise * (1 - (i + j) % 2 * 2) }
+    })
+  })
+}
