@@ -5,6 +5,7 @@ import ./clip { Estimate, divide, shared_area }
 import ./geometry { Corner, twice_area }
 import ./mesh { Mesh, corners_of }
 import ./shares { Fraction, fraction_bits, whole }
+import ./strips { lanes }
 
 pub fn index_of(mesh: Mesh) -> BoxTree {
   BoxTree.new(parallel.filled_by(mesh.size(), cell => Bounds.around(corners_of(mesh, cell))))
@@ -13,6 +14,11 @@ pub fn index_of(mesh: Mesh) -> BoxTree {
 // The overlaps of one cell divide it from 0 up. Each begins at the cut where the one before it
 // ends.
 pub data Overlap { cell: u32, cut: Fraction }
+
+// The overlaps of each cell of a strip. Lane k has `all[starts[k]..starts[k + 1]]`.
+pub type Overlaps { all: List<Overlap> = [], starts: [Size; lanes + 1] = [0; lanes + 1] }
+
+pub fn Overlaps.of(self, lane: Int) -> [Overlap] { @all[@starts[lane]..@starts[lane + 1]] }
 
 // Areas are measured in a unit that gives the cell that's being divided this many bits, however
 // small it is. That's 32 more than a cut has, so that the rounding of millions of pieces adds up to
@@ -25,18 +31,26 @@ data Piece { cell: u32, area: Estimate }
 pub type Finder {
   candidates: List<u32> = [],
   pieces: List<Piece> = [],
-  pub readonly overlaps: List<Overlap> = [],
+  pub readonly overlaps: Overlaps = Overlaps {},
 }
 
 pub fn Finder.new() -> Finder { Finder {} }
 
-// Sets `overlaps` to those of the cell with these corners. They're in the order of the mesh's
+// Sets `overlaps` to those of the strip that begins with cell `first`.
+pub fn Finder.find(edit self, source: Mesh, first: Int, mesh: Mesh, index: BoxTree) {
+  @overlaps.all.clear()
+  for lane in 0..lanes {
+    if first + lane < source.size() { @add_cell(corners_of(source, first + lane), mesh, index) }
+    @overlaps.starts[lane + 1] = @overlaps.all.size
+  }
+}
+
+// Adds the overlaps of the cell with these corners. They're in the order of the mesh's
 // cells, so that no result depends on the shape of the tree.
 //
 // A cut is never less than its true value, and is barely more. So an amount that should be cut on a
 // half reaches that half, and if the mesh covers the cell, the last cut is exactly `whole`.
-pub fn Finder.find(edit self, corners: [Corner], mesh: Mesh, index: BoxTree) {
-  @overlaps.clear()
+fn Finder.add_cell(edit self, corners: [Corner], mesh: Mesh, index: BoxTree) {
   if corners.is_empty() { return }
 
   @pieces.clear()
@@ -55,7 +69,7 @@ pub fn Finder.find(edit self, corners: [Corner], mesh: Mesh, index: BoxTree) {
   }
 
   @pieces.sort_with((a, b) => a.cell < b.cell)
-  cut_up(i128(own_area) << places, @pieces, edit @overlaps)
+  cut_up(i128(own_area) << places, @pieces, edit @overlaps.all)
 }
 
 // Turns the pieces of a cell into cuts. Each is a high estimate divided by a low one and rounded

@@ -5,8 +5,8 @@ import ./shapes { mesh_of, points, random_tiling, rectangle }
 fn cuts(width: Int, cell: List<Point>, others: [List<Point>]) -> List<(Int, Int)> {
   mesh = mesh_of(width, others)
   var finder = Finder.new()
-  finder.find(corners_of(mesh_of(width, [cell]), 0), mesh, index_of(mesh))
-  finder.overlaps.map(overlap => (Int(overlap.cell), Int(overlap.cut)))
+  finder.find(mesh_of(width, [cell]), 0, mesh, index_of(mesh))
+  finder.overlaps.of(0).map(overlap => (Int(overlap.cell), Int(overlap.cut)))
 }
 
 test "overlaps are in the mesh's order, and leave out masked, touching and distant cells" {

@@ -1,39 +1,32 @@
 // The weights between two meshes, and the transfers that use them.
 //
-// Destination cells are grouped in blocks. A block lists every share that its cells receive, so one
-// thread can add them up without writing anywhere else. All sums are of integers, so their order
-// doesn't matter.
+// Source cells are grouped in batches, and one thread finds each batch's weights. Destination cells
+// are grouped in blocks, and one thread adds up each block's shares without writing anywhere else.
+// All sums are of integers, so their order doesn't matter.
 import parallel
-import ./boxes { BoxTree }
-import ./mesh { Mesh, corners_of }
+import ./batches { Batch, Packer }
+import ./mesh { Mesh }
 import ./overlaps { Finder, index_of }
-import ./shares { Span, whole }
+import ./shares { whole }
+import ./strips { lanes, table_size }
 
-// A block's totals fit in a core's fastest cache.
-const block_size = 2048
+// There are about this many batches, which keeps threads evenly busy, unless they'd be larger than
+// `max_batch_size`. That keeps the positions within a batch to 32 bits.
+const batch_count = 128
+const max_batch_size = 1 << 20
 
-// The source cells are searched in this many batches, which is enough to keep threads evenly busy.
-const batch_count = 256
+// There's a block for about this many cells of the two meshes, up to `max_blocks`. With more, more
+// strips would reach two blocks and be split twice.
+const cells_per_block = 2048
+const max_blocks = 64
 
-// How many links ahead a transfer asks for memory. Without this, it takes over twice as long.
-const prefetch_distance = 128
-
-// A destination cell's position in its block.
-type Slot = u16 where it < block_size
-
-// The part of one source cell's amount that goes to one destination cell.
-data Link { span: Span, source: u32, slot: Slot }
-
-// The part of one source cell's amount that goes nowhere.
-data Leftover { span: Span, source: u32 }
-
-// Each source cell's links and leftover run from 0 to `whole`, with no gap or overlap. Every list
-// is in the order of source cells.
+// Each source cell's shares and leftover run from 0 to `whole`, with no gap or overlap.
 pub type Weights {
   pub readonly source_size: Size,
   pub readonly destination_size: Size,
-  blocks: List<List<Link>>,
-  leftovers: List<Leftover>,
+  batch_size: Size,
+  block_size: Size,
+  batches: List<Batch>,
 }
 
 pub data DifferentWidths { source: Int, destination: Int }
@@ -50,53 +43,35 @@ pub fn Weights.new(source: Mesh, destination: Mesh) -> Weights fails DifferentWi
     fail DifferentWidths { source: source.width, destination: destination.width }
   }
 
+  batch_size = source.size().ceil_div(batch_count).clamp(1, max_batch_size).round_up(lanes)
+  wanted_blocks = ((source.size() + destination.size()) / cells_per_block).clamp(1, max_blocks)
+  block_bits = u64(max(destination.size().ceil_div(wanted_blocks), lanes) - 1).bit_width()
+  blocks = block_count(destination.size(), 1 << block_bits)
+
   index = index_of(destination)
-  batches = parallel.filled_by(batch_count, batch => {
-    start = source.size() * batch / batch_count
-    end = source.size() * (batch + 1) / batch_count
-    Batch.of(source, start, end, destination, index)
+  batches = parallel.filled_by(source.size().ceil_div(batch_size), batch => {
+    start = batch * batch_size
+    var finder = Finder.new()
+    var packer = Packer.new(start, blocks, block_bits, start * blocks / source.size())
+    for first in start..min(start + batch_size, source.size()) by lanes {
+      finder.find(source, first, destination, index)
+      packer.add_strip(finder.overlaps)
+    }
+
+    packer.finish()
   })
 
   Weights {
     source_size: source.size(),
     destination_size: destination.size(),
-    blocks: parallel.filled_by(block_count(destination), block => join_links(batches, block)),
-    leftovers: batches.flat_map(batch => batch.leftovers),
+    batch_size,
+    block_size: 1 << block_bits,
+    batches,
   }
 }
 
-fn block_count(destination: Mesh) -> Int { destination.size().ceil_div(block_size) }
-
-// The weights of a run of source cells.
-data Batch { blocks: List<List<Link>>, leftovers: List<Leftover> }
-
-fn Batch.of(source: Mesh, start: Int, end: Int, destination: Mesh, index: BoxTree) -> Batch {
-  var blocks = List.filled(block_count(destination), List<Link>()), leftovers = List<Leftover>()
-  var finder = Finder.new()
-  for cell in start..end {
-    finder.find(corners_of(source, cell), destination, index)
-    var from = 0
-    for overlap in finder.overlaps {
-      span = Span { from, to: overlap.cut }
-      slot = u16(overlap.cell % block_size)
-      blocks[overlap.cell / block_size].push(Link { span, source: u32(cell), slot })
-      from = overlap.cut
-    }
-
-    if from < whole {
-      leftovers.push(Leftover { span: Span { from, to: whole }, source: u32(cell) })
-    }
-  }
-
-  Batch { blocks, leftovers }
-}
-
-fn join_links(batches: [Batch], block: Int) -> List<Link> {
-  var links = List<Link>()
-  links.reserve_exact(batches.sum(batch => batch.blocks[block].size))
-  for batch in batches { links.extend(batch.blocks[block]) }
-  links
-}
+// Even an empty mesh has a block, to count what's unmapped.
+fn block_count(cells: Size, block_size: Size) -> Int { max(cells.ceil_div(block_size), 1) }
 
 // What each destination cell received, and the total of what none did.
 pub data Transfer { received: List<Int>, unmapped: Int }
@@ -120,55 +95,54 @@ TransferError is Shown {
 // whole quantity, such as grams of rain, and not a depth or a rate per area.
 pub fn Weights.transfer(self, amounts: [Int]) -> Transfer fails TransferError {
   claim if succeeds { result.received.size == @destination_size }
-  claim if succeeds and is_nonnegative(amounts) {
+  tested claim if succeeds and is_nonnegative(amounts) {
     is_nonnegative(result.received) and result.unmapped >= 0
   }
 
   if amounts.size != @source_size { fail :wrong_size(@source_size) }
 
-  // This is added up from its own shares. Taking it to be whatever wasn't delivered would hide a
-  // share that was lost.
-  runs = @leftovers.chunks(block_size).list()
-  unmapped = parallel.map(runs, run => add_up(run, amounts)).sum()
-
-  var received = List.filled(@destination_size, 0)
-  received.parallel_chunks(block_size, (start, edit cells) => {
-    gather(@blocks[start / block_size], amounts, start, edit cells)
+  // What's unmapped is added up from its own shares. Taking it to be whatever wasn't delivered
+  // would hide a share that was lost.
+  var unmapped = List.filled(block_count(@destination_size, @block_size), i128(0))
+  var received = List.filled(@destination_size.round_up(lanes), 0)
+  block_size = @block_size
+  parallel.each_index(unmapped.size, block => {
+    unmapped[block] = @gather(block, amounts, edit received.chunk_up_to(block, block_size))
   })
 
-  Transfer { received, unmapped: Int.of(unmapped) else fail :unmapped_overflow }
+  received.truncate(@destination_size)
+  Transfer { received, unmapped: Int.of(unmapped.sum()) else fail :unmapped_overflow }
 }
 
 spec fn is_nonnegative(amounts: [Int]) -> Bool {
   every amount in amounts { amount >= 0 }
 }
 
-fn add_up(leftovers: [Leftover], amounts: [Int]) -> i128 {
-  claim if is_nonnegative(amounts) { result >= 0 }
+// Sets a block's cells, which start at 0, to the totals of their shares. It returns the block's
+// part of the unmapped total.
+fn Weights.gather(self, block: Int, amounts: [Int], edit cells: [Int]) -> i128 fails TransferError {
+  var table = [0; table_size], unmapped: i128 = 0
+  for batch in @batches {
+    part = batch.deliver(block, amounts, block * @block_size, edit table, edit cells)
+      else return @gather_wide(block, amounts, edit cells)
 
-  leftovers.sum(leftover => i128(leftover.span.share_of(amounts[leftover.source])))
+    unmapped += part
+  }
+
+  unmapped
 }
 
-// Sets a block's cells, the first of which is number `start`, to the totals of their shares.
-fn gather(links: [Link], amounts: [Int], start: Int, edit cells: [Int]) fails TransferError {
-  claim if succeeds and is_nonnegative(amounts) { is_nonnegative(cells) }
-
-  // With amounts of both signs, a total that fits in an Int may not fit along the way.
-  var totals = [i128(0); block_size]
-  for i, link in links {
-    invariant if is_nonnegative(amounts) {
-      every total in totals { total >= 0 }
-    }
-
-    links.prefetch(i + prefetch_distance)
-    totals[link.slot] += link.span.share_of(amounts[link.source])
+// With amounts of both signs, a total that fits in an Int may not fit along the way.
+fn Weights.gather_wide(self, block: Int, amounts: [Int], edit cells: [Int]) -> i128
+    fails TransferError {
+  start = block * @block_size
+  var table = [0; table_size], totals = List.filled(cells.size, i128(0)), unmapped: i128 = 0
+  for batch in @batches {
+    unmapped += batch.deliver_wide(block, amounts, start, edit table, edit totals)
   }
 
-  for slot, edit cell in cells {
-    invariant if is_nonnegative(amounts) { is_nonnegative(cells[..slot]) }
-
-    cell = Int.of(totals[slot]) else fail :cell_overflow(start + slot)
-  }
+  for i, edit cell in cells { cell = Int.of(totals[i]) else fail :cell_overflow(start + i) }
+  unmapped
 }
 
 // Returns the part of this amount that a transfer would report as unmapped if it were in this
@@ -176,12 +150,7 @@ fn gather(links: [Link], amounts: [Int], start: Int, edit cells: [Int]) fails Tr
 pub fn Weights.unmapped_part(self, source: Int, amount: Int) -> Int {
   require 0 <= source < @source_size
 
-  at = @leftovers.partition_point(leftover => leftover.source < source)
-  if @leftovers.get(at) is some(leftover) and leftover.source == source {
-    leftover.span.share_of(amount)
-  } else {
-    0
-  }
+  @batches[source / @batch_size].leftover(source).share_of(amount)
 }
 
 // The fraction of a source cell's amount that a destination cell receives.
@@ -191,18 +160,16 @@ pub data Weight { source: Int, destination: Int, fraction: F64 }
 // They're for looking at: transfers use integers that are more precise.
 pub fn Weights.list(self) -> List<Weight> {
   var all = List<Weight>()
-  for block, links in @blocks {
+  for batch in @batches {
+    var links = batch.links()
+    links.sort_by_int(link => Int(link.destination))
+    links.sort_by_int(link => Int(link.source))
     for link in links {
       // An overlap can be so thin that both its cuts round to the same place. It still has an area.
       fraction = F64(max(link.span.to - link.span.from, 1)) / F64(whole)
-      all.push(Weight {
-        source: link.source,
-        destination: block * block_size + link.slot,
-        fraction,
-      })
+      all.push(Weight { source: link.source, destination: link.destination, fraction })
     }
   }
 
-  all.sort_by_int(weight => weight.source)
   all
 }

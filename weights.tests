@@ -28,7 +28,7 @@ fn ring(count: Int, offset: Int) -> Mesh {
 }
 
 test "weights reach across blocks and batches" {
-  count = each(block_size, 2 * block_size + 1)
+  count = each(cells_per_block, 2 * cells_per_block + 1)
   expected = List.filled_by(count, source => {
     [source, (source + 1) % count].sorted()
       .map(cell => { Weight { source, destination: cell, fraction: 0.5 } })
@@ -58,7 +58,7 @@ test "a transfer needs one amount for each source cell" {
 }
 
 test "a transfer reaches across blocks" {
-  count = 2 * block_size + 1
+  count = 2 * cells_per_block + 1
   transfer = Weights(ring(count, 1), ring(count, 0)).transfer(List.filled_by(count, i => 2 * i))
   expect transfer.received == List.filled_by(count, i => i + (i - 1).floor_mod(count))
   expect transfer.unmapped == 0

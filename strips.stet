@@ -1,0 +1,152 @@
+// Splits the amounts of eight source cells at once, one in each lane of a vector.
+//
+// Eight cells with consecutive numbers are a strip, and up to 32 consecutive strips are a run. A
+// run's shares go in a table that fits in a core's fastest cache, to be gathered from there.
+import masks
+import cpu/simd512
+import ./shares { Fraction, portion, whole }
+
+pub const lanes = 8
+
+// A set of a run's strips has a bit for each.
+pub const max_strips = 32
+pub type StripSet = u32
+
+// The first, second or a later cut of each cell in a strip. A cell with no more cuts repeats its
+// last, which makes shares of 0.
+pub type Cuts = [Fraction; lanes]
+
+// A strip has a row of shares for each row of cuts, and one more for the rest of each amount. That
+// rest is unmapped in the lanes that have a bit in `unmapped_lanes`.
+pub data Strip { first_cuts: u32, cut_count: u8, unmapped_lanes: u8, first_row: u16 }
+
+pub fn Strip.rest_row(self) -> Int { Int(@first_row) + @cut_count }
+
+// No strip has row 0 of the table, so slot 0 always holds 0.
+pub const table_rows = 512
+pub const table_size = table_rows * lanes
+pub type ShareTable = [Int; table_size]
+pub type Slot = u16 where it < table_size
+
+// Returns the strips that have an amount other than 0.
+pub simd fn nonzero_strips(amounts: [Int]) -> StripSet {
+  require amounts.size <= max_strips * lanes
+
+  simd512.enable()
+  var found: u32 = 0
+  for strip in 0..amounts.size / lanes {
+    row = amounts.chunk(strip, lanes)
+    var nonzero: u8 = 0
+    for k in 0..lanes {
+      nonzero |= if row[k] != 0 { u8(1) << k } else { 0 }
+    }
+
+    found |= u32(nonzero != 0) << strip
+  }
+
+  found
+}
+
+// Writes the shares of some of a run's strips in the table.
+pub simd fn split(
+  strips: [Strip],
+  chosen: StripSet,
+  cuts: [Cuts],
+  amounts: [Int],
+  edit table: ShareTable,
+) {
+  simd512.enable()
+  var left = u64(chosen)
+  while left != 0 {
+    number = masks.first_set_bit(left)
+    left = masks.clear_first_set_bit(left)
+    strip = strips[number]
+    amounts.prefetch((number + max_strips) * lanes)
+    own_amounts = amounts.chunk(number, lanes)
+    own_cuts = cuts[strip.first_cuts..Int(strip.first_cuts) + strip.cut_count]
+    edit shares = table[Int(strip.first_row) * lanes..(strip.rest_row() + 1) * lanes]
+    if not split_by_floats(own_cuts, own_amounts, edit shares) {
+      split_exactly(own_cuts, own_amounts, edit shares)
+    }
+  }
+}
+
+inline fn split_exactly(cuts: [Cuts], amounts: [Int], edit shares: [Int]) {
+  require amounts.size == lanes, shares.size == (cuts.size + 1) * lanes
+
+  for k, amount in amounts {
+    var given = 0
+    for row, fractions in cuts {
+      cut = portion(amount, fractions[k])
+      shares[row * lanes + k] = cut - given
+      given = cut
+    }
+
+    shares[cuts.size * lanes + k] = amount - given
+  }
+}
+
+// Adding this to a float of less than 2^51 rounds it to a whole number, which is then in its low
+// bits.
+const rounder = F64(3 << 51)
+
+// This is more than the error of two roundings, each of at most 2^-53.
+const margin = 1.0 / F64(1 << 51)
+
+// Rounds each cut twice, from a little too near 0 and from a little too far. If the two always
+// agree, and the amounts are within 2^50 of 0, then nothing wraps and these are the shares that
+// `split_exactly` gives. Otherwise it returns false, and the shares mean nothing. That happens to a
+// cut on a half, and to one strip in a hundred when amounts are near 10^12.
+inline fn split_by_floats(cuts: [Cuts], amounts: [Int], edit shares: [Int]) -> Bool {
+  require amounts.size == lanes, shares.size == (cuts.size + 1) * lanes
+
+  var smaller = [0.0; lanes], larger = [0.0; lanes]
+  for k in 0..lanes {
+    smaller[k] = F64(amounts[k]) * ((1.0 - margin) / F64(whole))
+    larger[k] = F64(amounts[k]) * ((1.0 + margin) / F64(whole))
+  }
+
+  var given = [rounder.bits(); lanes], differences = [u64(0); lanes]
+  for k in 0..lanes { differences[k] = u64.wrap(amounts[k] +% (1 << 50)) >> 51 }
+  for row, fractions in cuts {
+    fractions.prefetch(64 * lanes)
+    var near = [u64(0); lanes], far = [u64(0); lanes]
+    for k in 0..lanes {
+      near[k] = smaller[k].mul_add(F64(fractions[k]), rounder).bits()
+      far[k] = larger[k].mul_add(F64(fractions[k]), rounder).bits()
+    }
+
+    for k in 0..lanes { differences[k] |= near[k] ^ far[k] }
+    for k in 0..lanes { shares[row * lanes + k] = Int.wrap(near[k] -% given[k]) }
+    given = near
+  }
+
+  var rest = [0; lanes], doubtful: u8 = 0
+  for k in 0..lanes { rest[k] = amounts[k] -% Int.wrap(given[k] -% rounder.bits()) }
+  for k in 0..lanes { shares[cuts.size * lanes + k] = rest[k] }
+  for k in 0..lanes {
+    doubtful |= if differences[k] != 0 { u8(1) << k } else { 0 }
+  }
+
+  doubtful == 0
+}
+
+// Adds up what's unmapped from some strips whose shares are in the table.
+pub simd fn unmapped_total(strips: [Strip], chosen: StripSet, table: ShareTable) -> i128 {
+  simd512.enable()
+
+  // The halves of each share are added apart, so that 32 of them can't overflow.
+  var lows = [0; lanes], highs = [0; lanes], left = u64(chosen)
+  while left != 0 {
+    strip = strips[masks.first_set_bit(left)]
+    left = masks.clear_first_set_bit(left)
+    rest = table.chunk(strip.rest_row(), lanes)
+    for k in 0..lanes {
+      share = if (Int(strip.unmapped_lanes) & (1 << k)) != 0 { rest[k] } else { 0 }
+      lows[k] = lows[k] +% (share & 0xffff_ffff)
+      highs[k] = highs[k] +% (share >> 32)
+    }
+  }
+
+  (i128(highs.sum()) << 32) + lows.sum()
+}
