@@ -1,33 +1,36 @@
 // Adds a run's shares to eight destination cells at once, and plans which shares those are.
+//
+// Eight destination cells with consecutive numbers are a group.
 import cpu/simd
 import cpu/simd512
-import ./strips { ShareTable, Slot, StripSet, lanes }
+import ./repeats { Repeats, mix }
+import ./strips { ShareTable, Strip, StripNumber, StripSet, lanes, max_shares }
 
-// Where to find a share for each cell of a group. A cell that has no more shares takes slot 0.
-pub type Layer = [Slot; lanes]
+// Where to find a share for each cell of a group, counting from the first share of some strip. So
+// the same layers serve wherever two grids meet in the same way.
+pub type Layer = [Offset; lanes]
+type Offset = u16 where it <= max_shares
 
-// The layers that a group receives from some strips. Group g has the eight cells from `lanes * g`.
-pub data Gather { group: u32, strips: StripSet, first_layer: u32, layer_count: u8 }
+// From any strip, this leads to the zeros at the end of the table.
+const no_share = max_shares
 
-pub fn Gather.layers_in(self, layers: [Layer]) -> [Layer] {
+// What a group receives from a few strips. Its number counts from the start of its block.
+pub data Gather { first_layer: u32, group: u16, first_strip: StripNumber, layer_count: u8 }
+
+pub const max_block_size = lanes << 16
+
+fn Gather.layers_in(self, layers: [Layer]) -> [Layer] {
   layers[@first_layer..Int(@first_layer) + @layer_count]
 }
 
-// Returns all the strips that are read by the gathers that read any of these.
-pub fn strips_beside(gathers: [Gather], strips: StripSet) -> StripSet {
-  var all: u32 = 0
-  for gather in gathers { all |= gather.strips * u32((gather.strips & strips) != 0) }
-  all
-}
-
-// Adds shares to cells, the first of which begins `first_group`, and skips each gather that has no
-// `nonzero` strip. It returns false if a total wrapped, and then the cells mean nothing.
+// Adds shares to a block's cells, for the gathers that begin at one of the `chosen` strips. It
+// returns false if a total wrapped, and then the cells mean nothing.
 pub simd fn add_shares(
   gathers: [Gather],
   layers: [Layer],
-  nonzero: StripSet,
+  strips: [Strip],
+  chosen: StripSet,
   table: ShareTable,
-  first_group: u32,
   edit cells: [Int],
 ) -> Bool {
   simd512.enable()
@@ -37,15 +40,17 @@ pub simd fn add_shares(
   var wrapped = [0; lanes]
   for i, gather in gathers {
     gathers.prefetch(i + 128)
-    if (gather.strips & nonzero) == 0 { continue }
-    edit group = cells.chunk(Int(gather.group) - first_group, lanes)
-    group.prefetch(320)
+    cells.prefetch((Int(gather.group) + 40) * lanes)
+    if ((chosen >> gather.first_strip) & 1) == 0 { continue }
+
+    base = Int(strips[gather.first_strip].first_row) * lanes
+    nearby = table[base..base + max_shares + 1]
+    edit group = cells.chunk(gather.group, lanes)
     var totals = [0; lanes]
     for k in 0..lanes { totals[k] = group[k] }
-    layers.prefetch(Int(gather.first_layer) + 256)
     for layer in gather.layers_in(layers) {
       var shares = [0; lanes]
-      for k in 0..lanes { shares[k] = table[layer[k]] }
+      for k in 0..lanes { shares[k] = nearby[layer[k]] }
       for k in 0..lanes {
         sum = totals[k] +% shares[k]
         wrapped[k] |= (sum ^ totals[k]) & (sum ^ shares[k])
@@ -53,6 +58,7 @@ pub simd fn add_shares(
       }
     }
 
+    layers.prefetch(Int(gather.first_layer) + 32)
     for k in 0..lanes { group[k] = totals[k] }
   }
 
@@ -64,60 +70,80 @@ pub simd fn add_shares(
   negative == 0
 }
 
-// Calls `visit` with the destination cell and the slot of each share.
-pub inline fn each_slot(gathers: [Gather], layers: [Layer], visit: fn(Int, Slot)) {
-  for gather in gathers {
-    for layer in gather.layers_in(layers) {
-      for k, slot in layer {
-        if slot != 0 { visit(Int(gather.group) * lanes + k, slot) }
-      }
+// Calls `visit` for each share, with its cell's place in the block and its own place in the table.
+pub inline fn Gather.each_share(self, layers: [Layer], strips: [Strip], visit: fn(Int, Int)) {
+  base = Int(strips[@first_strip].first_row) * lanes
+  for layer in @layers_in(layers) {
+    for k, offset in layer {
+      if offset != no_share { visit(Int(@group) * lanes + k, base + offset) }
     }
   }
 }
 
 const max_layers = 8
 
+// A gather that's being planned. Its group's number counts from the start of the mesh.
 data Draft {
   group: u32,
-  strips: StripSet = 0,
+  first_strip: StripNumber,
+  last_strip: StripNumber = 0,
+  base: u16,
   depths: [u8; lanes] = [0; lanes],
-  layers: [Layer; max_layers] = [[0; lanes]; max_layers],
+  layers: [Layer; max_layers] = [[no_share; lanes]; max_layers],
 }
 
-// Sorts a run's shares into gathers. `latest` finds a group's draft by a hash. If it has lost track
-// of one, or that one is full, the group just gets a second gather.
-pub type Planner { drafts: List<Draft> = [], latest: [u16; 256] = [0; 256], order: List<Int> = [] }
+// Sorts shares into gathers, a run at a time. `latest` finds a group's draft by a hash. If it has
+// lost track of one, or that one is full, the group just gets a second gather.
+pub type Planner {
+  pub readonly layers: List<Layer> = [],
+  repeats: Repeats = Repeats.new(),
+  drafts: List<Draft> = [],
+  latest: [u16; 256] = [0; 256],
+  order: List<Int> = [],
+}
 
 pub fn Planner.new() -> Planner { Planner {} }
 
-// Plans for a cell to receive the share that a strip puts in a slot.
-pub inline fn Planner.add(edit self, cell: u32, strip: StripSet, slot: Slot) {
+// Plans for a cell to receive the share at this place in the table. Strips have to come in order.
+pub inline fn Planner.add(edit self, cell: u32, number: StripNumber, strip: Strip, place: Int) {
   (group, lane) = (cell / lanes, cell % lanes)
   hash = (group *% 0x9e37_79b9) >> 24
   var at = Int(@latest[hash])
   if at >= @drafts.size or @drafts[at].group != group or @drafts[at].depths[lane] >= max_layers {
     at = @drafts.size
     @latest[hash] = u16(at)
-    @drafts.push(Draft { group })
+    @drafts.push(Draft { group, first_strip: number, base: u16(strip.first_row) * lanes })
   }
 
   edit draft = @drafts[at]
-  draft.layers[draft.depths[lane]][lane] = slot
+  draft.layers[draft.depths[lane]][lane] = u16(place - draft.base)
   draft.depths[lane] += 1
-  draft.strips |= strip
+  draft.last_strip = number
 }
 
-// Appends the run's gathers, in the order of their groups, and is then ready for another run.
-pub fn Planner.finish(edit self, edit gathers: List<Gather>, edit layers: List<Layer>) {
+// Passes each of the run's gathers to `keep`, in the order of their groups. With each comes its
+// block, and how far it reads past its first strip.
+pub inline fn Planner.end_run(edit self, block_bits: Int, keep: fn(Int, Gather, StripNumber)) {
   for at, draft in @drafts { @order.push((Int(draft.group) << 16) + at) }
   @order.sort()
   for key in @order {
     draft = @drafts[key & 0xffff]
-    var layer_count: u8 = 0
+    var layer_count: u8 = 0, hash: u64 = 0
     for depth in draft.depths { layer_count = max(layer_count, depth) }
-    first_layer = u32(layers.size)
-    layers.extend(draft.layers[..layer_count])
-    gathers.push(Gather { group: draft.group, strips: draft.strips, first_layer, layer_count })
+
+    start = u32(@layers.size)
+    for layer in draft.layers[..layer_count] {
+      @layers.push(layer)
+      var folded = 0
+      for k, offset in layer { folded ^= Int(offset) << (7 * k) }
+      hash = mix(hash, folded)
+    }
+
+    first_layer = @repeats.share(edit @layers, start, hash)
+    block = (Int(draft.group) * lanes) >> block_bits
+    group = u16(draft.group - (block << block_bits) / lanes)
+    gather = Gather { first_layer, group, first_strip: draft.first_strip, layer_count }
+    keep(block, gather, draft.last_strip - draft.first_strip)
   }
 
   @drafts.clear()

@@ -11,6 +11,7 @@ pub const lanes = 8
 // A set of a run's strips has a bit for each.
 pub const max_strips = 32
 pub type StripSet = u32
+pub type StripNumber = u8 where it < max_strips
 
 // The first, second or a later cut of each cell in a strip. A cell with no more cuts repeats its
 // last, which makes shares of 0.
@@ -18,15 +19,15 @@ pub type Cuts = [Fraction; lanes]
 
 // A strip has a row of shares for each row of cuts, and one more for the rest of each amount. That
 // rest is unmapped in the lanes that have a bit in `unmapped_lanes`.
-pub data Strip { first_cuts: u32, cut_count: u8, unmapped_lanes: u8, first_row: u16 }
+pub data Strip { first_cuts: u32, cut_count: u8, unmapped_lanes: u8, first_row: u8 }
 
 pub fn Strip.rest_row(self) -> Int { Int(@first_row) + @cut_count }
 
-// No strip has row 0 of the table, so slot 0 always holds 0.
-pub const table_rows = 512
-pub const table_size = table_rows * lanes
+// A run's shares go in the first half of the table, and the second half is always 0.
+pub const max_rows = 256
+pub const max_shares = max_rows * lanes
+pub const table_size = 2 * max_shares
 pub type ShareTable = [Int; table_size]
-pub type Slot = u16 where it < table_size
 
 // Returns the strips that have an amount other than 0.
 pub simd fn nonzero_strips(amounts: [Int]) -> StripSet {

@@ -4,9 +4,11 @@
 // are grouped in blocks, and one thread adds up each block's shares without writing anywhere else.
 // All sums are of integers, so their order doesn't matter.
 import parallel
-import ./batches { Batch, Packer }
+import ./batches { Batch, Route }
+import ./gathers { max_block_size }
 import ./mesh { Mesh }
 import ./overlaps { Finder, index_of }
+import ./packing { Packer }
 import ./shares { whole }
 import ./strips { lanes, table_size }
 
@@ -27,6 +29,8 @@ pub type Weights {
   batch_size: Size,
   block_size: Size,
   batches: List<Batch>,
+  // The routes to each block. Even an empty mesh has a block, to count what's unmapped.
+  blocks: List<List<Route>>,
 }
 
 pub data DifferentWidths { source: Int, destination: Int }
@@ -45,14 +49,16 @@ pub fn Weights.new(source: Mesh, destination: Mesh) -> Weights fails DifferentWi
 
   batch_size = source.size().ceil_div(batch_count).clamp(1, max_batch_size).round_up(lanes)
   wanted_blocks = ((source.size() + destination.size()) / cells_per_block).clamp(1, max_blocks)
-  block_bits = u64(max(destination.size().ceil_div(wanted_blocks), lanes) - 1).bit_width()
-  blocks = block_count(destination.size(), 1 << block_bits)
+  block_bits =
+    u64(destination.size().ceil_div(wanted_blocks).clamp(lanes, max_block_size) - 1).bit_width()
+  block_count = max(destination.size().ceil_div(1 << block_bits), 1)
 
   index = index_of(destination)
-  batches = parallel.filled_by(source.size().ceil_div(batch_size), batch => {
+  packed = parallel.filled_by(source.size().ceil_div(batch_size), batch => {
     start = batch * batch_size
     var finder = Finder.new()
-    var packer = Packer.new(start, blocks, block_bits, start * blocks / source.size())
+    var packer =
+      Packer.new(batch, start, block_count, block_bits, start * block_count / source.size())
     for first in start..min(start + batch_size, source.size()) by lanes {
       finder.find(source, first, destination, index)
       packer.add_strip(finder.overlaps)
@@ -61,17 +67,23 @@ pub fn Weights.new(source: Mesh, destination: Mesh) -> Weights fails DifferentWi
     packer.finish()
   })
 
+  var batches = List<Batch>(), blocks = List.filled(block_count, List<Route>())
+  for (batch, routes) in take packed {
+    batches.push(batch)
+    for block, route in take routes {
+      if route.deliveries.size + route.links.size > 0 { blocks[block].push(route) }
+    }
+  }
+
   Weights {
     source_size: source.size(),
     destination_size: destination.size(),
     batch_size,
     block_size: 1 << block_bits,
     batches,
+    blocks,
   }
 }
-
-// Even an empty mesh has a block, to count what's unmapped.
-fn block_count(cells: Size, block_size: Size) -> Int { max(cells.ceil_div(block_size), 1) }
 
 // What each destination cell received, and the total of what none did.
 pub data Transfer { received: List<Int>, unmapped: Int }
@@ -103,7 +115,7 @@ pub fn Weights.transfer(self, amounts: [Int]) -> Transfer fails TransferError {
 
   // What's unmapped is added up from its own shares. Taking it to be whatever wasn't delivered
   // would hide a share that was lost.
-  var unmapped = List.filled(block_count(@destination_size, @block_size), i128(0))
+  var unmapped = List.filled(@blocks.size, i128(0))
   var received = List.filled(@destination_size.round_up(lanes), 0)
   block_size = @block_size
   parallel.each_index(unmapped.size, block => {
@@ -121,9 +133,10 @@ spec fn is_nonnegative(amounts: [Int]) -> Bool {
 // Sets a block's cells, which start at 0, to the totals of their shares. It returns the block's
 // part of the unmapped total.
 fn Weights.gather(self, block: Int, amounts: [Int], edit cells: [Int]) -> i128 fails TransferError {
+  start = block * @block_size
   var table = [0; table_size], unmapped: i128 = 0
-  for batch in @batches {
-    part = batch.deliver(block, amounts, block * @block_size, edit table, edit cells)
+  for route in @blocks[block] {
+    part = @batches[route.batch].deliver(route, amounts, start, edit table, edit cells)
       else return @gather_wide(block, amounts, edit cells)
 
     unmapped += part
@@ -137,8 +150,8 @@ fn Weights.gather_wide(self, block: Int, amounts: [Int], edit cells: [Int]) -> i
     fails TransferError {
   start = block * @block_size
   var table = [0; table_size], totals = List.filled(cells.size, i128(0)), unmapped: i128 = 0
-  for batch in @batches {
-    unmapped += batch.deliver_wide(block, amounts, start, edit table, edit totals)
+  for route in @blocks[block] {
+    unmapped += @batches[route.batch].deliver_wide(route, amounts, start, edit table, edit totals)
   }
 
   for i, edit cell in cells { cell = Int.of(totals[i]) else fail :cell_overflow(start + i) }
@@ -160,16 +173,20 @@ pub data Weight { source: Int, destination: Int, fraction: F64 }
 // They're for looking at: transfers use integers that are more precise.
 pub fn Weights.list(self) -> List<Weight> {
   var all = List<Weight>()
-  for batch in @batches {
-    var links = batch.links()
-    links.sort_by_int(link => Int(link.destination))
-    links.sort_by_int(link => Int(link.source))
-    for link in links {
-      // An overlap can be so thin that both its cuts round to the same place. It still has an area.
-      fraction = F64(max(link.span.to - link.span.from, 1)) / F64(whole)
-      all.push(Weight { source: link.source, destination: link.destination, fraction })
+  for block, routes in @blocks {
+    first = all.size
+    for route in routes {
+      @batches[route.batch].each_link(route, block * @block_size, link => {
+        // An overlap can be so thin that both its cuts round to the same place. It still has an
+        // area.
+        fraction = F64(max(link.span.to - link.span.from, 1)) / F64(whole)
+        all.push(Weight { source: link.source, destination: link.destination, fraction })
+      })
     }
+
+    all[first..].sort_by_int(weight => weight.destination)
   }
 
+  all.sort_by_int(weight => weight.source)
   all
 }
