@@ -9,7 +9,7 @@ import ./geometry { Corner, max_extent }
 pub data Bounds { west: i32, south: i32, east: i32, north: i32 }
 
 // The bounds of no points. They overlap nothing, and joining them to others changes nothing.
-const nowhere = Bounds {
+pub const nowhere = Bounds {
   west: i32.max_value(),
   south: i32.max_value(),
   east: i32.min_value(),
@@ -26,7 +26,7 @@ pub fn Bounds.around(corners: [Corner]) -> Bounds {
   bounds
 }
 
-fn Bounds.join(self, other: Bounds) -> Bounds {
+pub fn Bounds.join(self, other: Bounds) -> Bounds {
   Bounds {
     west: min(@west, other.west),
     south: min(@south, other.south),
@@ -35,12 +35,24 @@ fn Bounds.join(self, other: Bounds) -> Bounds {
   }
 }
 
-const fanout = 16
+pub fn Bounds.area(self) -> Int { (Int(@east) - @west) * (Int(@north) - @south) }
+
+// Whether two boxes share some area.
+pub fn Bounds.overlaps(self, other: Bounds) -> Bool {
+  (@west < other.east) & (other.west < @east) & (@south < other.north) & (other.south < @north)
+}
+
+pub const fanout = 16
 
 // The bounds of a node's children, side by side so that they're all tested at once.
-data Node { west: [i32; fanout], south: [i32; fanout], east: [i32; fanout], north: [i32; fanout] }
+pub data Node {
+  west: [i32; fanout],
+  south: [i32; fanout],
+  east: [i32; fanout],
+  north: [i32; fanout],
+}
 
-fn Node.of(children: [Bounds]) -> Node {
+pub fn Node.of(children: [Bounds]) -> Node {
   var node = Node {
     west: [nowhere.west; fanout],
     south: [nowhere.south; fanout],
@@ -48,18 +60,19 @@ fn Node.of(children: [Bounds]) -> Node {
     north: [nowhere.north; fanout],
   }
 
-  for k, child in children {
-    node.west[k] = child.west
-    node.south[k] = child.south
-    node.east[k] = child.east
-    node.north[k] = child.north
-  }
-
+  for k, child in children { node.set(k, child) }
   node
 }
 
+pub fn Node.set(edit self, k: Int, child: Bounds) {
+  @west[k] = child.west
+  @south[k] = child.south
+  @east[k] = child.east
+  @north[k] = child.north
+}
+
 // Returns a bit for each child that shares some area with the box.
-inline fn Node.overlapping(self, box: Bounds) -> u16 {
+pub inline fn Node.overlapping(self, box: Bounds) -> u16 {
   masks.bitmask_x16(k => {
     (@west[k] < box.east)
       & (box.west < @east[k])

@@ -26,14 +26,14 @@ const edge_end = Position { numerator: 1, denominator: 1 }
 // overlap's outline once, so only one of the two cells may count it.
 type SharedEdge = count | skip
 
-// Returns twice the area that `first` shares with `second` moved east by `shift`, in units of
+// Returns twice the area that `first` shares with `second` moved by `shift`, in units of
 // 2^-places. Each end of the estimate is off by less than two units for each edge, and the high end
 // is 0 exactly when they share no area.
 //
 // The cells' bounding boxes have to meet, which keeps each cross product within an Int.
-pub fn shared_area(first: [Corner], second: [Corner], shift: Int, places: Places) -> Estimate {
+pub fn shared_area(first: [Corner], second: [Corner], shift: Point, places: Places) -> Estimate {
   origin = first[0].point()
-  shifted_origin = Point { x: origin.x - shift, y: origin.y }
+  shifted_origin = origin.minus(shift)
   area_inside(first, origin, second, shifted_origin, :count, places)
     .plus(area_inside(second, shifted_origin, first, origin, :skip, places))
 }

@@ -8,7 +8,7 @@ fn corners(polygon: [Point]) -> List<Corner> {
 }
 
 fn shared(first: [Point], second: [Point], shift: Int = 0, places: Places = 62) -> Estimate {
-  shared_area(corners(first), corners(second), shift, places)
+  shared_area(corners(first), corners(second), Point { x: shift, y: 0 }, places)
 }
 
 fn units(area: Int) -> Estimate {

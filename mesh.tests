@@ -1,5 +1,22 @@
+import random
 import ./geometry { twice_area }
-import ./shapes { points, rectangle }
+import ./plain { laid_out }
+import ./shapes { points, random_polygon, rectangle }
+
+// Returns a cell's corners as they lie on the map, or none of them if it's masked.
+fn corners_of(mesh: Mesh, number: Int) -> List<Corner> {
+  var corners = List<Corner>()
+  each_cell(mesh, number / page_size, cell => {
+    if cell.number != number { return }
+    corners = outline_of(mesh, cell.shape).map(corner => {
+      Corner { x: cell.bounds.west + corner.x, y: cell.bounds.south + corner.y }
+    })
+
+    expect cell.bounds == Bounds.around(corners)
+  })
+
+  corners
+}
 
 // Returns a cell as it's stored on a map that's 360 wide.
 fn stored(corners: [Point]) -> List<Point> {
@@ -89,4 +106,64 @@ test "of all five-cornered outlines on a 3 by 3 lattice, only convex ones are st
   }
 
   expect accepted > 10_000
+}
+
+// Adds a cell, and checks that it's stored or refused just as the plain version would.
+fn expect_like_plain(edit mesh: Mesh, corners: [Point]) {
+  size = mesh.size()
+  mesh.add_cell(corners) catch e {
+    _ = laid_out(corners, mesh.width) catch reason {
+      expect e == reason and mesh.size() == size
+      return
+    }
+
+    expect false
+  }
+
+  expect corners_of(mesh, size) == laid_out(corners, mesh.width)
+}
+
+test "any cells are stored or refused as in the plain version" (
+  width: Width,
+  cells: [List<Point>],
+) {
+  var mesh = Mesh.new(width)
+  for corners in cells + cells { expect_like_plain(edit mesh, corners) }
+}
+
+test "cells that repeat a shape, or nearly do, are treated as in the plain version" (seed: u64) {
+  var rng = random.new(seed), x = 0
+  var mesh = Mesh.new(rng.choice([8, 9, 360, max_extent]) else panic("there are choices"))
+  shapes = List.filled_by(rng.between(1, 4), _ => random_polygon(edit rng, 4, 2))
+  y = rng.choice([0, max_extent - 2, 2 - max_extent]) else panic("there are choices")
+  for _ in 0..500 {
+    if rng.chance(0.1) { mesh.add_masked_cell() }
+    x += rng.between(3, 4)
+    east = x
+      + mesh.width * if rng.chance(0.1) { rng.between(-9_000_000_000, 9_000_000_000) } else { 0 }
+    north = y + if rng.chance(0.2) { rng.between(-1, 1) } else { 0 }
+    var corners = shapes[rng.below(shapes.size)].map(p => Point { x: p.x + east, y: p.y + north })
+    at = rng.below(corners.size)
+    match rng.below(12) {
+      0 => corners[at].x += 1
+      1 => corners[at].y -= 1
+      2 => corners[at].x += 1 << 32
+      3 => corners.insert(at, corners[at])
+      4 => corners.rotate_left(at)
+      5 | 6 => corners.reverse()
+      else => {}
+    }
+
+    expect_like_plain(edit mesh, corners)
+  }
+}
+
+test "a column of equal cells is refused where it leaves the map" {
+  north = each(-1, 1)
+  var mesh = Mesh.new(360)
+  for y in max_extent - 5..max_extent + 2 {
+    expect_like_plain(edit mesh, rectangle(0, north * y, 1, north * (y + 1)))
+  }
+
+  expect mesh.size() == 5 and mesh.shapes.size == 2
 }

@@ -1,24 +1,24 @@
 // Finds the cells of a mesh that overlap a given cell, and the fraction of it that each covers.
-import parallel
-import ./boxes { Bounds, BoxTree }
 import ./clip { Estimate, divide, shared_area }
 import ./geometry { Corner, twice_area }
-import ./mesh { Mesh, corners_of }
+import ./mesh { Cell, Mesh, each_cell, outline_of, page_size }
+import ./neighbors { Index, Neighbor, Neighborhood, each_cluster }
 import ./shares { Fraction, fraction_bits, whole }
-import ./strips { lanes }
-
-pub fn index_of(mesh: Mesh) -> BoxTree {
-  BoxTree.new(parallel.filled_by(mesh.size(), cell => Bounds.around(corners_of(mesh, cell))))
-}
 
 // The overlaps of one cell divide it from 0 up. Each begins at the cut where the one before it
 // ends.
 pub data Overlap { cell: u32, cut: Fraction }
 
-// The overlaps of each cell of a strip. Lane k has `all[starts[k]..starts[k + 1]]`.
-pub type Overlaps { all: List<Overlap> = [], starts: [Size; lanes + 1] = [0; lanes + 1] }
+// The overlaps of each cell of a page. Cell k has `all[starts[k]..ends[k]]`.
+pub type Overlaps {
+  all: List<Overlap> = [],
+  starts: [Size; page_size] = [0; page_size],
+  ends: [Size; page_size] = [0; page_size],
+}
 
-pub fn Overlaps.of(self, lane: Int) -> [Overlap] { @all[@starts[lane]..@starts[lane + 1]] }
+pub fn Overlaps.of(self, cell: Size) -> [Overlap] {
+  @all[@starts[cell % page_size]..@ends[cell % page_size]]
+}
 
 // Areas are measured in a unit that gives the cell that's being divided this many bits, however
 // small it is. That's 32 more than a cut has, so that the rounding of millions of pieces adds up to
@@ -29,47 +29,58 @@ data Piece { cell: u32, area: Estimate }
 
 // Holds the lists that one thread reuses from cell to cell.
 pub type Finder {
-  candidates: List<u32> = [],
+  cells: List<Cell> = [],
+  neighborhood: Neighborhood = Neighborhood.new(),
+  neighbors: List<Neighbor> = [],
   pieces: List<Piece> = [],
   pub readonly overlaps: Overlaps = Overlaps {},
 }
 
 pub fn Finder.new() -> Finder { Finder {} }
 
-// Sets `overlaps` to those of the strip that begins with cell `first`.
-pub fn Finder.find(edit self, source: Mesh, first: Int, mesh: Mesh, index: BoxTree) {
-  @overlaps.all.clear()
-  for lane in 0..lanes {
-    if first + lane < source.size() { @add_cell(corners_of(source, first + lane), mesh, index) }
-    @overlaps.starts[lane + 1] = @overlaps.all.size
-  }
-}
-
-// Adds the overlaps of the cell with these corners. They're in the order of the mesh's
-// cells, so that no result depends on the shape of the tree.
+// Sets `overlaps` to those of a page of source cells. Each cell's are in the order of the
+// destination's cells, so that no result depends on the shape of the index.
 //
 // A cut is never less than its true value, and is barely more. So an amount that should be cut on a
 // half reaches that half, and if the mesh covers the cell, the last cut is exactly `whole`.
-fn Finder.add_cell(edit self, corners: [Corner], mesh: Mesh, index: BoxTree) {
-  if corners.is_empty() { return }
-
-  @pieces.clear()
-  bounds = Bounds.around(corners)
-  own_area = u64(twice_area(corners))
-  places = area_bits - own_area.bit_width()
-
-  // Every cell starts on the map and is no wider than it, so these are the only shifts that can
-  // bring two together.
-  for shift in [0, -mesh.width, mesh.width] {
-    index.find(bounds, shift, edit @candidates)
-    for cell in @candidates {
-      area = shared_area(corners, corners_of(mesh, cell), shift, places)
-      if area.high > 0 { @pieces.push(Piece { cell, area }) }
+pub simd fn Finder.find(edit self, source: Mesh, page: Int, destination: Mesh, index: Index) {
+  @overlaps.all.clear()
+  @overlaps.starts.fill(0)
+  @overlaps.ends.fill(0)
+  each_cluster(source, page, edit @cells, (bounds, cells) => {
+    @neighborhood.move_to(bounds, destination, index)
+    for cell in cells {
+      @neighborhood.find(cell.bounds, edit @neighbors)
+      if @neighbors.is_empty() { continue }
+      @overlaps.starts[cell.number % page_size] = @overlaps.all.size
+      divide_cell(
+        outline_of(source, cell.shape),
+        @neighbors,
+        destination,
+        edit @pieces,
+        edit @overlaps.all,
+      )
+      @overlaps.ends[cell.number % page_size] = @overlaps.all.size
     }
+  })
+}
+
+fn divide_cell(
+  outline: [Corner],
+  neighbors: [Neighbor],
+  mesh: Mesh,
+  edit pieces: List<Piece>,
+  edit overlaps: List<Overlap>,
+) {
+  own_area = u64(twice_area(outline))
+  places = area_bits - own_area.bit_width()
+  pieces.clear()
+  for neighbor in neighbors {
+    area = shared_area(outline, outline_of(mesh, neighbor.shape), neighbor.offset.point(), places)
+    if area.high > 0 { pieces.push(Piece { cell: neighbor.cell, area }) }
   }
 
-  @pieces.sort_with((a, b) => a.cell < b.cell)
-  cut_up(i128(own_area) << places, @pieces, edit @overlaps.all)
+  cut_up(i128(own_area) << places, pieces, edit overlaps)
 }
 
 // Turns the pieces of a cell into cuts. Each is a high estimate divided by a low one and rounded

@@ -5,7 +5,7 @@ import ./shapes { mesh_of, points, random_tiling, rectangle }
 fn cuts(width: Int, cell: List<Point>, others: [List<Point>]) -> List<(Int, Int)> {
   mesh = mesh_of(width, others)
   var finder = Finder.new()
-  finder.find(mesh_of(width, [cell]), 0, mesh, index_of(mesh))
+  finder.find(mesh_of(width, [cell]), 0, mesh, Index.new(mesh))
   finder.overlaps.of(0).map(overlap => (Int(overlap.cell), Int(overlap.cut)))
 }
 

@@ -34,11 +34,12 @@ pub fn Packer.new(
   Packer { first_cell, block_bits, home_block, routes: List.filled(block_count, Route { batch }) }
 }
 
-pub fn Packer.add_strip(edit self, overlaps: Overlaps) {
+// Adds the next strip, which begins with source cell `first`.
+pub fn Packer.add_strip(edit self, overlaps: Overlaps, first: Size) {
   var cut_count = 0, unmapped_lanes: u8 = 0, least = u32.max_value(), most: u32 = 0
   var last_cuts: Cuts = [0; lanes]
   for lane in 0..lanes {
-    own = overlaps.of(lane)
+    own = overlaps.of(first + lane)
     if own.last() is some(last) {
       last_cuts[lane] = last.cut
       (least, most) = (min(least, own[0].cell), max(most, last.cell))
@@ -52,13 +53,13 @@ pub fn Packer.add_strip(edit self, overlaps: Overlaps) {
   spread = (Int(most) >> @block_bits) - (Int(least) >> @block_bits) + 1
   if cut_count < max_rows and spread <= max_spread {
     strip = @begin_strip(u8(cut_count), unmapped_lanes)
-    @add_rows(overlaps, strip)
+    @add_rows(overlaps, first, strip)
     @end_strip(strip)
   } else {
     // The strip is then only there to split off what's unmapped.
     strip = @begin_strip(1, unmapped_lanes)
     @cuts.push(last_cuts)
-    @add_links(overlaps)
+    @add_links(overlaps, first)
     @end_strip(strip)
   }
 }
@@ -80,12 +81,12 @@ fn Packer.end_strip(edit self, strip: Strip) {
   @next_row = strip.rest_row() + 1
 }
 
-fn Packer.add_rows(edit self, overlaps: Overlaps, strip: Strip) {
+fn Packer.add_rows(edit self, overlaps: Overlaps, first: Size, strip: Strip) {
   number = u8(@strips.size - @run_start)
   @cuts.grow_by(strip.cut_count, [0; lanes])
   edit rows = @cuts[strip.first_cuts..]
   for lane in 0..lanes {
-    own = overlaps.of(lane)
+    own = overlaps.of(first + lane)
     count = own.size - 1 + ((strip.unmapped_lanes >> lane) & 1)
     var cut = 0
     for row, overlap in own[..count] {
@@ -101,14 +102,13 @@ fn Packer.add_rows(edit self, overlaps: Overlaps, strip: Strip) {
   }
 }
 
-fn Packer.add_links(edit self, overlaps: Overlaps) {
+fn Packer.add_links(edit self, overlaps: Overlaps, first: Size) {
   for lane in 0..lanes {
-    source = @first_cell + @strips.size * lanes + lane
     var from = 0
-    for overlap in overlaps.of(lane) {
+    for overlap in overlaps.of(first + lane) {
       span = Span { from, to: overlap.cut }
       edit route = @routes[Int(overlap.cell) >> @block_bits]
-      route.links.push(Link { span, source: u32(source), destination: overlap.cell })
+      route.links.push(Link { span, source: u32(first + lane), destination: overlap.cell })
       from = overlap.cut
     }
   }

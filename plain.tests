@@ -75,7 +75,7 @@ fn cuts_of(corners: [Corner], others: [List<Corner>], tree: BoxTree, width: Int)
   for shift in [-width, 0, width] {
     tree.find(Bounds.around(corners), shift, edit found)
     for cell in found {
-      area = shared_area(corners, others[cell], shift, places)
+      area = shared_area(corners, others[cell], Point { x: shift, y: 0 }, places)
       if area.high > 0 { pieces.push((Int(cell), area)) }
     }
   }

@@ -6,8 +6,9 @@
 import parallel
 import ./batches { Batch, Route }
 import ./gathers { max_block_size }
-import ./mesh { Mesh }
-import ./overlaps { Finder, index_of }
+import ./mesh { Mesh, page_size }
+import ./neighbors { Index }
+import ./overlaps { Finder }
 import ./packing { Packer }
 import ./shares { whole }
 import ./strips { lanes, table_size }
@@ -47,21 +48,21 @@ pub fn Weights.new(source: Mesh, destination: Mesh) -> Weights fails DifferentWi
     fail DifferentWidths { source: source.width, destination: destination.width }
   }
 
-  batch_size = source.size().ceil_div(batch_count).clamp(1, max_batch_size).round_up(lanes)
+  batch_size = source.size().ceil_div(batch_count).clamp(1, max_batch_size).round_up(page_size)
   wanted_blocks = ((source.size() + destination.size()) / cells_per_block).clamp(1, max_blocks)
   block_bits =
     u64(destination.size().ceil_div(wanted_blocks).clamp(lanes, max_block_size) - 1).bit_width()
   block_count = max(destination.size().ceil_div(1 << block_bits), 1)
 
-  index = index_of(destination)
+  index = Index.new(destination)
   packed = parallel.filled_by(source.size().ceil_div(batch_size), batch => {
     start = batch * batch_size
     var finder = Finder.new()
     var packer =
       Packer.new(batch, start, block_count, block_bits, start * block_count / source.size())
     for first in start..min(start + batch_size, source.size()) by lanes {
-      finder.find(source, first, destination, index)
-      packer.add_strip(finder.overlaps)
+      if first % page_size == 0 { finder.find(source, first / page_size, destination, index) }
+      packer.add_strip(finder.overlaps, first)
     }
 
     packer.finish()

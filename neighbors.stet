@@ -1,0 +1,136 @@
+// Finds the cells of a mesh whose bounds overlap a given cell's.
+//
+// Cells with consecutive numbers usually lie together, so they're indexed and looked up a cluster
+// at a time. In a mesh that's numbered in no order, each cluster has just one cell.
+import masks
+import parallel
+import ./boxes { Bounds, BoxTree, Node, fanout }
+import ./geometry { Corner, max_extent }
+import ./mesh { Cell, Mesh, each_cell, page_size }
+
+// Divides a page's unmasked cells into clusters, and calls `visit` with the bounds and the cells of
+// each. `cells` is only there to be reused.
+pub inline fn each_cluster(
+  mesh: Mesh,
+  page: Int,
+  edit cells: List<Cell>,
+  visit: fn(Bounds, [Cell]),
+) {
+  cells.clear()
+  each_cell(mesh, page, cell => cells.push(cell))
+
+  var start = 0
+  while start < cells.size {
+    var bounds = cells[start].bounds, end = start + 1
+    for cell in cells[start + 1..] {
+      // A cell joins a cluster unless that would add far more than its own area.
+      joined = bounds.join(cell.bounds)
+      if (joined.area() - bounds.area()) / 8 > cell.bounds.area() { break }
+      (bounds, end) = (joined, end + 1)
+    }
+
+    visit(bounds, cells[start..end])
+    start = end
+  }
+}
+
+data Cluster { first: u32, last: u32 }
+
+// Box i of the tree is that of cluster i, and the clusters are in the order of their cells.
+pub type Index { clusters: List<Cluster>, tree: BoxTree }
+
+const index_parts = 64
+
+pub fn Index.new(mesh: Mesh) -> Index {
+  pages = mesh.size().ceil_div(page_size)
+  (clusters, boxes, _) = parallel.fold(
+    pages,
+    (pages / 64).clamp(1, index_parts),
+    (List<Cluster>(), List<Bounds>(), List<Cell>()),
+    (edit found, page) => each_cluster(mesh, page, edit found.2, (bounds, cells) => {
+      found.0.push(Cluster { first: cells[0].number, last: cells[cells.size - 1].number })
+      found.1.push(bounds)
+    }),
+    (edit found, take later) => {
+      found.0.extend(later.0)
+      found.1.extend(later.1)
+    },
+  )
+
+  Index { clusters, tree: BoxTree.new(boxes) }
+}
+
+// A cell whose bounds overlap another's, and the step between the southwest corners of the two. A
+// wide cell may be a neighbor twice, once at each end.
+pub data Neighbor { cell: u32, shape: Size, offset: Corner }
+
+// The cells that are near one cluster, in the order of their numbers. Their bounds are kept side by
+// side too, to be tested many at a time.
+pub type Neighborhood { clusters: List<u32> = [], cells: List<Cell> = [], nodes: List<Node> = [] }
+
+pub fn Neighborhood.new() -> Neighborhood { Neighborhood {} }
+
+// Moves a box east by up to a map's width either way. A neighborhood measures x from `max_extent`,
+// so that the result fits in 32 bits.
+fn shifted(box: Bounds, shift: Int) -> Bounds {
+  Bounds {
+    ..box,
+    west: i32(box.west + shift - max_extent),
+    east: i32(box.east + shift - max_extent),
+  }
+}
+
+// Collects the cells of a mesh whose bounds overlap these.
+pub fn Neighborhood.move_to(edit self, bounds: Bounds, mesh: Mesh, index: Index) {
+  @cells.clear()
+  @collect(bounds, 0, mesh, index)
+  in_order = @cells.size
+
+  // Every cell starts on the map and is no wider than it, so these are the only other shifts that
+  // can bring two together.
+  @collect(bounds, -mesh.width, mesh, index)
+  @collect(bounds, mesh.width, mesh, index)
+  if @cells.size > in_order { @cells.sort_with((a, b) => a.number < b.number) }
+
+  while @nodes.size * fanout < @cells.size { @nodes.push(Node.of([])) }
+  for i, cell in @cells { @nodes[i / fanout].set(i % fanout, cell.bounds) }
+}
+
+fn Neighborhood.collect(edit self, bounds: Bounds, shift: Int, mesh: Mesh, index: Index) {
+  require -max_extent <= shift <= max_extent
+
+  index.tree.find(bounds, shift, edit @clusters)
+  @clusters.sort()
+  wanted = shifted(bounds, 0)
+  for number in @clusters {
+    cluster = index.clusters[number]
+    each_cell(mesh, cluster.first / page_size, cell => {
+      moved = shifted(cell.bounds, shift)
+      if moved.overlaps(wanted) and cluster.first <= cell.number <= cluster.last {
+        @cells.push(Cell { ..cell, bounds: moved })
+      }
+    })
+  }
+}
+
+// Replaces `found` with the neighbors of a cell that's within the neighborhood's bounds, in order.
+pub inline fn Neighborhood.find(self, bounds: Bounds, edit found: List<Neighbor>) {
+  found.clear()
+  wanted = shifted(bounds, 0)
+  for start in 0..@cells.size by 64 {
+    count = min(@cells.size - start, 64)
+    var hits: u64 = 0
+    for i, node in @nodes[start / fanout..(start + count).ceil_div(fanout)] {
+      hits |= u64(node.overlapping(wanted)) << (i * fanout)
+    }
+
+    // The last node may still have boxes from an earlier cluster.
+    hits &= u64.max_value() >> (64 - count)
+    while hits != 0 {
+      cell = @cells[start + masks.first_set_bit(hits)]
+      hits = masks.clear_first_set_bit(hits)
+      offset = Corner { x: cell.bounds.west - wanted.west, y: cell.bounds.south - wanted.south }
+      found.push(Neighbor { cell: cell.number, shape: cell.shape, offset })
+    }
+  }
+}
