@@ -113,24 +113,29 @@ inline fn slice_of(triangle: Int, enters: Position, leaves: Position, places: Pl
 
 // A number that's rounded down to some binary places. Its parts are kept apart because they may not
 // fit in an i128 together, even though a slice's area does.
-data Product { units: u64, fraction: i128 = 0, is_rounded: Bool = false }
+pub data Rounded { units: u64, fraction: i128 = 0, is_rounded: Bool = false }
 
 // Multiplies a number by this position.
-inline fn Position.times(self, size: u64, places: Places) -> Product {
-  if @numerator == 0 { return Product { units: 0 } }
-  if @numerator == @denominator { return Product { units: size } }
+inline fn Position.times(self, size: u64, places: Places) -> Rounded {
+  if @numerator == 0 { return Rounded { units: 0 } }
+  if @numerator == @denominator { return Rounded { units: size } }
 
-  (units, units_rest) = divide(i128(size) * @numerator, u64(@denominator))
-  if units_rest == 0 { return Product { units } }
+  quotient(i128(size) * @numerator, u64(@denominator), places)
+}
+
+// Divides to some binary places. The whole part has to fit in 64 bits.
+pub inline fn quotient(dividend: i128, divisor: u64, places: Places) -> Rounded {
+  (units, units_rest) = divide(dividend, divisor)
+  if units_rest == 0 { return Rounded { units } }
 
   // One division gives at most 64 places, so any more take a second.
-  (upper, upper_rest) = divide(i128(units_rest) << min(places, 64), u64(@denominator))
+  (upper, upper_rest) = divide(i128(units_rest) << min(places, 64), divisor)
   if places <= 64 {
-    return Product { units, fraction: upper, is_rounded: upper_rest != 0 }
+    return Rounded { units, fraction: upper, is_rounded: upper_rest != 0 }
   }
 
-  (lower, lower_rest) = divide(i128(upper_rest) << (places - 64), u64(@denominator))
-  Product { units, fraction: (i128(upper) << (places - 64)) + lower, is_rounded: lower_rest != 0 }
+  (lower, lower_rest) = divide(i128(upper_rest) << (places - 64), divisor)
+  Rounded { units, fraction: (i128(upper) << (places - 64)) + lower, is_rounded: lower_rest != 0 }
 }
 
 // Returns a quotient and a remainder. The quotient has to fit in 64 bits, which makes this a single

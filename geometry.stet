@@ -9,6 +9,8 @@ pub type Width = Int where 1 <= it <= max_extent
 // A place on the map, or the step from one place to another. East and north are positive.
 pub data Point { x: Int, y: Int }
 
+internal fn Point.plus(self, other: Point) -> Point { Point { x: @x + other.x, y: @y + other.y } }
+
 internal fn Point.minus(self, other: Point) -> Point { Point { x: @x - other.x, y: @y - other.y } }
 
 // Twice the area of the triangle between two steps. It's positive if `other` points to the left.

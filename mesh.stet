@@ -4,7 +4,7 @@
 // Most grids repeat a few shapes along each row. So a cell is stored as one byte that names a
 // recent shape, and only a new shape has to be checked and stored in full.
 import ./boxes { Bounds }
-import ./geometry { Corner, Point, Width, max_extent }
+import ./geometry { Corner, Point, Width, max_extent, twice_area }
 
 pub type Mesh {
   pub readonly width: Width,
@@ -24,6 +24,7 @@ data Shape {
   step: Corner,
   size: Corner,
   first_corner: Size,
+  is_rectangle: Bool,
   // How far back the previous shape with the same hash is, or `max_age` if it's too old to use.
   hash_gap: u8 where it >= 1,
 }
@@ -108,6 +109,11 @@ pub fn outline_of(mesh: Mesh, shape: Int) -> [Corner] {
   mesh.corners[mesh.shapes[shape].first_corner..end]
 }
 
+// Returns a shape's width and height, if it's an upright rectangle with four corners.
+pub fn rectangle_of(mesh: Mesh, shape: Int) -> Corner? {
+  if mesh.shapes[shape].is_rectangle { mesh.shapes[shape].size } else { none }
+}
+
 // The horizon of the next cell's page. It leaves room for each cell there to have a new shape.
 fn Mesh.horizon(self) -> Int {
   if @count % page_size == 0 {
@@ -167,7 +173,9 @@ fn Mesh.add_new(edit self, outline: [Point]) {
   @append(u8(@horizon() - @shapes.size))
   previous = replace(edit @newest[hash_of(step, outline, anchor)], @shapes.size)
   hash_gap = u8(min(@shapes.size - previous, max_age))
-  @shapes.push(Shape { step, size, first_corner, hash_gap })
+  is_rectangle =
+    outline.size == 4 and twice_area(@corners[first_corner..]) == 2 * Int(size.x) * size.y
+  @shapes.push(Shape { step, size, first_corner, is_rectangle, hash_gap })
   @anchor = Corner { x: i32(anchor.x), y: i32(anchor.y) }
 }
 

@@ -1,8 +1,9 @@
 // Finds the cells of a mesh that overlap a given cell, and the fraction of it that each covers.
 import ./clip { Estimate, divide, shared_area }
-import ./geometry { Corner, twice_area }
-import ./mesh { Cell, Mesh, each_cell, outline_of, page_size }
+import ./geometry { Point, twice_area }
+import ./mesh { Cell, Mesh, outline_of, page_size, rectangle_of }
 import ./neighbors { Index, Neighbor, Neighborhood, each_cluster }
+import ./rectangles { shared_by_rectangles, shared_with_rectangle }
 import ./shares { Fraction, fraction_bits, whole }
 
 // The overlaps of one cell divide it from 0 up. Each begins at the cut where the one before it
@@ -53,49 +54,97 @@ pub simd fn Finder.find(edit self, source: Mesh, page: Int, destination: Mesh, i
       @neighborhood.find(cell.bounds, edit @neighbors)
       if @neighbors.is_empty() { continue }
       @overlaps.starts[cell.number % page_size] = @overlaps.all.size
-      divide_cell(
-        outline_of(source, cell.shape),
-        @neighbors,
-        destination,
-        edit @pieces,
-        edit @overlaps.all,
-      )
+      divide_cell(source, cell.shape, destination, @neighbors, edit @pieces, edit @overlaps.all)
       @overlaps.ends[cell.number % page_size] = @overlaps.all.size
     }
   })
 }
 
+// Appends the overlaps of a source cell that has this shape and these neighbors.
+//
+// The cuts are always those that `shared_area` leads to. The quicker way for a rectangle rounds a
+// little differently, so if that might have changed a cut's last bit, the cell is measured again.
 fn divide_cell(
-  outline: [Corner],
-  neighbors: [Neighbor],
+  source: Mesh,
+  shape: Size,
   mesh: Mesh,
+  neighbors: [Neighbor],
   edit pieces: List<Piece>,
   edit overlaps: List<Overlap>,
 ) {
+  outline = outline_of(source, shape)
   own_area = u64(twice_area(outline))
   places = area_bits - own_area.bit_width()
+  own_size = rectangle_of(source, shape)
+
+  var slack = 0
+  measure(neighbors, edit pieces, (other, shift) => {
+    other_size = rectangle_of(mesh, other)
+    if own_size is some(a) and other_size is some(b) {
+      return shared_by_rectangles(a, b, shift, places)
+    }
+
+    corners = outline_of(mesh, other)
+    size = own_size else other_size else return shared_area(outline, corners, shift, places)
+    slack += 2 * (outline.size + corners.size)
+    if own_size is none {
+      shared_with_rectangle(size, outline, Point { x: -shift.x, y: -shift.y }, places)
+    } else {
+      shared_with_rectangle(size, corners, shift, places)
+    }
+  })
+
+  start = overlaps.size
+  if cut_up(i128(own_area) << places, pieces, edit overlaps) >= slack { return }
+
+  overlaps.truncate(start)
+  measure(
+    neighbors,
+    edit pieces,
+    (other, shift) => shared_area(outline, outline_of(mesh, other), shift, places),
+  )
+  _ = cut_up(i128(own_area) << places, pieces, edit overlaps)
+}
+
+// Sets `pieces` to the neighbors that share some area, given the area for a shape at a shift.
+inline fn measure(
+  neighbors: [Neighbor],
+  edit pieces: List<Piece>,
+  area_of: fn(Size, Point) -> Estimate,
+) {
   pieces.clear()
   for neighbor in neighbors {
-    area = shared_area(outline, outline_of(mesh, neighbor.shape), neighbor.offset.point(), places)
+    area = area_of(neighbor.shape, neighbor.offset.point())
     if area.high > 0 { pieces.push(Piece { cell: neighbor.cell, area }) }
   }
-
-  cut_up(i128(own_area) << places, pieces, edit overlaps)
 }
 
 // Turns the pieces of a cell into cuts. Each is a high estimate divided by a low one and rounded
-// up, so it can't fall short.
-fn cut_up(own_area: i128, pieces: [Piece], edit overlaps: List<Overlap>) {
+// up, so it can't fall short. It returns how far the estimates could move in all without changing
+// any cut.
+fn cut_up(own_area: i128, pieces: [Piece], edit overlaps: List<Overlap>) -> Int {
   // The pieces can add up to more than the cell, if the mesh's cells overlap each other.
   total = max(own_area, pieces.sum(piece => piece.area.low))
-  var running: i128 = 0
+  var running: i128 = 0, least_leeway = Int.max_value()
   for i, piece in pieces {
-    running += piece.area.high
+    running = min(running + piece.area.high, total)
 
     // Two wide cells can overlap at both ends, and those pieces are joined.
     if i + 1 < pieces.size and pieces[i + 1].cell == piece.cell { continue }
-    overlaps.push(Overlap { cell: piece.cell, cut: fraction_of(running, total) })
+    cut = fraction_of(running, total)
+    overlaps.push(Overlap { cell: piece.cell, cut })
+    least_leeway = min(least_leeway, leeway(running, total, cut))
   }
+
+  least_leeway
+}
+
+// Returns how far a part and its total can each move, and still be rounded up to this cut.
+fn leeway(part: i128, total: i128, cut: Fraction) -> Int {
+  // This is less than the total, even though the products wrap.
+  excess = total *% i128(cut) -% part *% whole
+  room = if cut == whole { total - 1 - excess } else { min(excess, total - 1 - excess) }
+  Int(room >> (fraction_bits + 1))
 }
 
 // Returns part / total, rounded up, and at most `whole`. i128.mul_div would take up to a
