@@ -1,6 +1,7 @@
 // Finds the cells of a mesh that overlap a given cell, and the fraction of it that each covers.
 import ./clip { Estimate, divide, shared_area }
 import ./geometry { Point, twice_area }
+import ./memo { Memo }
 import ./mesh { Cell, Mesh, outline_of, page_size, rectangle_of }
 import ./neighbors { Index, Neighbor, Neighborhood, each_cluster }
 import ./rectangles { shared_by_rectangles, shared_with_rectangle }
@@ -28,12 +29,13 @@ const area_bits = 94
 
 data Piece { cell: u32, area: Estimate }
 
-// Holds the lists that one thread reuses from cell to cell.
+// Holds what one thread reuses from cell to cell. Its memo is only good for one pair of meshes.
 pub type Finder {
   cells: List<Cell> = [],
   neighborhood: Neighborhood = Neighborhood.new(),
   neighbors: List<Neighbor> = [],
   pieces: List<Piece> = [],
+  memo: Memo = Memo.new(),
   pub readonly overlaps: Overlaps = Overlaps {},
 }
 
@@ -54,7 +56,10 @@ pub simd fn Finder.find(edit self, source: Mesh, page: Int, destination: Mesh, i
       @neighborhood.find(cell.bounds, edit @neighbors)
       if @neighbors.is_empty() { continue }
       @overlaps.starts[cell.number % page_size] = @overlaps.all.size
-      divide_cell(source, cell.shape, destination, @neighbors, edit @pieces, edit @overlaps.all)
+      @memo.recall(cell.shape, @neighbors, edit @overlaps.all, (edit overlaps) => {
+        divide_cell(source, cell.shape, destination, @neighbors, edit @pieces, edit overlaps)
+      })
+
       @overlaps.ends[cell.number % page_size] = @overlaps.all.size
     }
   })
