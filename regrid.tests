@@ -296,6 +296,22 @@ test "scattered cells get the plain version's answers" (seed: u64) {
   expect_like_plain(edit rng, width, from, to)
 }
 
+// On a small lattice, many cuts are exact in binary even though the areas behind them were rounded.
+// Those are the cuts whose last bit depends on the clipper.
+test "rectangles and small cells get the plain version's cuts, to the last bit" {
+  var rng = random.new(1)
+  most = Int.max_value()
+  for _ in 0..3000 {
+    cell = random_polygon(edit rng, 8, 4)
+    (x, y) = (rng.between(0, 6), rng.between(-4, 2))
+    box = rectangle(x, y, x + (1 << rng.below(3)), y + (1 << rng.below(3)))
+    for (from, to) in [(cell, box), (box, cell)] {
+      weights = Weights.new(mesh_of(360, [from]), mesh_of(360, [to]))
+      expect weights.transfer([most]) == PlainWeights.new(360, [from], [to]).transfer([most])
+    }
+  }
+}
+
 test "large grids get the plain version's answers, in order or shuffled" {
   set_time_limit(120s)
   var rng = random.new(1)
