@@ -52,8 +52,9 @@ pub fn Batch.deliver(
   for delivery in route.deliveries {
     chosen = @split_for(delivery, amounts, edit table, edit unmapped)
     if chosen == 0 { continue }
-    (gathers, strips) = (@gathers_of(delivery), @strips_of(delivery))
-    if not add_shares(gathers, @layers, strips, chosen, table, edit cells) { return none }
+    (gathers, strips) = (@gathers[delivery.first_gather..], @strips_of(delivery))
+    count = delivery.end_gather - delivery.first_gather
+    if not add_shares(gathers, count, @layers, strips, chosen, table, edit cells) { return none }
   }
 
   for i, link in route.links {
@@ -119,7 +120,8 @@ fn Batch.split_whole_strips(
   edit unmapped: i128,
 ) -> StripSet {
   strips = @strips_of(delivery)
-  for ahead in max_strips..2 * max_strips by 8 { strips.prefetch(ahead + 8) }
+  for next_run in max_strips + 8..=2 * max_strips by 8 { strips.prefetch(next_run) }
+
   nonzero = nonzero_strips(amounts[..strips.size * lanes])
   var chosen = nonzero
   for _ in 0..delivery.reach { chosen |= chosen >> 1 }

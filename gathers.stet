@@ -23,10 +23,15 @@ fn Gather.layers_in(self, layers: [Layer]) -> [Layer] {
   layers[@first_layer..Int(@first_layer) + @layer_count]
 }
 
-// Adds shares to a block's cells, for the gathers that begin at one of the `chosen` strips. It
-// returns false if a total wrapped, and then the cells mean nothing.
+// How many gathers ahead to ask for a group's memory, and for that of the gathers themselves.
+const cells_ahead = 48
+const gathers_ahead = 256
+
+// Adds shares to a block's cells, for those of the first `count` gathers that begin at a `chosen`
+// strip. It returns false if a total wrapped, and then the cells mean nothing.
 pub simd fn add_shares(
   gathers: [Gather],
+  count: Size,
   layers: [Layer],
   strips: [Strip],
   chosen: StripSet,
@@ -36,30 +41,27 @@ pub simd fn add_shares(
   simd512.enable()
   simd.enable_gathers()
 
-  // A sum has wrapped if its sign differs from those of both its terms.
+  for i in 0..count by 8 { gathers.prefetch(i + gathers_ahead) }
+
   var wrapped = [0; lanes]
-  for i, gather in gathers {
-    gathers.prefetch(i + 128)
-    cells.prefetch((Int(gather.group) + 40) * lanes)
+  for i, gather in gathers[..count] {
+    if i + cells_ahead < gathers.size {
+      cells.prefetch(Int(gathers[i + cells_ahead].group) * lanes)
+    }
+
     if ((chosen >> gather.first_strip) & 1) == 0 { continue }
 
     base = Int(strips[gather.first_strip].first_row) * lanes
     nearby = table[base..base + max_shares + 1]
     edit group = cells.chunk(gather.group, lanes)
-    var totals = [0; lanes]
-    for k in 0..lanes { totals[k] = group[k] }
-    for layer in gather.layers_in(layers) {
-      var shares = [0; lanes]
-      for k in 0..lanes { shares[k] = nearby[layer[k]] }
-      for k in 0..lanes {
-        sum = totals[k] +% shares[k]
-        wrapped[k] |= (sum ^ totals[k]) & (sum ^ shares[k])
-        totals[k] = sum
-      }
-    }
+    own = gather.layers_in(layers)
 
-    layers.prefetch(Int(gather.first_layer) + 32)
-    for k in 0..lanes { group[k] = totals[k] }
+    // The commonest counts get loops that are unrolled.
+    match own.size {
+      2 => add_layers(own[..2], nearby, edit group, edit wrapped)
+      3 => add_layers(own[..3], nearby, edit group, edit wrapped)
+      else => add_layers(own, nearby, edit group, edit wrapped)
+    }
   }
 
   var negative: u8 = 0
@@ -68,6 +70,31 @@ pub simd fn add_shares(
   }
 
   negative == 0
+}
+
+// Makes a lane of `wrapped` negative if its total wraps.
+inline fn add_layers(
+  layers: [Layer],
+  nearby: [Int],
+  edit group: [Int],
+  edit wrapped: [Int; lanes],
+) {
+  require nearby.size == max_shares + 1, group.size == lanes
+
+  var totals = [0; lanes]
+  for k in 0..lanes { totals[k] = group[k] }
+  for layer in layers {
+    var shares = [0; lanes]
+    for k in 0..lanes { shares[k] = nearby[layer[k]] }
+    for k in 0..lanes {
+      // A sum has wrapped if its sign differs from those of both its terms.
+      sum = totals[k] +% shares[k]
+      wrapped[k] |= (sum ^ totals[k]) & (sum ^ shares[k])
+      totals[k] = sum
+    }
+  }
+
+  for k in 0..lanes { group[k] = totals[k] }
 }
 
 // Calls `visit` for each share, with its cell's place in the block and its own place in the table.

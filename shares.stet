@@ -26,6 +26,18 @@ pub fn portion(amount: Int, fraction: Fraction) -> Int {
   Int.wrap((i128(amount) * fraction + half) >> fraction_bits)
 }
 
+// `portion` for vectors, which can only multiply numbers of 32 bits in full.
+pub inline fn portion_by_halves(amount: Int, fraction: Fraction) -> Int {
+  tested claim result == portion(amount, fraction)
+
+  size = u64.wrap(if amount < 0 { 0 -% amount } else { amount })
+  (low, high) = (size & 0xffff_ffff, size >> 32)
+  (fine, coarse) = (u64(fraction) & 0xffff_ffff, u64(fraction) >> 32)
+  middle = ((low * fine) >> 32) +% low * coarse +% high * fine +% (1 << 29)
+  cut = Int.wrap(((high * coarse) <<% 2) +% (middle >> 30))
+  if amount < 0 { 0 -% cut } else { cut }
+}
+
 pub fn Span.share_of(self, amount: Int) -> Int {
   claim never panics
 

@@ -4,7 +4,7 @@
 // run's shares go in a table that fits in a core's fastest cache, to be gathered from there.
 import masks
 import cpu/simd512
-import ./shares { Fraction, portion, whole }
+import ./shares { Fraction, portion_by_halves, whole }
 
 pub const lanes = 8
 
@@ -48,6 +48,9 @@ pub simd fn nonzero_strips(amounts: [Int]) -> StripSet {
   found
 }
 
+// How many rows of cuts ahead to ask for memory.
+const rows_ahead = 64
+
 // Writes the shares of some of a run's strips in the table.
 pub simd fn split(
   strips: [Strip],
@@ -62,7 +65,7 @@ pub simd fn split(
     number = masks.first_set_bit(left)
     left = masks.clear_first_set_bit(left)
     strip = strips[number]
-    amounts.prefetch((number + max_strips) * lanes)
+    amounts.prefetch((number + max_strips) * lanes)  // This is for the next run.
     own_amounts = amounts.chunk(number, lanes)
     own_cuts = cuts[strip.first_cuts..Int(strip.first_cuts) + strip.cut_count]
     edit shares = table[Int(strip.first_row) * lanes..(strip.rest_row() + 1) * lanes]
@@ -72,19 +75,21 @@ pub simd fn split(
   }
 }
 
+// No cut is further from 0 than its amount, or on the other side, so these differences never wrap.
 inline fn split_exactly(cuts: [Cuts], amounts: [Int], edit shares: [Int]) {
   require amounts.size == lanes, shares.size == (cuts.size + 1) * lanes
 
-  for k, amount in amounts {
-    var given = 0
-    for row, fractions in cuts {
-      cut = portion(amount, fractions[k])
-      shares[row * lanes + k] = cut - given
-      given = cut
-    }
-
-    shares[cuts.size * lanes + k] = amount - given
+  var own = [0; lanes], given = [0; lanes]
+  for k in 0..lanes { own[k] = amounts[k] }
+  for row, fractions in cuts {
+    fractions.prefetch(rows_ahead * lanes)
+    var cut = [0; lanes]
+    for k in 0..lanes { cut[k] = portion_by_halves(own[k], fractions[k]) }
+    for k in 0..lanes { shares[row * lanes + k] = cut[k] -% given[k] }
+    given = cut
   }
+
+  for k in 0..lanes { shares[cuts.size * lanes + k] = own[k] -% given[k] }
 }
 
 // Adding this to a float of less than 2^51 rounds it to a whole number, which is then in its low
@@ -110,7 +115,7 @@ inline fn split_by_floats(cuts: [Cuts], amounts: [Int], edit shares: [Int]) -> B
   var given = [rounder.bits(); lanes], differences = [u64(0); lanes]
   for k in 0..lanes { differences[k] = u64.wrap(amounts[k] +% (1 << 50)) >> 51 }
   for row, fractions in cuts {
-    fractions.prefetch(64 * lanes)
+    fractions.prefetch(rows_ahead * lanes)
     var near = [u64(0); lanes], far = [u64(0); lanes]
     for k in 0..lanes {
       near[k] = smaller[k].mul_add(F64(fractions[k]), rounder).bits()

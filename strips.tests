@@ -1,4 +1,5 @@
 import random { Rng }
+import ./shares { portion }
 
 fn expect_exact_shares(cuts: Cuts, amounts: [Int]) {
   var table = [0; table_size]
