@@ -5,6 +5,7 @@
 // recent shape, and only a new shape has to be checked and stored in full.
 import ./boxes { Bounds }
 import ./geometry { Corner, Point, Width, max_extent, twice_area }
+import ./repeats { mix }
 
 pub type Mesh {
   pub readonly width: Width,
@@ -15,8 +16,10 @@ pub type Mesh {
   // The last unmasked cell's anchor, which is the southwest corner of its bounds.
   anchor: Corner = Corner { x: 0, y: 0 },
   // The newest shape with each hash, or -1.
-  newest: [Int; 64] = [-1; 64],
+  newest: [Int; 1 << hash_bits] = [-1; 1 << hash_bits],
 }
+
+const hash_bits = 8
 
 // A cell's outline, and the step to its anchor from the one before. Its corners are measured from
 // its anchor, and end where the next shape's begin.
@@ -24,6 +27,8 @@ data Shape {
   step: Corner,
   size: Corner,
   first_corner: Size,
+  // The direction that the caller gave the corners in.
+  given_winding: Winding,
   is_rectangle: Bool,
   // How far back the previous shape with the same hash is, or `max_age` if it's too old to use.
   hash_gap: u8 where it >= 1,
@@ -65,11 +70,9 @@ pub fn Mesh.add_cell(edit self, corners: [Point]) fails CellError {
   if @size() == max_cells { fail :mesh_is_full }
   if @add_known(corners) { return }
 
-  var outline = unwrap(corners, @width)
-  if winding(outline) is :clockwise { outline.reverse() }
-
   // A cell that had repeated corners may turn out to be known without them.
-  if outline.size == corners.size or not @add_known(outline) { @add_new(outline) }
+  outline = unwrap(corners, @width)
+  if outline.size == corners.size or not @add_known(outline) { @add_new(outline, winding(outline)) }
 }
 
 // Adds a cell that takes no part in transfers, such as land in an ocean grid. It has a number like
@@ -132,23 +135,31 @@ inline fn Mesh.append(edit self, age: u8) {
   @count += 1
 }
 
-// Adds a cell if its corners are those of a recent shape, in either direction. Its edges are then
-// the same as that shape's, so only its y needs checking.
+// Adds a cell if its corners are those of a recent shape. Its edges are then the same as that
+// shape's, so only its y needs checking.
 inline fn Mesh.add_known(edit self, corners: [Point]) -> Bool {
   if corners.size < 3 { return false }
-  anchor = southwest_of(corners)
-  if not -max_extent <= anchor.y <= max_extent { return false }
 
-  placed = Corner { x: i32(on_map(anchor.x, @width)), y: i32(anchor.y) }
-  step = Corner { x: placed.x - @anchor.x, y: placed.y - @anchor.y }
+  // Further out, a shape's other corners might not fit in an Int.
+  first = corners[0]
+  if not (-(1 << 62) <= first.x <= 1 << 62 and -max_extent <= first.y <= max_extent) {
+    return false
+  }
+
   horizon = @horizon()
-  var number = @newest[hash_of(step, corners, anchor)]
+  var number = @newest[@hash_of(corners)]
   while number >= max(horizon - max_age, 0) {
     shape = @shapes[number]
-    if shape.step == step and is_outline(corners, anchor, outline_of(self, number)) {
-      if anchor.y + shape.size.y > max_extent { return false }
+    outline = outline_of(self, number)
+    given_first = outline[if shape.given_winding is :clockwise { outline.size - 1 } else { 0 }]
+    anchor = first.minus(given_first.point())
+    placed = @anchor.point().plus(shape.step.point())
+    if on_map(anchor.x, @width) == placed.x
+        and anchor.y == placed.y
+        and is_outline(corners, anchor, outline, shape.given_winding) {
+      if placed.y < -max_extent or placed.y + shape.size.y > max_extent { return false }
       @append(u8(horizon - number))
-      @anchor = placed
+      @anchor = Corner { x: i32(placed.x), y: i32(placed.y) }
       return true
     }
 
@@ -159,62 +170,60 @@ inline fn Mesh.add_known(edit self, corners: [Point]) -> Bool {
 }
 
 // Adds a cell that has been checked, and gives it a shape of its own.
-fn Mesh.add_new(edit self, outline: [Point]) {
-  anchor = southwest_of(outline)
+fn Mesh.add_new(edit self, outline: [Point], given_winding: Winding) {
   first_corner = @corners.size
-  var size = Corner { x: 0, y: 0 }
-  for point in outline {
-    corner = Corner { x: i32(point.x - anchor.x), y: i32(point.y - anchor.y) }
-    size = Corner { x: max(size.x, corner.x), y: max(size.y, corner.y) }
-    @corners.push(corner)
+  for point in outline { @corners.push(Corner { x: i32(point.x), y: i32(point.y) }) }
+
+  edit corners = @corners[first_corner..]
+  bounds = Bounds.around(corners)
+  for edit corner in corners {
+    corner = Corner { x: corner.x - bounds.west, y: corner.y - bounds.south }
   }
 
-  step = Corner { x: i32(anchor.x - @anchor.x), y: i32(anchor.y - @anchor.y) }
+  if given_winding is :clockwise { corners.reverse() }
+  is_rectangle = corners.size == 4 and twice_area(corners) == 2 * bounds.area()
+
+  hash = @hash_of(outline)
+  previous = replace(edit @newest[hash], @shapes.size)
   @append(u8(@horizon() - @shapes.size))
-  previous = replace(edit @newest[hash_of(step, outline, anchor)], @shapes.size)
-  hash_gap = u8(min(@shapes.size - previous, max_age))
-  is_rectangle =
-    outline.size == 4 and twice_area(@corners[first_corner..]) == 2 * Int(size.x) * size.y
-  @shapes.push(Shape { step, size, first_corner, is_rectangle, hash_gap })
-  @anchor = Corner { x: i32(anchor.x), y: i32(anchor.y) }
+  @shapes.push(Shape {
+    step: Corner { x: bounds.west - @anchor.x, y: bounds.south - @anchor.y },
+    size: Corner { x: bounds.east - bounds.west, y: bounds.north - bounds.south },
+    first_corner,
+    given_winding,
+    is_rectangle,
+    hash_gap: u8(min(@shapes.size - previous, max_age)),
+  })
+
+  @anchor = Corner { x: bounds.west, y: bounds.south }
 }
 
-inline fn southwest_of(corners: [Point]) -> Point {
-  var least = corners[0]
-  for corner in corners[1..] {
-    least = Point { x: min(least.x, corner.x), y: min(least.y, corner.y) }
+// Hashes the next cell's first two edges, and the step to its first corner.
+inline fn Mesh.hash_of(self, corners: [Point]) -> Int {
+  require corners.size >= 3
+
+  var sum = (on_map(corners[0].x, @width) - @anchor.x) +% (corners[0].y -% Int(@anchor.y)) *% 7
+  for corner in corners[1..3] {
+    sum = sum *% 1021 +% (corner.x -% corners[0].x) +% (corner.y -% corners[0].y) *% 31
   }
 
-  least
+  Int(mix(0, sum) >> (64 - hash_bits))
 }
 
-// This is the same for either direction of the corners.
-inline fn hash_of(step: Corner, corners: [Point], anchor: Point) -> Int {
-  last = corners.size - 1
-  outer = corners[0].x +% corners[last].x -% anchor.x *% 2
-  inner = corners[1].x +% corners[last - 1].x -% anchor.x *% 2
-  height = corners[1].y +% corners[last - 1].y -% anchor.y *% 2
-  sum = height *% 125 +% outer *% 25 +% inner *% 5 +% Int(step.x) +% Int(step.y)
-  Int((u64.wrap(sum) *% 0x9e37_79b9_7f4a_7c15) >> 58)
-}
-
-// Whether some corners, measured from their anchor, are an outline forward or backward.
-inline fn is_outline(corners: [Point], anchor: Point, outline: [Corner]) -> Bool {
-  last = outline.size - 1
-  corners.size == outline.size
-    and (follows(corners, anchor, i => outline[i])
-      or follows(corners, anchor, i => outline[last - i]))
-}
-
-// No corner is before the anchor, so a distance from it always fits in a u64.
-inline fn follows(corners: [Point], anchor: Point, expected: fn(Int) -> Corner) -> Bool {
-  var differences: u64 = 0
+// Whether some corners, measured from an anchor, follow an outline in this direction.
+inline fn is_outline(
+  corners: [Point],
+  anchor: Point,
+  outline: [Corner],
+  direction: Winding,
+) -> Bool {
+  if corners.size != outline.size { return false }
   for i, corner in corners {
-    differences |= u64.wrap(corner.x -% anchor.x) ^ u64.wrap(expected(i).x)
-    differences |= u64.wrap(corner.y -% anchor.y) ^ u64.wrap(expected(i).y)
+    expected = outline[if direction is :clockwise { outline.size - 1 - i } else { i }]
+    if corner.x != anchor.x + expected.x or corner.y != anchor.y + expected.y { return false }
   }
 
-  differences == 0
+  true
 }
 
 // Returns the same place with 0 <= x < width. It's usually there already, which saves a division.
