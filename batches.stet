@@ -2,6 +2,7 @@
 //
 // Destination cells are grouped in blocks, each of which one thread adds up. So a batch has a route
 // to each block that it reaches. A strip that reaches two blocks is split once for each.
+import hint
 import ./gathers { Gather, Layer, add_shares }
 import ./shares { Span, whole }
 import ./strips {
@@ -57,13 +58,23 @@ pub fn Batch.deliver(
     if not add_shares(gathers, count, @layers, strips, chosen, table, edit cells) { return none }
   }
 
-  for i, link in route.links {
-    route.links.prefetch(i + 64)
+  if add_links(route.links, amounts, start, edit cells) { unmapped } else { none }
+}
+
+// How many links ahead to ask for memory.
+const links_ahead = 128
+
+// Returns false if a total doesn't fit in an Int.
+fn add_links(links: [Link], amounts: [Int], start: Size, edit cells: [Int]) -> Bool {
+  hint.no_inline()
+  for i, link in links {
+    links.prefetch(i + links_ahead)
+    cells.prefetch(link.destination - start + links_ahead)  // A coarse cell's links are in order.
     edit cell = cells[link.destination - start]
-    cell = try cell.checked_add(link.span.share_of(amounts[link.source]))
+    cell = cell.checked_add(link.span.share_of(amounts[link.source])) else return false
   }
 
-  unmapped
+  true
 }
 
 // Like `deliver`, but slower, and with totals that are too wide to overflow.
@@ -158,7 +169,8 @@ pub fn Batch.leftover(self, source: Int) -> Span {
   @span_of(strip, strip.cut_count, lane)
 }
 
-// Calls `visit` with a link for each of a route's overlaps, however it's stored.
+// Calls `visit` with a link for each of a route's overlaps, however it's stored. Each source
+// cell's come in the order of their destinations.
 pub fn Batch.each_link(self, route: Route, start: Int, visit: fn(Link)) {
   for link in route.links { visit(link) }
 

@@ -98,11 +98,12 @@ inline fn add_layers(
 }
 
 // Calls `visit` for each share, with its cell's place in the block and its own place in the table.
+// The cells come in order.
 pub inline fn Gather.each_share(self, layers: [Layer], strips: [Strip], visit: fn(Int, Int)) {
   base = Int(strips[@first_strip].first_row) * lanes
-  for layer in @layers_in(layers) {
-    for k, offset in layer {
-      if offset != no_share { visit(Int(@group) * lanes + k, base + offset) }
+  for k in 0..lanes {
+    for layer in @layers_in(layers) {
+      if layer[k] != no_share { visit(Int(@group) * lanes + k, base + layer[k]) }
     }
   }
 }

@@ -93,10 +93,35 @@ pub fn Mesh.is_masked(self, cell: Int) -> Bool {
 pub data Cell { number: u32, bounds: Bounds, shape: Size }
 
 // Calls `visit` for each unmasked cell of a page, in order.
-pub inline fn each_cell(mesh: Mesh, page_number: Int, visit: fn(Cell)) {
+pub inline fn each_cell(mesh: Mesh, page: Int, visit: fn(Cell)) {
+  walk(mesh, page, 0, page_size, mesh.pages[page].anchor, visit)
+}
+
+// Some consecutive cells of one page, and the last anchor before them.
+pub type Stretch { first: u32, last: u32, anchor: Corner }
+
+pub fn Stretch.new(mesh: Mesh, first: Cell, last: Cell) -> Stretch {
+  step = mesh.shapes[first.shape].step
+  anchor = Corner { x: first.bounds.west - step.x, y: first.bounds.south - step.y }
+  Stretch { first: first.number, last: last.number, anchor }
+}
+
+pub inline fn Stretch.each_cell(self, mesh: Mesh, visit: fn(Cell)) {
+  walk(mesh, @first / page_size, @first % page_size, @last % page_size + 1, @anchor, visit)
+}
+
+inline fn walk(
+  mesh: Mesh,
+  page_number: Int,
+  start: Int,
+  end: Int,
+  anchor: Corner,
+  visit: fn(Cell),
+) {
   page = mesh.pages[page_number]
-  var west = page.anchor.x, south = page.anchor.y
-  for k, age in page.ages {
+  var west = anchor.x, south = anchor.y
+  for k in start..end {
+    age = page.ages[k]
     if age == 0 { continue }
     shape = mesh.shapes[page.horizon - age]
     (west, south) = (west + shape.step.x, south + shape.step.y)

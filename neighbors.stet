@@ -6,7 +6,7 @@ import masks
 import parallel
 import ./boxes { Bounds, BoxTree, Node, fanout }
 import ./geometry { Corner, max_extent }
-import ./mesh { Cell, Mesh, each_cell, page_size }
+import ./mesh { Cell, Mesh, Stretch, each_cell, page_size }
 
 // Divides a page's unmasked cells into clusters, and calls `visit` with the bounds and the cells of
 // each. `cells` is only there to be reused.
@@ -34,10 +34,8 @@ pub inline fn each_cluster(
   }
 }
 
-data Cluster { first: u32, last: u32 }
-
 // Box i of the tree is that of cluster i, and the clusters are in the order of their cells.
-pub type Index { clusters: List<Cluster>, tree: BoxTree }
+pub type Index { clusters: List<Stretch>, tree: BoxTree }
 
 const index_parts = 64
 
@@ -46,9 +44,9 @@ pub fn Index.new(mesh: Mesh) -> Index {
   (clusters, boxes, _) = parallel.fold(
     pages,
     (pages / 64).clamp(1, index_parts),
-    (List<Cluster>(), List<Bounds>(), List<Cell>()),
+    (List<Stretch>(), List<Bounds>(), List<Cell>()),
     (edit found, page) => each_cluster(mesh, page, edit found.2, (bounds, cells) => {
-      found.0.push(Cluster { first: cells[0].number, last: cells[cells.size - 1].number })
+      found.0.push(Stretch.new(mesh, cells[0], cells[cells.size - 1]))
       found.1.push(bounds)
     }),
     (edit found, take later) => {
@@ -103,12 +101,9 @@ fn Neighborhood.collect(edit self, bounds: Bounds, shift: Int, mesh: Mesh, index
   @clusters.sort()
   wanted = shifted(bounds, 0)
   for number in @clusters {
-    cluster = index.clusters[number]
-    each_cell(mesh, cluster.first / page_size, cell => {
+    index.clusters[number].each_cell(mesh, cell => {
       moved = shifted(cell.bounds, shift)
-      if moved.overlaps(wanted) and cluster.first <= cell.number <= cluster.last {
-        @cells.push(Cell { ..cell, bounds: moved })
-      }
+      if moved.overlaps(wanted) { @cells.push(Cell { ..cell, bounds: moved }) }
     })
   }
 }

@@ -1,4 +1,5 @@
 // Finds the cells of a mesh that overlap a given cell, and the fraction of it that each covers.
+import cpu/simd512
 import ./clip { Estimate, divide, shared_area }
 import ./geometry { Point, twice_area }
 import ./memo { Memo }
@@ -11,15 +12,13 @@ import ./shares { Fraction, fraction_bits, whole }
 // ends.
 pub data Overlap { cell: u32, cut: Fraction }
 
-// The overlaps of each cell of a page. Cell k has `all[starts[k]..ends[k]]`.
-pub type Overlaps {
-  all: List<Overlap> = [],
-  starts: [Size; page_size] = [0; page_size],
-  ends: [Size; page_size] = [0; page_size],
-}
+// The overlaps of each cell of a page. Cell k has `all[starts[k]..starts[k + 1]]`.
+pub type Overlaps { all: List<Overlap> = [], starts: [Size; page_size + 1] = [0; page_size + 1] }
 
-pub fn Overlaps.of(self, cell: Size) -> [Overlap] {
-  @all[@starts[cell % page_size]..@ends[cell % page_size]]
+pub fn Overlaps.of(self, cell: Size) -> [Overlap] { @between(cell, cell) }
+
+pub fn Overlaps.between(self, first: Size, last: Size) -> [Overlap] {
+  @all[@starts[first % page_size]..@starts[last % page_size + 1]]
 }
 
 // Areas are measured in a unit that gives the cell that's being divided this many bits, however
@@ -47,22 +46,26 @@ pub fn Finder.new() -> Finder { Finder {} }
 // A cut is never less than its true value, and is barely more. So an amount that should be cut on a
 // half reaches that half, and if the mesh covers the cell, the last cut is exactly `whole`.
 pub simd fn Finder.find(edit self, source: Mesh, page: Int, destination: Mesh, index: Index) {
+  simd512.enable()
   @overlaps.all.clear()
   @overlaps.starts.fill(0)
-  @overlaps.ends.fill(0)
   each_cluster(source, page, edit @cells, (bounds, cells) => {
     @neighborhood.move_to(bounds, destination, index)
     for cell in cells {
       @neighborhood.find(cell.bounds, edit @neighbors)
       if @neighbors.is_empty() { continue }
-      @overlaps.starts[cell.number % page_size] = @overlaps.all.size
       @memo.recall(cell.shape, @neighbors, edit @overlaps.all, (edit overlaps) => {
         divide_cell(source, cell.shape, destination, @neighbors, edit @pieces, edit overlaps)
       })
 
-      @overlaps.ends[cell.number % page_size] = @overlaps.all.size
+      @overlaps.starts[cell.number % page_size + 1] = @overlaps.all.size
     }
   })
+
+  // A cell that was passed over ends where it starts.
+  for k in 0..page_size {
+    @overlaps.starts[k + 1] = max(@overlaps.starts[k + 1], @overlaps.starts[k])
+  }
 }
 
 // Appends the overlaps of a source cell that has this shape and these neighbors.

@@ -1,13 +1,10 @@
 // Packs the overlaps of consecutive source cells into a batch, a strip at a time.
 import ./batches { Batch, Delivery, Link, Route }
 import ./gathers { Gather, Planner }
-import ./overlaps { Overlaps }
+import ./overlaps { Overlap, Overlaps }
 import ./repeats { Repeats, mix }
 import ./shares { Span, whole }
 import ./strips { Cuts, Strip, lanes, max_rows, max_strips }
-
-// A strip that's spread over more blocks than this is delivered by links.
-const max_spread = 4
 
 pub type Packer {
   first_cell: Size,
@@ -36,22 +33,19 @@ pub fn Packer.new(
 
 // Adds the next strip, which begins with source cell `first`.
 pub fn Packer.add_strip(edit self, overlaps: Overlaps, first: Size) {
-  var cut_count = 0, unmapped_lanes: u8 = 0, least = u32.max_value(), most: u32 = 0
+  var cut_count = 0, unmapped_lanes: u8 = 0
   var last_cuts: Cuts = [0; lanes]
   for lane in 0..lanes {
     own = overlaps.of(first + lane)
-    if own.last() is some(last) {
-      last_cuts[lane] = last.cut
-      (least, most) = (min(least, own[0].cell), max(most, last.cell))
-    }
+    if own.last() is some(last) { last_cuts[lane] = last.cut }
 
     // If nothing is unmapped, the last overlap takes the rest, and needs no cut.
     unmapped_lanes |= u8(last_cuts[lane] < whole) << lane
     cut_count = max(cut_count, own.size - Int(last_cuts[lane] == whole))
   }
 
-  spread = (Int(most) >> @block_bits) - (Int(least) >> @block_bits) + 1
-  if cut_count < max_rows and spread <= max_spread {
+  all = overlaps.between(first, first + lanes - 1)
+  if cut_count < max_rows and not is_scattered(all, @block_bits) {
     strip = @begin_strip(u8(cut_count), unmapped_lanes)
     @add_rows(overlaps, first, strip)
     @end_strip(strip)
@@ -62,6 +56,20 @@ pub fn Packer.add_strip(edit self, overlaps: Overlaps, first: Size) {
     @add_links(overlaps, first)
     @end_strip(strip)
   }
+}
+
+// Whether a strip's overlaps fall in so many groups that most lanes of its gathers would be idle,
+// or in so many blocks that it would be split over and over. Both are counted roughly, from a
+// sample.
+fn is_scattered(overlaps: [Overlap], block_bits: Int) -> Bool {
+  sample = overlaps.first_items(128)
+  var groups: u64 = 0, blocks: u64 = 0
+  for overlap in sample {
+    groups |= 1 << (mix(0, overlap.cell / lanes) >> 58)
+    blocks |= 1 << ((overlap.cell >> block_bits) % 64)
+  }
+
+  groups.count_ones() > max(lanes, sample.size / 4) or blocks.count_ones() > 4
 }
 
 fn Packer.begin_strip(edit self, cut_count: u8, unmapped_lanes: u8) -> Strip {

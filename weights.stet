@@ -175,7 +175,6 @@ pub data Weight { source: Int, destination: Int, fraction: F64 }
 pub fn Weights.list(self) -> List<Weight> {
   var all = List<Weight>()
   for block, routes in @blocks {
-    first = all.size
     for route in routes {
       @batches[route.batch].each_link(route, block * @block_size, link => {
         // An overlap can be so thin that both its cuts round to the same place. It still has an
@@ -184,8 +183,6 @@ pub fn Weights.list(self) -> List<Weight> {
         all.push(Weight { source: link.source, destination: link.destination, fraction })
       })
     }
-
-    all[first..].sort_by_int(weight => weight.destination)
   }
 
   all.sort_by_int(weight => weight.source)
