@@ -15,7 +15,7 @@ import ./strips { lanes, table_size }
 
 // There are about this many batches, which keeps threads evenly busy, unless they'd be larger than
 // `max_batch_size`. That keeps the positions within a batch to 32 bits.
-const batch_count = 128
+const batch_count = 64
 const max_batch_size = 1 << 20
 
 // There's a block for about this many cells of the two meshes, up to `max_blocks`. With more, more
