@@ -28,7 +28,7 @@ pub fn portion(amount: Int, fraction: Fraction) -> Int {
 
 // `portion` for vectors, which can only multiply numbers of 32 bits in full.
 pub inline fn portion_by_halves(amount: Int, fraction: Fraction) -> Int {
-  tested claim result == portion(amount, fraction)
+  claim result == portion(amount, fraction)
 
   size = u64.wrap(if amount < 0 { 0 -% amount } else { amount })
   (low, high) = (size & 0xffff_ffff, size >> 32)
