@@ -2,7 +2,6 @@
 //
 // Destination cells are grouped in blocks, each of which one thread adds up. So a batch has a route
 // to each block that it reaches. A strip that reaches two blocks is split once for each.
-import hint
 import ./gathers { Gather, Layer, add_shares }
 import ./shares { Span, whole }
 import ./strips {
@@ -66,7 +65,6 @@ const links_ahead = 128
 
 // Returns false if a total doesn't fit in an Int.
 fn add_links(links: [Link], amounts: [Int], start: Size, edit cells: [Int]) -> Bool {
-  hint.no_inline()
   for i, link in links {
     links.prefetch(i + links_ahead)
     cells.prefetch(link.destination - start + links_ahead)  // A coarse cell's links are in order.
