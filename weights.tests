@@ -152,3 +152,32 @@ test "even the thinnest overlap is listed with a positive fraction" {
     Weights(mesh_of(m, [cell]), mesh_of(m, [rectangle(0, -m, 100_000_000, 0), needle])).list()
   expect listed.size == 2 and 0.0 < listed[1].fraction < 1e-18
 }
+
+// Returns a row of equal cells.
+fn bands(count: Int, size: Int) -> List<List<Point>> {
+  List.filled_by(count, i => band(i * size, (i + 1) * size))
+}
+
+// These fill a run's table, or are too many for a strip and become links.
+fn each_piece_count() -> Int { each(3, 100, 255, 256, 257) }
+
+test "cells with many pieces are split evenly, beside a dry stretch" {
+  pieces = each_piece_count()
+  weights = Weights(mesh_of(36_000, bands(41, pieces)), mesh_of(36_000, bands(41 * pieces - 1, 1)))
+  depths = List.filled_by(41, cell => if 7 < cell < 33 { 0 } else { cell })
+  transfer = weights.transfer(depths.map(depth => depth * pieces))
+  expect transfer.received == List.filled_by(41 * pieces - 1, cell => depths[cell / pieces])
+  expect transfer.unmapped == 40
+}
+
+test "totals of many pieces may overflow along the way" {
+  pieces = each_piece_count()
+  count = 2 * pieces
+  source = mesh_of(3600, List.filled(2 * count + 17, band(0, pieces)))
+  weights = Weights(source, mesh_of(3600, bands(pieces, 1)))
+
+  most = Int.max_value()
+  excess = List.filled(count, most) + List.filled(16, 0) + [5 * pieces]
+  expect weights.transfer(excess + List.filled(count, -most)) == delivered(List.filled(pieces, 5))
+  expect weights.transfer(excess + List.filled(count, 0)) fails :cell_overflow(0)
+}
