@@ -2,7 +2,7 @@
 
 Moves rain, or any other amount, from one climate grid to another without losing any. Give it two
 meshes of convex cells on a map that wraps east to west. It finds their overlaps once, on all cores,
-and each transfer then takes a few milliseconds for a million cells. What's delivered plus what's
+and each transfer then takes a millisecond or two for a million cells. What's delivered plus what's
 reported as unmapped is exactly the source total.
 
 Add it to a program with `stet add PATH/TO/THIS/FOLDER climate/regrid`.
@@ -75,28 +75,46 @@ A transfer gives exactly those numbers, within two limits:
   about 3 units from its exact value.
 
 ## Speed
-From 1,036,800 rectangles (a quarter of a degree) to 1,520,640 hexagons, on a Xeon:
+From 1,036,800 rectangles (a quarter of a degree) to 1,520,640 hexagons, on a Xeon with AVX-512:
 
 | | 1 core | 4 cores |
 |-|-:|-:|
-| `Weights.new` | 1.1 s | 0.33 s |
-| `transfer` | 16 ms | 5 ms |
+| `Weights.new` | 0.14 s | 0.05 s |
+| `transfer` | 4 ms | 1.4 ms |
 
-With 16 times the cells, 4 cores take 6 s and 0.1 s. Weights keep 24 bytes for each overlap, and need
-two to three times that while they're built. `STET_CORES` limits the threads. To time your own
-machine, run `stet build bench/main.stet -o tmp/bench && tmp/bench`.
+With 16 times the cells, 4 cores take 0.9 s and 30 ms. A coupled run on those grids, with three meshes,
+three sets of weights and 800 transfers, spends about 1.1 s in the package. Its meshes take 5 MB and
+its weights 17 MB. Without AVX-512, transfers take about a third longer.
+
+- **Number cells along rows,** and the same way in both meshes. If they're numbered in no order, or a
+  source cell has hundreds of pieces, weights keep 24 bytes for each overlap, and a transfer takes up
+  to four times as long.
+- **Regular grids are cheapest.** Shapes and cuts that repeat are stored once, which leaves about 2
+  bytes for each overlap above. If two grids never meet in the same way twice, it's about 9 bytes,
+  weights take two to three times as long, and transfers take half as long again.
+- **Stretches of zeros cost less,** since they're read but not split.
+
+`STET_CORES` limits the threads. To time your own machine, run
+`stet build bench/main.stet -o tmp/bench && tmp/bench`, or the same with bench/coupled.stet.
 
 ## What's proved
-- If a transfer succeeds and no source amount is negative, then no cell's result is, and nor is the
-  unmapped total.
+These are about the rule for splitting one amount, in shares.stet. That a whole transfer follows the
+rule is only tested.
+
 - However one amount is cut up from end to end, its shares add up to it exactly.
 - A share is less than one unit from the amount times its stored weight, and opposite amounts have
   opposite shares. Working one out never overflows.
 - For amounts up to 10^12, a cut is rounded as described above, provided that its stored fraction is
   no less than the true one and at most 10^-14 more. The division that makes that fraction rounds
   up, by less than 2^-62. Finding and adding up the areas that it divides is only tested.
+- Working out a cut in 32-bit halves, as vectors do, gives the same cut.
 
 ## What's only tested
+- That if no source amount is negative, no cell's result is, and nor is the unmapped total.
+- That floats give the same cuts as integers. A transfer rounds each cut from a float that's a little
+  too small and from one that's a little too large, and uses integers if they disagree.
+- That every result, weight and refusal is the same as that of a plain version in plain.tests, to the
+  last bit. test/coupled.sh checks a whole coupled run against digests from before any tuning.
 - That a whole transfer loses nothing. The proof covers splitting an amount, but not that the weights
   cut each source cell from end to end, or that each share is gathered once.
 - That masked cells receive nothing, and that nothing is unmapped from a cell that's fully covered.
@@ -109,4 +127,5 @@ machine, run `stet build bench/main.stet -o tmp/bench && tmp/bench`.
   `STET_CORES` set to 1, 2, 3 and 8.
 - That a transfer fails only for the reasons above, and that cells which aren't convex are refused.
 
-Indexes and arithmetic that aren't proved safe are checked at run time.
+Indexes and arithmetic that aren't proved safe are checked at run time, apart from a few wrapping sums,
+mostly in vector code. Those detect their own overflow, or have a comment that says why there's none.
