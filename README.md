@@ -111,8 +111,6 @@ rule is only tested.
 
 ## What's only tested
 - That if no source amount is negative, no cell's result is, and nor is the unmapped total.
-- That floats give the same cuts as integers. A transfer rounds each cut from a float that's a little
-  too small and from one that's a little too large, and uses integers if they disagree.
 - That every result, weight and refusal is the same as that of a plain version in plain.tests, to the
   last bit. test/coupled.sh checks a whole coupled run against digests from before any tuning.
 - That a whole transfer loses nothing. The proof covers splitting an amount, but not that the weights

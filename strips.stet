@@ -4,7 +4,7 @@
 // run's shares go in a table that fits in a core's fastest cache, to be gathered from there.
 import masks
 import cpu/simd512
-import ./shares { Fraction, portion_by_halves, whole }
+import ./shares { Fraction, portion_by_halves }
 
 pub const lanes = 8
 
@@ -69,9 +69,7 @@ pub simd fn split(
     own_amounts = amounts.chunk(number, lanes)
     own_cuts = cuts[strip.first_cuts..Int(strip.first_cuts) + strip.cut_count]
     edit shares = table[Int(strip.first_row) * lanes..(strip.rest_row() + 1) * lanes]
-    if not split_by_floats(own_cuts, own_amounts, edit shares) {
-      split_exactly(own_cuts, own_amounts, edit shares)
-    }
+    split_exactly(own_cuts, own_amounts, edit shares)
   }
 }
 
@@ -90,51 +88,6 @@ inline fn split_exactly(cuts: [Cuts], amounts: [Int], edit shares: [Int]) {
   }
 
   for k in 0..lanes { shares[cuts.size * lanes + k] = own[k] -% given[k] }
-}
-
-// Adding this to a float of less than 2^51 rounds it to a whole number, which is then in its low
-// bits.
-const rounder = F64(3 << 51)
-
-// This is more than the error of two roundings, each of at most 2^-53.
-const margin = 1.0 / F64(1 << 51)
-
-// Rounds each cut twice, from a little too near 0 and from a little too far. If the two always
-// agree, and the amounts are within 2^50 of 0, then nothing wraps and these are the shares that
-// `split_exactly` gives. Otherwise it returns false, and the shares mean nothing. That happens to a
-// cut on a half, and to one strip in a hundred when amounts are near 10^12.
-inline fn split_by_floats(cuts: [Cuts], amounts: [Int], edit shares: [Int]) -> Bool {
-  require amounts.size == lanes, shares.size == (cuts.size + 1) * lanes
-
-  var smaller = [0.0; lanes], larger = [0.0; lanes]
-  for k in 0..lanes {
-    smaller[k] = F64(amounts[k]) * ((1.0 - margin) / F64(whole))
-    larger[k] = F64(amounts[k]) * ((1.0 + margin) / F64(whole))
-  }
-
-  var given = [rounder.bits(); lanes], differences = [u64(0); lanes]
-  for k in 0..lanes { differences[k] = u64.wrap(amounts[k] +% (1 << 50)) >> 51 }
-  for row, fractions in cuts {
-    fractions.prefetch(rows_ahead * lanes)
-    var near = [u64(0); lanes], far = [u64(0); lanes]
-    for k in 0..lanes {
-      near[k] = smaller[k].mul_add(F64(fractions[k]), rounder).bits()
-      far[k] = larger[k].mul_add(F64(fractions[k]), rounder).bits()
-    }
-
-    for k in 0..lanes { differences[k] |= near[k] ^ far[k] }
-    for k in 0..lanes { shares[row * lanes + k] = Int.wrap(near[k] -% given[k]) }
-    given = near
-  }
-
-  var rest = [0; lanes], doubtful: u8 = 0
-  for k in 0..lanes { rest[k] = amounts[k] -% Int.wrap(given[k] -% rounder.bits()) }
-  for k in 0..lanes { shares[cuts.size * lanes + k] = rest[k] }
-  for k in 0..lanes {
-    doubtful |= if differences[k] != 0 { u8(1) << k } else { 0 }
-  }
-
-  doubtful == 0
 }
 
 // Adds up what's unmapped from some strips whose shares are in the table.

@@ -1,5 +1,5 @@
 import random { Rng }
-import ./shares { portion }
+import ./shares { portion, whole }
 
 fn expect_exact_shares(cuts: Cuts, amounts: [Int]) {
   var table = [0; table_size]
@@ -13,7 +13,6 @@ fn expect_exact_shares(cuts: Cuts, amounts: [Int]) {
   expect unmapped_total([strip], 1, table) == [0, 1, 2, 5, 7].sum(k => i128(table[2 * lanes + k]))
 }
 
-// Only one lane has an amount, so that a doubt about another can't hide a mistake.
 fn expect_exact_cut(edit rng: Rng, amount: Int, fraction: Fraction) {
   var amounts = [0; lanes]
   amounts[rng.below(lanes)] = amount
@@ -29,7 +28,7 @@ test "the largest amounts are split exactly" {
   expect_exact_shares(cuts, [each(Int.min_value(), Int.max_value()); lanes])
 }
 
-test "floats never round a cut the wrong way, however close it is to a half" (seed: u64) {
+test "a cut is never rounded the wrong way, however close it is to a half" (seed: u64) {
   var rng = random.new(seed)
   for bits in 0..63 {
     amount = (1 << bits) + rng.below(1 << bits)
@@ -43,7 +42,7 @@ test "floats never round a cut the wrong way, however close it is to a half" (se
   }
 }
 
-test "a cut that's just too large for floats is exact" {
+test "cuts are exact where floats would run out of digits" {
   var rng = random.new(1)
   for amount in 2_267_630_786_522_000..2_267_630_786_523_000 {
     expect_exact_cut(edit rng, amount, whole)
