@@ -14,10 +14,36 @@ pub type Fraction = Int where 0 <= it <= whole
 // The part of an amount that lies between two cuts.
 pub data Span { from: Fraction, to: Fraction } where from <= to
 
-// Returns that fraction of the amount, to the nearest whole number. A half is rounded away from
-// zero, so that evaporation exactly undoes the same amount of rain.
+// That fraction of the amount, to the nearest whole number. A half is rounded away from zero, so
+// that evaporation exactly undoes the same amount of rain.
+pub spec fn rounded(amount: Int, fraction: Int) -> Int {
+  opaque
+
+  claim if amount == 0 or fraction == 0 { result == 0 }
+  claim if fraction == whole { result == amount }
+
+  if amount >= 0 {
+    (amount * fraction + whole / 2) / whole
+  } else {
+    -((-amount * fraction + whole / 2) / whole)
+  }
+}
+
+pub proof fn rounding_keeps_order(amount: Int, from: Int, to: Int) {
+  require 0 <= from <= to <= whole
+
+  spec near = rounded(amount, from)
+  spec far = rounded(amount, to)
+
+  claim if amount >= 0 { 0 <= near <= far <= amount } else { amount <= far <= near <= 0 }
+
+  unfold rounded(amount, from)
+  unfold rounded(amount, to)
+}
+
 pub fn portion(amount: Int, fraction: Fraction) -> Int {
   claim never panics
+  claim result == rounded(amount, fraction)
   claim 2 * (result * whole - amount * fraction).abs() <= whole
 
   half = whole / 2 - Int(amount < 0)
@@ -40,6 +66,7 @@ pub inline fn portion_by_halves(amount: Int, fraction: Fraction) -> Int {
 
 pub fn Span.share_of(self, amount: Int) -> Int {
   claim never panics
+  claim result == rounded(amount, @to) - rounded(amount, @from)
 
   // A share has the amount's sign, and is no larger than the amount.
   claim if amount >= 0 { 0 <= result <= amount } else { amount <= result <= 0 }

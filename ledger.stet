@@ -1,0 +1,189 @@
+// What a transfer has to give, worked out one source cell at a time as README.md does by hand.
+//
+// None of this runs. Claims use it to say that strips, gathers and links add up to the same thing.
+import ./overlaps { Overlap }
+import ./shares { rounded, rounding_keeps_order, whole }
+
+// Asks what one destination cell receives from these source amounts, or with `no_cell`, what's
+// unmapped. Two sets of weights that answer every query alike give the same transfers.
+pub data Query { amounts: List<Int>, cell: Int }
+
+pub const no_cell = -1
+
+// A mesh's last strip is padded with cells that have no rain.
+pub spec fn amount_at(amounts: [Int], source: Int) -> Int {
+  if 0 <= source < amounts.size { amounts[source] } else { 0 }
+}
+
+// The part of a source cell's amount that's between two cuts.
+pub spec fn share(amounts: [Int], source: Int, from: Int, to: Int) -> Int {
+  rounded(amount_at(amounts, source), to) - rounded(amount_at(amounts, source), from)
+}
+
+// How one source cell is cut up.
+pub data Division { source: Int, overlaps: List<Overlap> }
+
+pub spec fn is_in_order(overlaps: [Overlap]) -> Bool {
+  every i in 1..overlaps.size { overlaps[i - 1].cut <= overlaps[i].cut }
+}
+
+// Where overlap i begins. After the last one, that's where the unmapped part does.
+pub spec fn Division.cut_before(self, i: Int) -> Int {
+  if 0 < i <= @overlaps.size { @overlaps[i - 1].cut } else { 0 }
+}
+
+// What the first few overlaps give to the query's cell.
+pub spec fn Division.given(self, count: Int, query: Query) -> Int {
+  decreases count
+
+  if not 0 < count <= @overlaps.size { return 0 }
+  own = share(query.amounts, @source, @cut_before(count - 1), @cut_before(count))
+  @given(count - 1, query) + if @overlaps[count - 1].cell == query.cell { own } else { 0 }
+}
+
+pub spec fn Division.leftover(self, amounts: [Int]) -> Int {
+  share(amounts, @source, @cut_before(@overlaps.size), whole)
+}
+
+pub spec fn Division.answer(self, query: Query) -> Int {
+  @given(@overlaps.size, query) + if query.cell == no_cell { @leftover(query.amounts) } else { 0 }
+}
+
+pub spec fn due(divisions: [Division], query: Query) -> Int {
+  divisions.sum(division => division.answer(query))
+}
+
+// Whether there's a division for each source cell, in turn from `first` on, with its cuts in order.
+pub spec fn are_consecutive(divisions: [Division], first: Int) -> Bool {
+  every i, division in divisions {
+    division.source == first + i and is_in_order(division.overlaps)
+  }
+}
+
+// Whether any source cell overlaps this destination cell.
+pub spec fn reaches(divisions: [Division], cell: Int) -> Bool {
+  any division in divisions {
+    any overlap in division.overlaps { overlap.cell == cell }
+  }
+}
+
+pub spec fn is_nonnegative(amounts: [Int]) -> Bool {
+  every amount in amounts { amount >= 0 }
+}
+
+pub proof fn unreached_cells_get_nothing(divisions: [Division], query: Query) {
+  require query.cell != no_cell, not reaches(divisions, query.cell)
+  claim due(divisions, query) == 0
+
+  prove every division in divisions { division.answer(query) == 0 } by {
+    gives_nothing(division, division.overlaps.size, query)
+  }
+}
+
+proof fn gives_nothing(division: Division, count: Int, query: Query) {
+  require every overlap in division.overlaps { overlap.cell != query.cell }
+  claim division.given(count, query) == 0
+}
+
+pub proof fn rain_stays_nonnegative(divisions: [Division], query: Query) {
+  require are_consecutive(divisions, 0), is_nonnegative(query.amounts)
+  claim due(divisions, query) >= 0
+
+  prove every division in divisions { division.answer(query) >= 0 } by {
+    gives_no_less_than_0(division, division.overlaps.size, query)
+    last_cut = division.cut_before(division.overlaps.size)
+    rounding_keeps_order(amount_at(query.amounts, division.source), last_cut, whole)
+  }
+}
+
+proof fn gives_no_less_than_0(division: Division, count: Int, query: Query) {
+  require is_in_order(division.overlaps), is_nonnegative(query.amounts)
+  decreases count
+  claim division.given(count, query) >= 0
+
+  if 0 < count <= division.overlaps.size {
+    gives_no_less_than_0(division, count - 1, query)
+    amount = amount_at(query.amounts, division.source)
+    rounding_keeps_order(amount, division.cut_before(count - 1), division.cut_before(count))
+  }
+}
+
+// What's due to the first `size` destination cells, and what's unmapped.
+pub spec fn total_due(divisions: [Division], amounts: [Int], size: Int) -> Int {
+  require size <= 1 << 62
+  decreases size + 1
+
+  if size < 0 { return 0 }
+  total_due(divisions, amounts, size - 1) + due(divisions, Query { amounts, cell: size - 1 })
+}
+
+spec fn total_given(division: Division, count: Int, amounts: [Int], size: Int) -> Int {
+  require size <= 1 << 62
+  decreases size + 1
+
+  if size < 0 { return 0 }
+  total_given(division, count, amounts, size - 1)
+    + division.given(count, Query { amounts, cell: size - 1 })
+}
+
+pub proof fn nothing_is_lost(divisions: [Division], amounts: [Int], size: Size) {
+  require are_consecutive(divisions, 0)
+  require every division in divisions {
+    every overlap in division.overlaps { overlap.cell < size }
+  }
+
+  decreases divisions.size
+  claim total_due(divisions, amounts, size) == amounts[..min(divisions.size, amounts.size)].sum()
+
+  if divisions.last() is some(last) {
+    nothing_is_lost(divisions[..divisions.size - 1], amounts, size)
+    add_division(divisions, amounts, size)
+    shares_add_up(last, last.overlaps.size, amounts, size)
+  } else {
+    add_division(divisions, amounts, size)
+  }
+}
+
+proof fn add_division(divisions: [Division], amounts: [Int], size: Int) {
+  require 0 <= size <= 1 << 62
+  decreases size
+  claim total_due(divisions, amounts, size)
+    == if divisions.last() is some(last) {
+      total_due(divisions[..divisions.size - 1], amounts, size)
+        + total_given(last, last.overlaps.size, amounts, size)
+        + last.leftover(amounts)
+    } else {
+      0
+    }
+
+  if size > 0 { add_division(divisions, amounts, size - 1) }
+}
+
+proof fn shares_add_up(division: Division, count: Int, amounts: [Int], size: Size) {
+  require 0 <= count <= division.overlaps.size
+  require every overlap in division.overlaps { overlap.cell < size }
+  decreases count
+  claim total_given(division, count, amounts, size)
+    == share(amounts, division.source, 0, division.cut_before(count))
+
+  add_overlap(division, count, amounts, size)
+  if count > 0 { shares_add_up(division, count - 1, amounts, size) }
+}
+
+proof fn add_overlap(division: Division, count: Int, amounts: [Int], size: Int) {
+  require 0 <= count <= division.overlaps.size, size <= 1 << 62
+  decreases size + 1
+
+  spec own =
+    share(amounts, division.source, division.cut_before(count - 1), division.cut_before(count))
+
+  claim total_given(division, count, amounts, size)
+    == if count == 0 {
+      0
+    } else {
+      total_given(division, count - 1, amounts, size)
+        + if division.overlaps[count - 1].cell < size { own } else { 0 }
+    }
+
+  if size >= 0 { add_overlap(division, count, amounts, size - 1) }
+}
