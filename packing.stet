@@ -74,7 +74,13 @@ fn is_scattered(overlaps: [Overlap], block_bits: Int) -> Bool {
 
 fn Packer.begin_strip(edit self, cut_count: u8, unmapped_lanes: u8) -> Strip {
   if @strips.size - @run_start == max_strips or @next_row + cut_count >= max_rows { @end_run() }
-  Strip { first_cuts: u32(@cuts.size), cut_count, unmapped_lanes, first_row: u8(@next_row) }
+  Strip {
+    first_cuts: u32(@cuts.size),
+    cut_count,
+    unmapped_lanes,
+    first_row: u8(@next_row),
+    cuts: proof_only([]),
+  }
 }
 
 fn Packer.end_strip(edit self, strip: Strip) {

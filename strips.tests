@@ -3,7 +3,14 @@ import ./shares { portion, whole }
 
 fn expect_exact_shares(cuts: Cuts, amounts: [Int]) {
   var table = [0; table_size]
-  strip = Strip { first_cuts: 0, cut_count: 1, unmapped_lanes: 0b1010_0111, first_row: 1 }
+  strip = Strip {
+    first_cuts: 0,
+    cut_count: 1,
+    unmapped_lanes: 0b1010_0111,
+    first_row: 1,
+    cuts: proof_only([cuts]),
+  }
+
   split([strip], 1, [cuts], amounts, edit table)
   for k, amount in amounts {
     expect table[lanes + k] == portion(amount, cuts[k])
