@@ -2,7 +2,7 @@
 //
 // Destination cells are grouped in blocks, each of which one thread adds up. So a batch has a route
 // to each block that it reaches. A strip that reaches two blocks is split once for each.
-import ./gathers { Gather, Layer, add_shares }
+import ./gathers { Gather, Layer, add_shares, add_shares_wide }
 import ./shares { Span, whole }
 import ./strips {
   Cuts, ShareTable, Strip, StripNumber, StripSet, lanes, max_rows, max_strips, nonzero_strips,
@@ -87,11 +87,14 @@ pub fn Batch.deliver_wide(
   var unmapped: i128 = 0
   for delivery in route.deliveries {
     chosen = @split_for(delivery, amounts, edit table, edit unmapped)
-    strips = @strips_of(delivery)
-    for gather in @gathers_of(delivery) {
-      if ((chosen >> gather.first_strip) & 1) == 0 { continue }
-      gather.each_share(@layers, strips, (cell, place) => { totals[cell] += table[place] })
-    }
+    add_shares_wide(
+      @gathers_of(delivery),
+      @layers,
+      @strips_of(delivery),
+      chosen,
+      table,
+      edit totals,
+    )
   }
 
   for link in route.links {

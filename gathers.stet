@@ -3,8 +3,9 @@
 // Eight destination cells with consecutive numbers are a group.
 import cpu/simd
 import cpu/simd512
+import ./plans { Plan }
 import ./repeats { Repeats, mix }
-import ./strips { ShareTable, Strip, StripNumber, StripSet, lanes, max_shares }
+import ./strips { ShareTable, Strip, StripNumber, StripSet, ends_in_zeros, lanes, max_shares }
 
 // Where to find a share for each cell of a group, counting from the first share of some strip. So
 // the same layers serve wherever two grids meet in the same way.
@@ -15,7 +16,64 @@ type Offset = u16 where it <= max_shares
 const no_share = max_shares
 
 // What a group receives from a few strips. Its number counts from the start of its block.
-pub data Gather { first_layer: u32, group: u16, first_strip: StripNumber, layer_count: u8 }
+pub data Gather {
+  first_layer: u32,
+  group: u16,
+  first_strip: StripNumber,
+  layer_count: u8,
+  plan: ProofOnly<Plan>,
+}
+
+// Whether these layers lead to each of a plan's slots once, and otherwise to zeros.
+spec fn follows(layers: [Layer], plan: Plan) -> Bool {
+  every k in 0..lanes {
+    slots = plan.slots_of(k)
+    slots.size <= layers.size and every depth, layer in layers {
+      layer[k] == if depth < slots.size { slots[depth].place - plan.base } else { no_share }
+    }
+  }
+}
+
+pub spec fn Gather.is_stored_in(self, layers: [Layer]) -> Bool {
+  @first_layer + @layer_count <= layers.size
+    and follows(layers[@first_layer..@first_layer + @layer_count], @plan)
+}
+
+pub spec fn Gather.begins_in(self, strips: [Strip]) -> Bool {
+  @first_strip < strips.size and @plan.base == strips[@first_strip].first_row * lanes
+}
+
+// What the table has for a block's cell, if this gather begins at a chosen strip.
+pub spec fn Gather.read(self, chosen: StripSet, table: [Int], cell: Int) -> Int {
+  if has_bit32(chosen, @first_strip) and cell / lanes == @group {
+    @plan.read(table, cell % lanes)
+  } else {
+    0
+  }
+}
+
+pub spec fn gathered(gathers: [Gather], chosen: StripSet, table: [Int], cell: Int) -> Int {
+  gathers.sum(gather => gather.read(chosen, table, cell))
+}
+
+// What some layers lead to in one lane, counting from `base`.
+spec fn layered(layers: [Layer], table: [Int], base: Int, lane: Int) -> Int {
+  require 0 <= lane < lanes
+
+  layers.sum(layer => table.get(base + layer[lane]) else 0)
+}
+
+proof fn layers_read_their_plan(layers: [Layer], plan: Plan, table: [Int], lane: Int, depth: Int) {
+  require follows(layers, plan), ends_in_zeros(table), 0 <= lane < lanes, 0 <= depth <= layers.size
+  decreases depth
+
+  spec slots = plan.slots_of(lane)
+
+  claim layered(layers[..depth], table, plan.base, lane)
+    == slots[..min(depth, slots.size)].sum(slot => table.get(slot.place) else 0)
+
+  if depth > 0 { layers_read_their_plan(layers, plan, table, lane, depth - 1) }
+}
 
 pub const max_block_size = lanes << 16
 
@@ -38,6 +96,17 @@ pub simd fn add_shares(
   table: ShareTable,
   edit cells: [Int],
 ) -> Bool {
+  proved require count <= gathers.size, ends_in_zeros(table)
+  proved require every gather in gathers[..count] {
+    gather.is_stored_in(layers) and gather.begins_in(strips)
+  }
+
+  claim if result {
+    every cell, total in cells {
+      total == (old cells)[cell] + gathered(gathers[..count], chosen, table, cell)
+    }
+  }
+
   simd512.enable()
   simd.enable_gathers()
 
@@ -45,6 +114,12 @@ pub simd fn add_shares(
 
   var wrapped = [0; lanes]
   for i, gather in gathers[..count] {
+    invariant if has_no_mark(wrapped) {
+      every cell, total in cells {
+        total == (old cells)[cell] + gathered(gathers[..i], chosen, table, cell)
+      }
+    }
+
     if i + cells_ahead < gathers.size {
       cells.prefetch(Int(gathers[i + cells_ahead].group) * lanes)
     }
@@ -53,6 +128,7 @@ pub simd fn add_shares(
 
     base = Int(strips[gather.first_strip].first_row) * lanes
     nearby = table[base..base + max_shares + 1]
+    spec before = cells
     edit group = cells.chunk(gather.group, lanes)
     own = gather.layers_in(layers)
 
@@ -61,6 +137,15 @@ pub simd fn add_shares(
       2 => add_layers(own[..2], nearby, edit group, edit wrapped)
       3 => add_layers(own[..3], nearby, edit group, edit wrapped)
       else => add_layers(own, nearby, edit group, edit wrapped)
+    }
+
+    prove every k in 0..lanes { layered(own, nearby, 0, k) == gather.plan.read(table, k) } by {
+      prove layered(own, nearby, 0, k) == layered(own, table, base, k)
+      layers_read_their_plan(own, gather.plan, table, k, own.size)
+    }
+
+    prove if has_no_mark(wrapped) {
+      every cell, total in cells { total == before[cell] + gather.read(chosen, table, cell) }
     }
   }
 
@@ -72,6 +157,10 @@ pub simd fn add_shares(
   negative == 0
 }
 
+spec fn has_no_mark(wrapped: [Int; lanes]) -> Bool {
+  every mark in wrapped { mark >= 0 }
+}
+
 // Makes a lane of `wrapped` negative if its total wraps.
 inline fn add_layers(
   layers: [Layer],
@@ -80,21 +169,89 @@ inline fn add_layers(
   edit wrapped: [Int; lanes],
 ) {
   require nearby.size == max_shares + 1, group.size == lanes
+  claim if has_no_mark(wrapped) {
+    has_no_mark(old wrapped)
+      and every k in 0..lanes { group[k] == (old group)[k] + layered(layers, nearby, 0, k) }
+  }
 
   var totals = [0; lanes]
   for k in 0..lanes { totals[k] = group[k] }
-  for layer in layers {
+  for depth, layer in layers {
+    invariant every k in 0..lanes {
+      if wrapped[k] >= 0 {
+        (old wrapped)[k] >= 0
+          and totals[k] == (old group)[k] + layered(layers[..depth], nearby, 0, k)
+      }
+    }
+
     var shares = [0; lanes]
     for k in 0..lanes { shares[k] = nearby[layer[k]] }
     for k in 0..lanes {
-      // A sum has wrapped if its sign differs from those of both its terms.
-      sum = totals[k] +% shares[k]
-      wrapped[k] |= (sum ^ totals[k]) & (sum ^ shares[k])
-      totals[k] = sum
+      (totals[k], wrapped[k]) = marked_sum(totals[k], shares[k], wrapped[k])
     }
   }
 
   for k in 0..lanes { group[k] = totals[k] }
+}
+
+// Returns a sum that may wrap, and a mark that turns negative if it does.
+inline fn marked_sum(a: Int, b: Int, mark: Int) -> (Int, Int) {
+  claim (result.1 >= 0) == (mark >= 0 and result.0 == a + b)
+
+  // A sum has wrapped if its sign differs from those of both its terms.
+  sum = a +% b
+  (sum, mark | ((sum ^ a) & (sum ^ b)))
+}
+
+// Like `add_shares`, but slower, and with totals that are too wide to overflow.
+pub fn add_shares_wide(
+  gathers: [Gather],
+  layers: [Layer],
+  strips: [Strip],
+  chosen: StripSet,
+  table: ShareTable,
+  edit totals: [i128],
+) {
+  proved require ends_in_zeros(table)
+  proved require every gather in gathers {
+    gather.is_stored_in(layers) and gather.begins_in(strips)
+  }
+
+  claim every cell, total in totals {
+    total == (old totals)[cell] + gathered(gathers, chosen, table, cell)
+  }
+
+  for i, gather in gathers {
+    invariant every cell, total in totals {
+      total == (old totals)[cell] + gathered(gathers[..i], chosen, table, cell)
+    }
+
+    if ((chosen >> gather.first_strip) & 1) == 0 { continue }
+
+    base = Int(strips[gather.first_strip].first_row) * lanes
+    own = gather.layers_in(layers)
+    spec before = totals
+    edit group = totals.chunk(gather.group, lanes)
+    add_layers_wide(own, table, base, edit group)
+    prove every k in 0..lanes { layered(own, table, base, k) == gather.plan.read(table, k) } by {
+      layers_read_their_plan(own, gather.plan, table, k, own.size)
+    }
+
+    prove every cell, total in totals { total == before[cell] + gather.read(chosen, table, cell) }
+  }
+}
+
+fn add_layers_wide(layers: [Layer], table: ShareTable, base: Size, edit group: [i128]) {
+  require group.size == lanes
+  claim every k in 0..lanes { group[k] == (old group)[k] + layered(layers, table, base, k) }
+
+  for depth, layer in layers {
+    invariant every k in 0..lanes {
+      group[k] == (old group)[k] + layered(layers[..depth], table, base, k)
+    }
+
+    for k in 0..lanes { group[k] += table[base + layer[k]] }
+  }
 }
 
 // Calls `visit` for each share, with its cell's place in the block and its own place in the table.
@@ -170,7 +327,14 @@ pub inline fn Planner.end_run(edit self, block_bits: Int, keep: fn(Int, Gather, 
     first_layer = @repeats.share(edit @layers, start, hash)
     block = (Int(draft.group) * lanes) >> block_bits
     group = u16(draft.group - (block << block_bits) / lanes)
-    gather = Gather { first_layer, group, first_strip: draft.first_strip, layer_count }
+    gather = Gather {
+      first_layer,
+      group,
+      first_strip: draft.first_strip,
+      layer_count,
+      plan: proof_only(Plan { first_cell: 0, first_strip: 0, last_strip: 0, base: 0, slots: [] }),
+    }
+
     keep(block, gather, draft.last_strip - draft.first_strip)
   }
 
