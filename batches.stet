@@ -2,11 +2,16 @@
 //
 // Destination cells are grouped in blocks, each of which one thread adds up. So a batch has a route
 // to each block that it reaches. A strip that reaches two blocks is split once for each.
-import ./gathers { Gather, Layer, add_shares, add_shares_wide }
+import ./gathers { Gather, Layer, add_shares, add_shares_wide, gathered }
+import ./ledger { Query, no_cell, share }
+import ./plans {
+  Run, dry_plans_give_nothing, leaves_nothing, leftover, leftovers_are_counted,
+  split_plans_are_read,
+}
 import ./shares { Span, whole }
 import ./strips {
-  Cuts, ShareTable, Strip, StripNumber, StripSet, lanes, max_rows, max_strips, nonzero_strips,
-  split, unmapped_total,
+  Cuts, ShareTable, Strip, StripNumber, StripSet, ends_in_zeros, has_shares, is_run, lanes,
+  max_rows, max_strips, nonzero_strips, split, unmapped_in, unmapped_total,
 }
 
 pub data Batch {
@@ -32,11 +37,68 @@ pub data Delivery {
   strip_count: u8,
   // No gather reads further than this past its first strip.
   reach: StripNumber = 0,
+  // What the numbers above lead to, so that proofs needn't look in the batch's growing lists.
+  run: ProofOnly<Run>,
+  gathers: ProofOnly<List<Gather>> = proof_only([]),
 }
 
 // The part of one source cell's amount that goes to one destination cell. Links are for the cells
 // that don't suit strips: those with hundreds of pieces, and those that are numbered in no order.
 pub data Link { span: Span, source: u32, destination: u32 }
+
+pub spec fn Link.answer(self, query: Query) -> Int {
+  if @destination == query.cell { share(query.amounts, @source, @span.from, @span.to) } else { 0 }
+}
+
+pub spec fn Delivery.answer(self, query: Query) -> Int {
+  counts_unmapped = query.cell == no_cell and @unmapped_strips != 0
+  @gathers.sum(gather => gather.plan.answer(query))
+    + if counts_unmapped { leftover(@run.strips, @run.first_source, query.amounts) } else { 0 }
+}
+
+pub spec fn Route.answer(self, query: Query) -> Int {
+  @deliveries.sum(delivery => delivery.answer(query)) + @links.sum(link => link.answer(query))
+}
+
+// Whether a delivery's sets and reach are true of its run, for the block with these cells.
+pub spec fn Delivery.is_sound(self, start: Int, size: Int) -> Bool {
+  is_run(@run.strips)
+    and (@unmapped_strips == 0 or every number, strip in @run.strips {
+      strip.unmapped_lanes == 0 or has_bit32(@unmapped_strips, number)
+    })
+    and every gather in @gathers {
+      gather.fits(@run, start, size)
+        and has_bit32(@first_strips, gather.first_strip)
+        and gather.plan.last_strip <= gather.first_strip + @reach
+    }
+}
+
+pub spec fn Delivery.is_stored_in(
+  self,
+  first_cell: Int,
+  strips: [Strip],
+  gathers: [Gather],
+) -> Bool {
+  @run.first_source == first_cell + @first_strip * lanes
+    and @first_strip + @strip_count <= strips.size
+    and strips[@first_strip..@first_strip + @strip_count] == @run.strips
+    and @first_gather <= @end_gather <= gathers.size
+    and gathers[@first_gather..@end_gather] == @gathers
+}
+
+pub spec fn Batch.is_complete(self) -> Bool {
+  (every strip in @strips { strip.is_stored_in(@cuts) })
+    and every gather in @gathers { gather.is_stored_in(@layers) }
+}
+
+// Whether a route can be followed in this batch, and leads only to the block with these cells.
+pub spec fn Batch.has_route(self, route: Route, start: Int, size: Int) -> Bool {
+  @is_complete()
+    and (every link in route.links { start <= link.destination < start + size })
+    and every delivery in route.deliveries {
+      delivery.is_sound(start, size) and delivery.is_stored_in(@first_cell, @strips, @gathers)
+    }
+}
 
 // Adds a route's shares to its block's cells, the first of which is number `start`. It returns
 // what's unmapped, or none if a total didn't fit in an Int along the way.
@@ -44,20 +106,47 @@ pub fn Batch.deliver(
   self,
   route: Route,
   amounts: [Int],
-  start: Int,
+  start: Size,
+  size: ProofOnly<Int>,
   edit table: ShareTable,
   edit cells: [Int],
 ) -> i128? {
+  proved require @has_route(route, start, size), ends_in_zeros(table)
+  claim ends_in_zeros(table)
+  claim if result is some(unmapped) {
+    unmapped == route.answer(Query { amounts, cell: no_cell }) and every i, total in cells {
+      total == (old cells)[i] + route.answer(Query { amounts, cell: start + i })
+    }
+  }
+
   var unmapped: i128 = 0
-  for delivery in route.deliveries {
-    chosen = @split_for(delivery, amounts, edit table, edit unmapped)
+  for done, delivery in route.deliveries {
+    invariant ends_in_zeros(table)
+    invariant unmapped == delivered(route.deliveries[..done], Query { amounts, cell: no_cell })
+    invariant every i, total in cells {
+      total
+        == (old cells)[i] + delivered(route.deliveries[..done], Query { amounts, cell: start + i })
+    }
+
+    chosen = @split_for(delivery, amounts, proof_only(start), size, edit table, edit unmapped)
     if chosen == 0 { continue }
     (gathers, strips) = (@gathers[delivery.first_gather..], @strips_of(delivery))
     count = delivery.end_gather - delivery.first_gather
+    prove gathers[..count] == delivery.gathers
     if not add_shares(gathers, count, @layers, strips, chosen, table, edit cells) { return none }
   }
 
   if add_links(route.links, amounts, start, edit cells) { unmapped } else { none }
+}
+
+spec fn delivered(deliveries: [Delivery], query: Query) -> Int {
+  deliveries.sum(delivery => delivery.answer(query))
+}
+
+spec fn linked(links: [Link], query: Query) -> Int {
+  claim if query.cell == no_cell { result == 0 }
+
+  links.sum(link => link.answer(query))
 }
 
 // How many links ahead to ask for memory.
@@ -65,7 +154,17 @@ const links_ahead = 128
 
 // Returns false if a total doesn't fit in an Int.
 fn add_links(links: [Link], amounts: [Int], start: Size, edit cells: [Int]) -> Bool {
+  claim if result {
+    every at, total in cells {
+      total == (old cells)[at] + linked(links, Query { amounts, cell: start + at })
+    }
+  }
+
   for i, link in links {
+    invariant every at, total in cells {
+      total == (old cells)[at] + linked(links[..i], Query { amounts, cell: start + at })
+    }
+
     links.prefetch(i + links_ahead)
     cells.prefetch(link.destination - start + links_ahead)  // A coarse cell's links are in order.
     edit cell = cells[link.destination - start]
@@ -80,13 +179,28 @@ pub fn Batch.deliver_wide(
   self,
   route: Route,
   amounts: [Int],
-  start: Int,
+  start: Size,
+  size: ProofOnly<Int>,
   edit table: ShareTable,
   edit totals: [i128],
 ) -> i128 {
+  proved require @has_route(route, start, size), ends_in_zeros(table)
+  claim ends_in_zeros(table)
+  claim result == route.answer(Query { amounts, cell: no_cell })
+  claim every i, total in totals {
+    total == (old totals)[i] + route.answer(Query { amounts, cell: start + i })
+  }
+
   var unmapped: i128 = 0
-  for delivery in route.deliveries {
-    chosen = @split_for(delivery, amounts, edit table, edit unmapped)
+  for done, delivery in route.deliveries {
+    invariant ends_in_zeros(table)
+    invariant unmapped == delivered(route.deliveries[..done], Query { amounts, cell: no_cell })
+    invariant every i, total in totals {
+      total
+        == (old totals)[i] + delivered(route.deliveries[..done], Query { amounts, cell: start + i })
+    }
+
+    chosen = @split_for(delivery, amounts, proof_only(start), size, edit table, edit unmapped)
     add_shares_wide(
       @gathers_of(delivery),
       @layers,
@@ -97,11 +211,35 @@ pub fn Batch.deliver_wide(
     )
   }
 
-  for link in route.links {
-    totals[link.destination - start] += link.span.share_of(amounts[link.source])
+  add_links_wide(route.links, amounts, start, edit totals)
+  unmapped
+}
+
+fn add_links_wide(links: [Link], amounts: [Int], start: Size, edit totals: [i128]) {
+  claim every at, total in totals {
+    total == (old totals)[at] + linked(links, Query { amounts, cell: start + at })
   }
 
-  unmapped
+  for i, link in links {
+    invariant every at, total in totals {
+      total == (old totals)[at] + linked(links[..i], Query { amounts, cell: start + at })
+    }
+
+    totals[link.destination - start] += link.span.share_of(amounts[link.source])
+  }
+}
+
+// Whether the chosen gathers would read from the table just what the delivery owes each cell.
+spec fn Delivery.is_ready(
+  self,
+  chosen: StripSet,
+  table: [Int],
+  amounts: [Int],
+  start: Size,
+) -> Bool {
+  every i in 0..1 << 56 {
+    gathered(@gathers, chosen, table, i) == @answer(Query { amounts, cell: start + i })
+  }
 }
 
 // Fills in the table for a delivery's gathers, and adds up what's unmapped. It leaves out gathers
@@ -110,41 +248,187 @@ fn Batch.split_for(
   self,
   delivery: Delivery,
   amounts: [Int],
+  start: ProofOnly<Size>,
+  size: ProofOnly<Int>,
   edit table: ShareTable,
   edit unmapped: i128,
 ) -> StripSet {
+  proved require @is_complete(), ends_in_zeros(table), delivery.is_sound(start, size)
+  proved require delivery.is_stored_in(@first_cell, @strips, @gathers)
+  claim ends_in_zeros(table), delivery.is_ready(result, table, amounts, start)
+  claim unmapped == old unmapped + delivery.answer(Query { amounts, cell: no_cell })
+
   own = amounts[@first_cell + Int(delivery.first_strip) * lanes..]
   if own.size >= Int(delivery.strip_count) * lanes {
-    return @split_whole_strips(delivery, own, edit table, edit unmapped)
+    return @split_whole_strips(
+      delivery,
+      own,
+      proof_only(amounts),
+      start,
+      size,
+      edit table,
+      edit unmapped,
+    )
   }
 
   // A mesh's last strip may be short.
   var padded = [0; max_strips * lanes]
   padded[..own.size].copy_from(own)
-  @split_whole_strips(delivery, padded, edit table, edit unmapped)
+  @split_whole_strips(delivery, padded, proof_only(amounts), start, size, edit table, edit unmapped)
 }
 
 fn Batch.split_whole_strips(
   self,
   delivery: Delivery,
-  amounts: [Int],
+  own: [Int],
+  amounts: ProofOnly<List<Int>>,
+  start: ProofOnly<Size>,
+  size: ProofOnly<Int>,
   edit table: ShareTable,
   edit unmapped: i128,
 ) -> StripSet {
+  proved require @is_complete(), ends_in_zeros(table), delivery.is_sound(start, size)
+  proved require delivery.is_stored_in(@first_cell, @strips, @gathers),
+    delivery.run.has_amounts(own, amounts)
+  claim ends_in_zeros(table), delivery.is_ready(result, table, amounts, start)
+  claim unmapped == old unmapped + delivery.answer(Query { amounts, cell: no_cell })
+
   strips = @strips_of(delivery)
   for next_run in max_strips + 8..=2 * max_strips by 8 { strips.prefetch(next_run) }
 
-  nonzero = nonzero_strips(amounts[..strips.size * lanes])
-  var chosen = nonzero
-  for _ in 0..delivery.reach { chosen |= chosen >> 1 }
-  chosen &= delivery.first_strips
-
-  var needed = u64(chosen)
-  for _ in 0..delivery.reach { needed |= needed << 1 }
+  nonzero = nonzero_strips(own[..strips.size * lanes])
+  chosen = with_earlier(nonzero, delivery.reach) & delivery.first_strips
   counted = delivery.unmapped_strips & nonzero
-  split(strips, u32(needed % (1 << strips.size)) | counted, @cuts, amounts, edit table)
+  needed = with_later(chosen, delivery.reach, strips.size) | counted
+  split(strips, needed, @cuts, own, edit table)
   if counted != 0 { unmapped += unmapped_total(strips, counted, table) }
+
+  prove every gather in delivery.gathers {
+    is_split_or_dry(gather, delivery.run, chosen, table, own)
+  } by {
+    if has_bit32(chosen, gather.first_strip) {
+      prove every number in gather.first_strip..gather.plan.last_strip + 1 {
+        has_bit32(needed, number)
+      }
+    } else {
+      prove every number in gather.first_strip..gather.plan.last_strip + 1 {
+        not has_bit32(nonzero, number)
+      }
+    }
+  }
+
+  proof gathers_are_ready(delivery, chosen, table, own, amounts, start, size)
+  proof if delivery.unmapped_strips != 0 {
+    prove every number, strip in strips {
+      if has_bit32(counted, number) {
+        has_shares(table, strip, number, own)
+      } else {
+        leaves_nothing(strip, number, own)
+      }
+    }
+
+    leftovers_are_counted(delivery.run, counted, table, own, amounts, max_strips)
+  }
+
+  prove if counted == 0 { unmapped_in(table, strips, counted, max_strips) == 0 }
+  prove delivery.gathers.sum(gather => gather.plan.answer(Query { amounts, cell: no_cell })) == 0
   chosen
+}
+
+// Whether the strips that a gather reads are in the table, or else it's left out and they're dry.
+spec fn is_split_or_dry(
+  gather: Gather,
+  run: Run,
+  chosen: StripSet,
+  table: [Int],
+  own: [Int],
+) -> Bool {
+  (first, end) = (gather.plan.first_strip, gather.plan.last_strip + 1)
+  end <= run.strips.size
+    and end * lanes <= own.size
+    and if has_bit32(chosen, first) {
+      every number in first..end { has_shares(table, run.strips[number], number, own) }
+    } else {
+      every i in first * lanes..end * lanes { own[i] == 0 }
+    }
+}
+
+proof fn gathers_are_ready(
+  delivery: Delivery,
+  chosen: StripSet,
+  table: [Int],
+  own: [Int],
+  amounts: [Int],
+  start: Size,
+  size: Int,
+) {
+  require delivery.is_sound(start, size), delivery.run.has_amounts(own, amounts)
+  require every gather in delivery.gathers {
+    is_split_or_dry(gather, delivery.run, chosen, table, own)
+  }
+
+  claim delivery.is_ready(chosen, table, amounts, start)
+
+  prove every i in 0..1 << 56 {
+    gathered(delivery.gathers, chosen, table, i)
+      == delivery.answer(Query { amounts, cell: start + i })
+  } by {
+    query = Query { amounts, cell: start + i }
+    prove every gather in delivery.gathers {
+      gather.read(chosen, table, i) == gather.plan.answer(query)
+    } by {
+      if has_bit32(chosen, gather.first_strip) {
+        split_plans_are_read(gather.plan, delivery.run, table, own, query)
+      } else {
+        dry_plans_give_nothing(gather.plan, delivery.run, own, query)
+      }
+    }
+  }
+}
+
+// Adds the strips that are up to `reach` before one in the set.
+inline fn with_earlier(set: StripSet, reach: StripNumber) -> StripSet {
+  claim every i in 0..max_strips {
+    every j in i..i + reach + 1 { not has_bit32(set, j) or has_bit32(result, i) }
+  }
+
+  var wider = set
+  for step in 0..reach {
+    invariant every i in 0..max_strips {
+      every j in i..i + step + 1 { not has_bit32(set, j) or has_bit32(wider, i) }
+    }
+
+    prove every i in 0..max_strips {
+      has_bit32(wider | wider >> 1, i) == (has_bit32(wider, i) or has_bit32(wider, i + 1))
+    }
+
+    wider |= wider >> 1
+  }
+
+  wider
+}
+
+// Adds those of the first `count` strips that are up to `reach` after one in the set.
+inline fn with_later(set: StripSet, reach: StripNumber, count: Size) -> StripSet {
+  require count <= max_strips
+  claim every j in 0..count {
+    every i in j - reach..j + 1 { not has_bit32(set, i) or has_bit32(result, j) }
+  }
+
+  var wider = set
+  for step in 0..reach {
+    invariant every j in 0..max_strips {
+      every i in j - step..j + 1 { not has_bit32(set, i) or has_bit32(wider, j) }
+    }
+
+    prove every j in 0..max_strips {
+      has_bit32(wider | wider <<% 1, j) == (has_bit32(wider, j) or has_bit32(wider, j - 1))
+    }
+
+    wider |= wider <<% 1
+  }
+
+  wider & u32((1 << count) - 1)
 }
 
 fn Batch.strips_of(self, delivery: Delivery) -> [Strip] {

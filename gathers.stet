@@ -3,7 +3,7 @@
 // Eight destination cells with consecutive numbers are a group.
 import cpu/simd
 import cpu/simd512
-import ./plans { Plan }
+import ./plans { Plan, Run }
 import ./repeats { Repeats, mix }
 import ./strips { ShareTable, Strip, StripNumber, StripSet, ends_in_zeros, lanes, max_shares }
 
@@ -37,6 +37,14 @@ spec fn follows(layers: [Layer], plan: Plan) -> Bool {
 pub spec fn Gather.is_stored_in(self, layers: [Layer]) -> Bool {
   @first_layer + @layer_count <= layers.size
     and follows(layers[@first_layer..@first_layer + @layer_count], @plan)
+}
+
+// Whether a gather is for the group that its plan says, in the block with these cells.
+pub spec fn Gather.fits(self, run: Run, start: Int, size: Int) -> Bool {
+  @plan.fits(run)
+    and @plan.first_strip == @first_strip
+    and @plan.first_cell == start + @group * lanes
+    and (@group + 1) * lanes <= size
 }
 
 pub spec fn Gather.begins_in(self, strips: [Strip]) -> Bool {

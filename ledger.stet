@@ -6,7 +6,7 @@ import ./shares { rounded, rounding_keeps_order, whole }
 
 // Asks what one destination cell receives from these source amounts, or with `no_cell`, what's
 // unmapped. Two sets of weights that answer every query alike give the same transfers.
-pub data Query { amounts: List<Int>, cell: Int }
+pub spec data Query { amounts: List<Int>, cell: Int }
 
 pub const no_cell = -1
 
@@ -110,7 +110,6 @@ proof fn gives_no_less_than_0(division: Division, count: Int, query: Query) {
 
 // What's due to the first `size` destination cells, and what's unmapped.
 pub spec fn total_due(divisions: [Division], amounts: [Int], size: Int) -> Int {
-  require size <= 1 << 62
   decreases size + 1
 
   if size < 0 { return 0 }
@@ -118,7 +117,6 @@ pub spec fn total_due(divisions: [Division], amounts: [Int], size: Int) -> Int {
 }
 
 spec fn total_given(division: Division, count: Int, amounts: [Int], size: Int) -> Int {
-  require size <= 1 << 62
   decreases size + 1
 
   if size < 0 { return 0 }
@@ -145,7 +143,7 @@ pub proof fn nothing_is_lost(divisions: [Division], amounts: [Int], size: Size) 
 }
 
 proof fn add_division(divisions: [Division], amounts: [Int], size: Int) {
-  require 0 <= size <= 1 << 62
+  require size >= 0
   decreases size
   claim total_due(divisions, amounts, size)
     == if divisions.last() is some(last) {
@@ -171,7 +169,7 @@ proof fn shares_add_up(division: Division, count: Int, amounts: [Int], size: Siz
 }
 
 proof fn add_overlap(division: Division, count: Int, amounts: [Int], size: Int) {
-  require 0 <= count <= division.overlaps.size, size <= 1 << 62
+  require 0 <= count <= division.overlaps.size
   decreases size + 1
 
   spec own =

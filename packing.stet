@@ -2,6 +2,7 @@
 import ./batches { Batch, Delivery, Link, Route }
 import ./gathers { Gather, Planner }
 import ./overlaps { Overlap, Overlaps }
+import ./plans { Run }
 import ./repeats { Repeats, mix }
 import ./shares { Span, whole }
 import ./strips { Cuts, Strip, lanes, max_rows, max_strips }
@@ -136,6 +137,7 @@ fn Packer.end_run(edit self) {
     strip_count: u8(@strips.size - @run_start),
     first_gather: start,
     end_gather: start,
+    run: proof_only(Run { first_source: 0, strips: [] }),
   }
 
   var delivery = empty, block = @home_block

@@ -1,6 +1,7 @@
 // Says which shares a gather is meant to pick up. Only proofs use this, so it takes no memory.
-import ./ledger { Query, share }
-import ./strips { Strip, cut_before, lanes }
+import ./ledger { Query, amount_at, share }
+import ./strips { Strip, StripSet, cut_before, has_shares, is_run, lanes, unmapped_in }
+import ./shares { whole }
 
 // A run's strips, and the source cell that the first begins with.
 pub data Run { first_source: Int, strips: List<Strip> }
@@ -53,4 +54,104 @@ pub spec fn Plan.fits(self, run: Run) -> Bool {
 // What the table has in a lane's slots.
 pub spec fn Plan.read(self, table: [Int], lane: Int) -> Int {
   @slots_of(lane).sum(slot => table.get(slot.place) else 0)
+}
+
+// Whether `own` begins with the amounts of the run's source cells.
+pub spec fn Run.has_amounts(self, own: [Int], amounts: [Int]) -> Bool {
+  @strips.size * lanes <= own.size
+    and every i in 0..@strips.size * lanes { own[i] == amount_at(amounts, @first_source + i) }
+}
+
+pub proof fn split_plans_are_read(plan: Plan, run: Run, table: [Int], own: [Int], query: Query) {
+  require plan.fits(run), run.has_amounts(own, query.amounts)
+  require every number in plan.first_strip..plan.last_strip + 1 {
+    has_shares(table, run.strips[number], number, own)
+  }
+
+  claim plan.read(table, query.cell - plan.first_cell) == plan.answer(query)
+
+  prove every slot in plan.slots_of(query.cell - plan.first_cell) {
+    (table.get(slot.place) else 0) == slot.share(query.amounts)
+  }
+}
+
+pub proof fn dry_plans_give_nothing(plan: Plan, run: Run, own: [Int], query: Query) {
+  require plan.fits(run), run.has_amounts(own, query.amounts)
+  require every i in plan.first_strip * lanes..(plan.last_strip + 1) * lanes { own[i] == 0 }
+  claim plan.answer(query) == 0
+
+  prove every slot in plan.slots_of(query.cell - plan.first_cell) {
+    slot.share(query.amounts) == 0
+  } by {
+    prove own[slot.strip * lanes + slot.place % lanes] == 0
+  }
+}
+
+// What's unmapped from one lane of a strip that begins with source cell `first`.
+pub spec fn lane_leftover(strip: Strip, first: Int, amounts: [Int], lane: Int) -> Int {
+  if not strip.is_unmapped(lane) { return 0 }
+  share(amounts, first + lane, cut_before(strip.cuts, strip.cuts.size, lane), whole)
+}
+
+pub spec fn strip_leftover(strip: Strip, first: Int, amounts: [Int]) -> Int {
+  range_list(0, lanes).sum(lane => lane_leftover(strip, first, amounts, lane))
+}
+
+// What's unmapped from some consecutive strips.
+pub spec fn leftover(strips: [Strip], first: Int, amounts: [Int]) -> Int {
+  decreases strips.size
+
+  last = strips.last() else return 0
+  earlier = strips[..strips.size - 1]
+  leftover(earlier, first, amounts) + strip_leftover(last, first + earlier.size * lanes, amounts)
+}
+
+// Whether a strip is dry or has nothing unmapped.
+pub spec fn leaves_nothing(strip: Strip, number: Int, own: [Int]) -> Bool {
+  strip.unmapped_lanes == 0 or every i in number * lanes..(number + 1) * lanes { own.get(i) == 0 }
+}
+
+pub proof fn leftovers_are_counted(
+  run: Run,
+  counted: StripSet,
+  table: [Int],
+  own: [Int],
+  amounts: [Int],
+  count: Int,
+) {
+  require is_run(run.strips), run.has_amounts(own, amounts), count >= 0
+  require every number, strip in run.strips {
+    if has_bit32(counted, number) {
+      has_shares(table, strip, number, own)
+    } else {
+      leaves_nothing(strip, number, own)
+    }
+  }
+
+  decreases count
+  claim unmapped_in(table, run.strips, counted, count)
+    == leftover(run.strips[..min(count, run.strips.size)], run.first_source, amounts)
+
+  if count > 0 {
+    leftovers_are_counted(run, counted, table, own, amounts, count - 1)
+  }
+
+  if 0 < count <= run.strips.size {
+    strip = run.strips[count - 1]
+    first = run.first_source + (count - 1) * lanes
+    prove every lane in 0..lanes {
+      own[(count - 1) * lanes + lane] == amount_at(amounts, first + lane)
+    }
+
+    if has_bit32(counted, count - 1) {
+      prove every lane in 0..lanes {
+        strip.unmapped_in(table, lane) == lane_leftover(strip, first, amounts, lane)
+      }
+
+      prove strip.all_unmapped_in(table) == strip_leftover(strip, first, amounts)
+    } else {
+      prove every lane in 0..lanes { lane_leftover(strip, first, amounts, lane) == 0 }
+      prove strip_leftover(strip, first, amounts) == 0
+    }
+  }
 }

@@ -137,8 +137,14 @@ fn Weights.gather(self, block: Int, amounts: [Int], edit cells: [Int]) -> i128 f
   start = block * @block_size
   var table = [0; table_size], unmapped: i128 = 0
   for route in @blocks[block] {
-    part = @batches[route.batch].deliver(route, amounts, start, edit table, edit cells)
-      else return @gather_wide(block, amounts, edit cells)
+    part = @batches[route.batch].deliver(
+      route,
+      amounts,
+      start,
+      proof_only(@block_size),
+      edit table,
+      edit cells,
+    ) else return @gather_wide(block, amounts, edit cells)
 
     unmapped += part
   }
@@ -152,7 +158,14 @@ fn Weights.gather_wide(self, block: Int, amounts: [Int], edit cells: [Int]) -> i
   start = block * @block_size
   var table = [0; table_size], totals = List.filled(cells.size, i128(0)), unmapped: i128 = 0
   for route in @blocks[block] {
-    unmapped += @batches[route.batch].deliver_wide(route, amounts, start, edit table, edit totals)
+    unmapped += @batches[route.batch].deliver_wide(
+      route,
+      amounts,
+      start,
+      proof_only(@block_size),
+      edit table,
+      edit totals,
+    )
   }
 
   for i, edit cell in cells { cell = Int.of(totals[i]) else fail :cell_overflow(start + i) }
