@@ -3,9 +3,12 @@
 // Eight destination cells with consecutive numbers are a group.
 import cpu/simd
 import cpu/simd512
-import ./plans { Plan, Run }
+import ./ledger { Query, share }
+import ./plans { Plan, Run, Slot }
 import ./repeats { Repeats, mix }
-import ./strips { ShareTable, Strip, StripNumber, StripSet, ends_in_zeros, lanes, max_shares }
+import ./strips {
+  ShareTable, Strip, StripNumber, StripSet, cut_before, ends_in_zeros, lanes, max_shares,
+}
 
 // Where to find a share for each cell of a group, counting from the first share of some strip. So
 // the same layers serve wherever two grids meet in the same way.
@@ -84,6 +87,19 @@ proof fn layers_read_their_plan(layers: [Layer], plan: Plan, table: [Int], lane:
 }
 
 pub const max_block_size = lanes << 16
+
+// A block has 2^bits cells, which is a whole number of groups.
+pub type BlockBits = Int where 3 <= it < 32 and 1 << it <= max_block_size
+
+// Returns the block that a group is in, and its number there.
+inline fn place_group(group: u32, block_bits: BlockBits) -> (Size, u16) {
+  claim never panics
+  claim group * lanes == (result.0 << block_bits) + result.1 * lanes
+  claim (result.1 + 1) * lanes <= 1 << block_bits
+
+  block = (Int(group) * lanes) >> block_bits
+  (block, u16(group - (block << block_bits) / lanes))
+}
 
 fn Gather.layers_in(self, layers: [Layer]) -> [Layer] {
   layers[@first_layer..Int(@first_layer) + @layer_count]
@@ -279,73 +295,269 @@ const max_layers = 8
 data Draft {
   group: u32,
   first_strip: StripNumber,
-  last_strip: StripNumber = 0,
+  last_strip: StripNumber,
   base: u16,
   depths: [u8; lanes] = [0; lanes],
   layers: [Layer; max_layers] = [[no_share; lanes]; max_layers],
+  slots: ProofOnly<List<List<Slot>>> = proof_only([[], [], [], [], [], [], [], []]),
+}
+
+spec fn Draft.plan(self) -> Plan {
+  Plan {
+    first_cell: @group * lanes,
+    first_strip: @first_strip,
+    last_strip: @last_strip,
+    base: @base,
+    slots: @slots,
+  }
+}
+
+spec fn Draft.fits(self, run: Run) -> Bool {
+  @plan().fits(run)
+    and follows(@layers, @plan())
+    and every k in 0..lanes { @depths[k] == @slots[k].size }
+}
+
+inline fn Draft.add(
+  edit self,
+  lane: Int,
+  number: StripNumber,
+  place: Int,
+  slot: ProofOnly<Slot>,
+  run: ProofOnly<Run>,
+) {
+  require 0 <= lane < lanes
+  proved require @fits(run), slot.is_in(run), slot.place == place
+  proved require slot.strip == number, number == run.strips.size - 1
+  claim @fits(run)
+  claim every query: Query {
+    own = if query.cell == @group * lanes + lane { slot.share(query.amounts) } else { 0 }
+    @plan().answer(query) == (old self).plan().answer(query) + own
+  }
+
+  @layers[@depths[lane]][lane] = u16(place - @base)
+  @depths[lane] += 1
+  @last_strip = number
+  @slots = proof_only(@slots.with_item_at(lane, @slots[lane] + [slot]))
 }
 
 // Sorts shares into gathers, a run at a time. `latest` finds a group's draft by a hash. If it has
 // lost track of one, or that one is full, the group just gets a second gather.
 pub type Planner {
   pub readonly layers: List<Layer> = [],
+  pub readonly run: ProofOnly<Run>,
   repeats: Repeats = Repeats.new(),
   drafts: List<Draft> = [],
   latest: [u16; 256] = [0; 256],
   order: List<Int> = [],
 }
+  claim @drafts.size <= 1 << 16
+  claim every draft in @drafts { draft.fits(@run) }
 
-pub fn Planner.new() -> Planner { Planner {} }
+pub fn Planner.new(first_source: Size) -> Planner {
+  claim result.run == Run { first_source, strips: [] } and result.layers.is_empty()
+  claim every query: Query { result.answer(query) == 0 }
 
-// Plans for a cell to receive the share at this place in the table. Strips have to come in order.
-pub inline fn Planner.add(edit self, cell: u32, number: StripNumber, strip: Strip, place: Int) {
-  (group, lane) = (cell / lanes, cell % lanes)
-  hash = (group *% 0x9e37_79b9) >> 24
-  var at = Int(@latest[hash])
-  if at >= @drafts.size or @drafts[at].group != group or @drafts[at].depths[lane] >= max_layers {
-    at = @drafts.size
-    @latest[hash] = u16(at)
-    @drafts.push(Draft { group, first_strip: number, base: u16(strip.first_row) * lanes })
-  }
-
-  edit draft = @drafts[at]
-  draft.layers[draft.depths[lane]][lane] = u16(place - draft.base)
-  draft.depths[lane] += 1
-  draft.last_strip = number
+  Planner { run: proof_only(Run { first_source, strips: [] }) }
 }
 
-// Passes each of the run's gathers to `keep`, in the order of their groups. With each comes its
-// block, and how far it reads past its first strip.
-pub inline fn Planner.end_run(edit self, block_bits: Int, keep: fn(Int, Gather, StripNumber)) {
-  for at, draft in @drafts { @order.push((Int(draft.group) << 16) + at) }
-  @order.sort()
-  for key in @order {
-    draft = @drafts[key & 0xffff]
-    var layer_count: u8 = 0, hash: u64 = 0
-    for depth in draft.depths { layer_count = max(layer_count, depth) }
+// What the run's shares so far give to the query's cell.
+pub spec fn Planner.answer(self, query: Query) -> Int {
+  @drafts.sum(draft => draft.plan().answer(query))
+}
 
-    start = u32(@layers.size)
-    for layer in draft.layers[..layer_count] {
-      @layers.push(layer)
-      var folded = 0
-      for k, offset in layer { folded ^= Int(offset) << (7 * k) }
-      hash = mix(hash, folded)
+// Tells proofs that the shares to come are this strip's.
+pub inline fn Planner.begin_strip(edit self, strip: Strip) {
+  claim @run == Run { ..old @run, strips: (old @run).strips + [strip] }
+  claim every query: Query { @answer(query) == (old self).answer(query) }
+
+  @run = proof_only(Run { ..@run, strips: @run.strips + [strip] })
+}
+
+// Plans for a cell to receive the share in this row and lane of the latest strip.
+pub inline fn Planner.add(
+  edit self,
+  cell: u32,
+  number: StripNumber,
+  strip: Strip,
+  row: Int,
+  lane: Int,
+) {
+  spec source = (old @run).first_source + number * lanes + lane
+  spec from = cut_before(strip.cuts, row, lane)
+  spec to = cut_before(strip.cuts, row + 1, lane)
+
+  proved require number == @run.strips.size - 1, @run.strips[number] == strip
+  proved require 0 <= row <= strip.cut_count, 0 <= lane < lanes
+  claim every query: Query {
+    own = if query.cell == cell { share(query.amounts, source, from, to) } else { 0 }
+    @answer(query) == (old self).answer(query) + own
+  }
+
+  at = @draft_for(cell, number, strip)
+  place = (strip.first_row + row) * lanes + lane
+  spec slot = Slot { place, strip: number, source, from, to }
+  spec before = @drafts
+  @drafts[at].add(cell % lanes, number, place, proof_only(slot), @run)
+  prove every query: Query {
+    @answer(query) - @drafts[at].plan().answer(query)
+      == before.sum(draft => draft.plan().answer(query)) - before[at].plan().answer(query)
+  }
+}
+
+// Returns the position of a draft that has room for another of this cell's shares.
+inline fn Planner.draft_for(edit self, cell: u32, number: StripNumber, strip: Strip) -> Size {
+  proved require number == @run.strips.size - 1, @run.strips[number] == strip
+  claim result < @drafts.size and @drafts[result].group == cell / lanes
+  claim every query: Query { @answer(query) == (old self).answer(query) }
+
+  group = cell / lanes
+  hash = (group *% 0x9e37_79b9) >> 24
+  at = Int(@latest[hash])
+  if at < @drafts.size
+      and @drafts[at].group == group
+      and @drafts[at].depths[cell % lanes] < max_layers {
+    return at
+  }
+
+  @latest[hash] = u16(@drafts.size)
+  @drafts.push(Draft {
+    group,
+    first_strip: number,
+    last_strip: number,
+    base: u16(strip.first_row) * lanes,
+  })
+
+  @drafts.size - 1
+}
+
+// A finished gather, its block, and how far it reads past its first strip.
+pub data Planned { gather: Gather, block: Size, reach: StripNumber }
+
+pub spec fn Planned.fits(self, run: Run, block_bits: BlockBits) -> Bool {
+  @gather.fits(run, @block << block_bits, 1 << block_bits)
+    and @gather.plan.last_strip <= @gather.first_strip + @reach
+}
+
+pub spec fn planned_answer(planned: [Planned], query: Query) -> Int {
+  planned.sum(each => each.gather.plan.answer(query))
+}
+
+// Replaces `planned` with the run's gathers, in the order of their groups.
+pub fn Planner.end_run(edit self, block_bits: BlockBits, edit planned: List<Planned>) {
+  claim (old @layers).is_prefix_of(@layers)
+  claim @run
+    == Run { first_source: (old @run).first_source + (old @run).strips.size * lanes, strips: [] }
+  claim every each in planned {
+    each.fits(old @run, block_bits) and each.gather.is_stored_in(@layers)
+  }
+
+  claim every query: Query {
+    planned_answer(planned, query) == (old self).answer(query) and @answer(query) == 0
+  }
+
+  sort_drafts(@drafts, edit @order)
+  planned.clear()
+  for done, key in @order {
+    invariant (old @layers).is_prefix_of(@layers)
+    invariant every each in planned {
+      each.fits(@run, block_bits) and each.gather.is_stored_in(@layers)
     }
 
-    first_layer = @repeats.share(edit @layers, start, hash)
-    block = (Int(draft.group) * lanes) >> block_bits
-    group = u16(draft.group - (block << block_bits) / lanes)
+    invariant every query: Query {
+      planned_answer(planned, query) == keyed_answer(@drafts, @order[..done], query)
+    }
+
+    spec before = @layers
+    draft = @drafts[key & 0xffff]
+    (block, group) = place_group(draft.group, block_bits)
+    (first_layer, layer_count) = draft.store(edit @layers, edit @repeats)
     gather = Gather {
       first_layer,
       group,
       first_strip: draft.first_strip,
       layer_count,
-      plan: proof_only(Plan { first_cell: 0, first_strip: 0, last_strip: 0, base: 0, slots: [] }),
+      plan: proof_only(draft.plan()),
     }
 
-    keep(block, gather, draft.last_strip - draft.first_strip)
+    prove every each in planned { each.gather.is_stored_in(@layers) } by {
+      stays_stored(each.gather, before, @layers)
+    }
+
+    planned.push(Planned { gather, block, reach: draft.last_strip - draft.first_strip })
   }
 
   @drafts.clear()
-  @order.clear()
+  @run = proof_only(Run { first_source: @run.first_source + @run.strips.size * lanes, strips: [] })
+}
+
+pub proof fn stays_stored(gather: Gather, layers: [Layer], longer: [Layer]) {
+  require gather.is_stored_in(layers), layers.is_prefix_of(longer)
+  claim gather.is_stored_in(longer)
+}
+
+spec fn key_answer(drafts: [Draft], key: Int, query: Query) -> Int {
+  if 0 <= key and key % (1 << 16) < drafts.size {
+    drafts[key % (1 << 16)].plan().answer(query)
+  } else {
+    0
+  }
+}
+
+spec fn keyed_answer(drafts: [Draft], keys: [Int], query: Query) -> Int {
+  keys.sum(key => key_answer(drafts, key, query))
+}
+
+// Replaces `order` with a key for each draft, whose low 16 bits are its position.
+inline fn sort_drafts(drafts: [Draft], edit order: List<Int>) {
+  proved require drafts.size <= 1 << 16
+  claim every key in order { key >= 0 }
+  claim every query: Query {
+    keyed_answer(drafts, order, query) == drafts.sum(draft => draft.plan().answer(query))
+  }
+
+  order.clear()
+  for at, draft in drafts {
+    invariant every key in order { key >= 0 }
+    invariant every query: Query {
+      keyed_answer(drafts, order, query) == drafts[..at].sum(each => each.plan().answer(query))
+    }
+
+    order.push((Int(draft.group) << 16) + at)
+  }
+
+  spec unsorted = order
+  order.sort()
+  prove every query: Query {
+    keyed_answer(drafts, order, query) == keyed_answer(drafts, unsorted, query)
+  } by {
+    permutation_sum(order, unsorted, key => key_answer(drafts, key, query))
+  }
+}
+
+// Adds the layers that a draft uses to a list, unless they're there already. It returns where they
+// begin, and how many there are.
+inline fn Draft.store(self, edit layers: List<Layer>, edit repeats: Repeats) -> (u32, u8) {
+  proved require follows(@layers, @plan()),
+    @slots.size == lanes,
+    every k in 0..lanes { @depths[k] == @slots[k].size }
+  claim (old layers).is_prefix_of(layers), result.0 + result.1 <= layers.size
+  claim follows(layers[result.0..result.0 + result.1], @plan())
+
+  var count: u8 = 0, hash: u64 = 0
+  for depth in @depths { count = max(count, depth) }
+
+  start = u32(layers.size)
+  for depth, layer in @layers[..count] {
+    invariant layers == old layers + @layers[..depth]
+
+    layers.push(layer)
+    var folded = 0
+    for k, offset in layer { folded ^= Int(offset) << (7 * k) }
+    hash = mix(hash, folded)
+  }
+
+  first = repeats.share(edit layers, start, hash)
+  prove layers[first..first + count] == @layers[..count]
+  (first, count)
 }

@@ -21,7 +21,7 @@ pub spec fn share(amounts: [Int], source: Int, from: Int, to: Int) -> Int {
 }
 
 // How one source cell is cut up.
-pub data Division { source: Int, overlaps: List<Overlap> }
+pub spec data Division { source: Int, overlaps: List<Overlap> }
 
 pub spec fn is_in_order(overlaps: [Overlap]) -> Bool {
   every i in 1..overlaps.size { overlaps[i - 1].cut <= overlaps[i].cut }

@@ -1,6 +1,6 @@
 // Packs the overlaps of consecutive source cells into a batch, a strip at a time.
 import ./batches { Batch, Delivery, Link, Route }
-import ./gathers { Gather, Planner }
+import ./gathers { BlockBits, Gather, Planned, Planner }
 import ./overlaps { Overlap, Overlaps }
 import ./plans { Run }
 import ./repeats { Repeats, mix }
@@ -9,7 +9,7 @@ import ./strips { Cuts, Strip, lanes, max_rows, max_strips }
 
 pub type Packer {
   first_cell: Size,
-  block_bits: Int where 0 <= it < 32,
+  block_bits: BlockBits,
   // The block that counts what's unmapped from a run that reaches no block.
   home_block: Size,
   routes: List<Route>,
@@ -17,7 +17,8 @@ pub type Packer {
   cuts: List<Cuts> = [],
   gathers: List<Gather> = [],
   repeats: Repeats = Repeats.new(),
-  planner: Planner = Planner.new(),
+  planner: Planner,
+  planned: List<Planned> = [],
   run_start: Size = 0,
   next_row: Size = 0,
 }
@@ -26,10 +27,16 @@ pub fn Packer.new(
   batch: Size,
   first_cell: Size,
   block_count: Size,
-  block_bits: Int,
+  block_bits: BlockBits,
   home_block: Size,
 ) -> Packer {
-  Packer { first_cell, block_bits, home_block, routes: List.filled(block_count, Route { batch }) }
+  Packer {
+    first_cell,
+    block_bits,
+    home_block,
+    planner: Planner.new(first_cell),
+    routes: List.filled(block_count, Route { batch }),
+  }
 }
 
 // Adds the next strip, which begins with source cell `first`.
@@ -107,12 +114,12 @@ fn Packer.add_rows(edit self, overlaps: Overlaps, first: Size, strip: Strip) {
     for row, overlap in own[..count] {
       cut = overlap.cut
       rows[row][lane] = cut
-      @planner.add(overlap.cell, number, strip, (strip.first_row + row) * lanes + lane)
+      @planner.add(overlap.cell, number, strip, row, lane)
     }
 
     for edit row in rows[count..] { row[lane] = cut }
     if count < own.size {
-      @planner.add(own[count].cell, number, strip, strip.rest_row() * lanes + lane)
+      @planner.add(own[count].cell, number, strip, strip.cut_count, lane)
     }
   }
 }
@@ -145,7 +152,9 @@ fn Packer.end_run(edit self) {
     delivery.unmapped_strips |= u32(strip.unmapped_lanes != 0) << i
   }
 
-  @planner.end_run(@block_bits, (own_block, gather, reach) => {
+  @planner.end_run(@block_bits, edit @planned)
+  for planned in @planned {
+    (own_block, gather, reach) = (planned.block, planned.gather, planned.reach)
     if own_block != block and delivery.first_strips != 0 {
       @routes[block].deliveries.push(delivery)
       delivery = Delivery {
@@ -160,7 +169,7 @@ fn Packer.end_run(edit self) {
     delivery.end_gather += 1
     delivery.first_strips |= 1 << gather.first_strip
     delivery.reach = max(delivery.reach, reach)
-  })
+  }
 
   if (delivery.first_strips | delivery.unmapped_strips) != 0 {
     @routes[block].deliveries.push(delivery)

@@ -4,10 +4,10 @@ import ./strips { Strip, StripSet, cut_before, has_shares, is_run, lanes, unmapp
 import ./shares { whole }
 
 // A run's strips, and the source cell that the first begins with.
-pub data Run { first_source: Int, strips: List<Strip> }
+pub spec data Run { first_source: Int, strips: List<Strip> }
 
 // A place in a run's table, the strip that it belongs to, and the share that it's there for.
-pub data Slot { place: Int, strip: Int, source: Int, from: Int, to: Int }
+pub spec data Slot { place: Int, strip: Int, source: Int, from: Int, to: Int }
 
 pub spec fn Slot.share(self, amounts: [Int]) -> Int { share(amounts, @source, @from, @to) }
 
@@ -24,7 +24,7 @@ pub spec fn Slot.is_in(self, run: Run) -> Bool {
 }
 
 // The slots of each cell in a group. `base` is the first place of the first strip.
-pub data Plan {
+pub spec data Plan {
   first_cell: Size,
   first_strip: Size,
   last_strip: Size,
