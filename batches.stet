@@ -91,13 +91,25 @@ pub spec fn Batch.is_complete(self) -> Bool {
     and every gather in @gathers { gather.is_stored_in(@layers) }
 }
 
+// Whether a route leads only to the block with these cells.
+pub spec fn Route.is_sound(self, start: Int, size: Int) -> Bool {
+  (every link in @links { start <= link.destination < start + size })
+    and every delivery in @deliveries { delivery.is_sound(start, size) }
+}
+
+pub spec fn Route.is_stored_in(self, first_cell: Int, strips: [Strip], gathers: [Gather]) -> Bool {
+  every delivery in @deliveries { delivery.is_stored_in(first_cell, strips, gathers) }
+}
+
+pub spec fn routed(routes: [Route], query: Query) -> Int {
+  routes.sum(route => route.answer(query))
+}
+
 // Whether a route can be followed in this batch, and leads only to the block with these cells.
 pub spec fn Batch.has_route(self, route: Route, start: Int, size: Int) -> Bool {
   @is_complete()
-    and (every link in route.links { start <= link.destination < start + size })
-    and every delivery in route.deliveries {
-      delivery.is_sound(start, size) and delivery.is_stored_in(@first_cell, @strips, @gathers)
-    }
+    and route.is_sound(start, size)
+    and route.is_stored_in(@first_cell, @strips, @gathers)
 }
 
 // Adds a route's shares to its block's cells, the first of which is number `start`. It returns

@@ -2,6 +2,7 @@
 import cpu/simd512
 import ./clip { Estimate, divide, shared_area }
 import ./geometry { Point, twice_area }
+import ./ledger { Division }
 import ./memo { Memo }
 import ./mesh { Cell, Mesh, outline_of, page_size, rectangle_of }
 import ./neighbors { Index, Neighbor, Neighborhood, each_cluster }
@@ -15,7 +16,25 @@ pub data Overlap { cell: u32, cut: Fraction }
 // The overlaps of each cell of a page. Cell k has `all[starts[k]..starts[k + 1]]`.
 pub type Overlaps { all: List<Overlap> = [], starts: [Size; page_size + 1] = [0; page_size + 1] }
 
-pub fn Overlaps.of(self, cell: Size) -> [Overlap] { @between(cell, cell) }
+pub spec fn Overlaps.division(self, cell: Int) -> Division {
+  (start, end) = (@starts[cell.floor_mod(page_size)], @starts[cell.floor_mod(page_size) + 1])
+  Division { source: cell, overlaps: if start <= end <= @all.size { @all[start..end] } else { [] } }
+}
+
+pub spec fn Overlaps.divisions(self, first: Int, count: Int) -> List<Division> {
+  opaque
+
+  claim result.size == max(count, 0)
+  claim every i in 0..count { result[i] == @division(first + i) }
+
+  range_list(first, first + count).map(cell => @division(cell))
+}
+
+pub fn Overlaps.of(self, cell: Size) -> [Overlap] {
+  claim result == @division(cell).overlaps
+
+  @between(cell, cell)
+}
 
 pub fn Overlaps.between(self, first: Size, last: Size) -> [Overlap] {
   @all[@starts[first % page_size]..@starts[last % page_size + 1]]

@@ -1,18 +1,20 @@
 // Packs the overlaps of consecutive source cells into a batch, a strip at a time.
-import ./batches { Batch, Delivery, Link, Route }
-import ./gathers { BlockBits, Gather, Planned, Planner }
+import ./batches { Batch, Delivery, Link, Route, routed }
+import ./gathers { BlockBits, Gather, Planned, Planner, planned_answer, stays_stored }
+import ./ledger { Division, Query, are_consecutive, due, no_cell, share }
 import ./overlaps { Overlap, Overlaps }
-import ./plans { Run }
+import ./plans { Run, lane_leftover, leftover, strip_leftover }
 import ./repeats { Repeats, mix }
 import ./shares { Span, whole }
-import ./strips { Cuts, Strip, lanes, max_rows, max_strips }
+import ./strips { Cuts, Strip, cut_before, has_lanes_in_order, is_run, lanes, max_rows, max_strips }
 
 pub type Packer {
+  pub readonly batch: Size,
   first_cell: Size,
-  block_bits: BlockBits,
+  pub readonly block_bits: BlockBits,
   // The block that counts what's unmapped from a run that reaches no block.
   home_block: Size,
-  routes: List<Route>,
+  pub readonly routes: List<Route>,
   strips: List<Strip> = [],
   cuts: List<Cuts> = [],
   gathers: List<Gather> = [],
@@ -22,6 +24,41 @@ pub type Packer {
   run_start: Size = 0,
   next_row: Size = 0,
 }
+  claim @run_start <= @strips.size and @planner.run == run_from(@first_cell, @strips, @run_start)
+  claim is_run(@planner.run.strips),
+    every strip in @planner.run.strips { strip.rest_row() < @next_row }
+  claim every strip in @strips { strip.is_stored_in(@cuts) }
+  claim every gather in @gathers { gather.is_stored_in(@planner.layers) }
+  claim lead_to_their_blocks(@routes, @batch, @block_bits)
+  claim are_stored(@routes, @first_cell, @strips, @gathers)
+
+spec fn run_from(first_cell: Int, strips: [Strip], start: Int) -> Run {
+  require 0 <= start <= strips.size
+
+  Run { first_source: first_cell + start * lanes, strips: strips[start..] }
+}
+
+spec fn lead_to_their_blocks(routes: [Route], batch: Int, bits: BlockBits) -> Bool {
+  every block, route in routes {
+    route.batch == batch and route.is_sound(block << bits, 1 << bits)
+  }
+}
+
+spec fn are_stored(routes: [Route], first_cell: Int, strips: [Strip], gathers: [Gather]) -> Bool {
+  every route in routes { route.is_stored_in(first_cell, strips, gathers) }
+}
+
+// The source cell that the next strip begins with.
+pub spec fn Packer.next_cell(self) -> Int { @first_cell + @strips.size * lanes }
+
+// What the strips so far give to the query's cell.
+pub spec fn Packer.answer(self, query: Query) -> Int {
+  routed(@routes, query) + @planner.answer(query) + unmapped_from(@planner.run, query)
+}
+
+spec fn unmapped_from(run: Run, query: Query) -> Int {
+  if query.cell == no_cell { leftover(run.strips, run.first_source, query.amounts) } else { 0 }
+}
 
 pub fn Packer.new(
   batch: Size,
@@ -30,40 +67,110 @@ pub fn Packer.new(
   block_bits: BlockBits,
   home_block: Size,
 ) -> Packer {
-  Packer {
-    first_cell,
-    block_bits,
-    home_block,
-    planner: Planner.new(first_cell),
-    routes: List.filled(block_count, Route { batch }),
-  }
+  claim result.batch == batch, result.block_bits == block_bits, result.routes.size == block_count
+  claim result.next_cell() == first_cell
+  claim every query: Query { result.answer(query) == 0 }
+
+  routes = List.filled(block_count, Route { batch })
+  prove every query: Query { routed(routes, query) == 0 }
+  Packer { batch, first_cell, block_bits, home_block, planner: Planner.new(first_cell), routes }
 }
 
 // Adds the next strip, which begins with source cell `first`.
 pub fn Packer.add_strip(edit self, overlaps: Overlaps, first: Size) {
+  spec cells = overlaps.divisions(first, lanes)
+
+  proved require first == @next_cell(), are_consecutive(cells, first)
+  claim @next_cell() == first + lanes, @routes.size == (old @routes).size
+  claim every query: Query {
+    @answer(query) == (old self).answer(query) + due(cells, query)
+  }
+
+  (cut_count, unmapped_lanes, last_cuts) = survey(overlaps, first)
+  all = overlaps.between(first, first + lanes - 1)
+  if cut_count < max_rows and not is_scattered(all, @block_bits) {
+    @make_room(u8(cut_count))
+    add_rows(edit @cuts, overlaps, first, cut_count, unmapped_lanes)
+    strip = @end_strip(u8(cut_count), unmapped_lanes)
+    proof leftovers_match(strip, cells, first)
+    plan_shares(edit @planner, overlaps, first, strip, u8(@strips.size - 1 - @run_start))
+  } else {
+    // The strip is then only there to split off what's unmapped.
+    @make_room(1)
+    @cuts.push(last_cuts)
+    _strip = @end_strip(1, unmapped_lanes)
+    proof leftovers_match(_strip, cells, first)
+    @add_links(overlaps, first)
+  }
+
+  prove every query: Query {
+    due(cells, query)
+      == given(cells, query)
+        + if query.cell == no_cell { leftovers(cells, query.amounts) } else { 0 }
+  }
+}
+
+spec fn given(cells: [Division], query: Query) -> Int {
+  cells.sum(cell => cell.given(cell.overlaps.size, query))
+}
+
+spec fn leftovers(cells: [Division], amounts: [Int]) -> Int {
+  cells.sum(cell => cell.leftover(amounts))
+}
+
+spec fn last_cut(cell: Division) -> Int { cell.cut_before(cell.overlaps.size) }
+
+// If nothing is unmapped, the last overlap takes the rest, and needs no cut.
+spec fn cuts_needed(cell: Division) -> Int {
+  cell.overlaps.size - if last_cut(cell) == whole { 1 } else { 0 }
+}
+
+spec fn marks_unmapped(unmapped_lanes: u8, cells: [Division]) -> Bool {
+  every lane, cell in cells { has_bit(unmapped_lanes, lane) == (last_cut(cell) < whole) }
+}
+
+// Whether each lane has its cell's cuts, and then repeats the last.
+spec fn has_cuts(rows: [Cuts], cells: [Division]) -> Bool {
+  cells.size <= lanes and every lane, cell in cells {
+    cuts_needed(cell) <= rows.size and every row, cuts in rows {
+      cuts[lane] == cell.cut_before(min(row + 1, cuts_needed(cell)))
+    }
+  }
+}
+
+// Returns how many rows of cuts a strip needs, the lanes that have an unmapped part, and where
+// those parts begin.
+inline fn survey(overlaps: Overlaps, first: Size) -> (Size, u8, Cuts) {
+  spec cells = overlaps.divisions(first, lanes)
+
+  claim marks_unmapped(result.1, cells)
+  claim every lane, cell in cells {
+    cuts_needed(cell) <= result.0 and result.2[lane] == last_cut(cell)
+  }
+
   var cut_count = 0, unmapped_lanes: u8 = 0
   var last_cuts: Cuts = [0; lanes]
   for lane in 0..lanes {
-    own = overlaps.of(first + lane)
-    if own.last() is some(last) { last_cuts[lane] = last.cut }
+    invariant every k in 0..lanes {
+      has_bit(unmapped_lanes, k) == (k < lane and last_cut(cells[k]) < whole)
+    }
 
-    // If nothing is unmapped, the last overlap takes the rest, and needs no cut.
+    invariant every k in 0..lane {
+      cuts_needed(cells[k]) <= cut_count and last_cuts[k] == last_cut(cells[k])
+    }
+
+    own = overlaps.of(first + lane)
+    last_cuts[lane] = own.last()?.cut else 0
+    spec before = unmapped_lanes
     unmapped_lanes |= u8(last_cuts[lane] < whole) << lane
+    prove every k in 0..lanes {
+      has_bit(unmapped_lanes, k) == (has_bit(before, k) or (k == lane and last_cuts[lane] < whole))
+    }
+
     cut_count = max(cut_count, own.size - Int(last_cuts[lane] == whole))
   }
 
-  all = overlaps.between(first, first + lanes - 1)
-  if cut_count < max_rows and not is_scattered(all, @block_bits) {
-    strip = @begin_strip(u8(cut_count), unmapped_lanes)
-    @add_rows(overlaps, first, strip)
-    @end_strip(strip)
-  } else {
-    // The strip is then only there to split off what's unmapped.
-    strip = @begin_strip(1, unmapped_lanes)
-    @cuts.push(last_cuts)
-    @add_links(overlaps, first)
-    @end_strip(strip)
-  }
+  (cut_count, unmapped_lanes, last_cuts)
 }
 
 // Whether a strip's overlaps fall in so many groups that most lanes of its gathers would be idle,
@@ -80,83 +187,376 @@ fn is_scattered(overlaps: [Overlap], block_bits: Int) -> Bool {
   groups.count_ones() > max(lanes, sample.size / 4) or blocks.count_ones() > 4
 }
 
-fn Packer.begin_strip(edit self, cut_count: u8, unmapped_lanes: u8) -> Strip {
+spec fn Packer.has_room(self, cut_count: Int) -> Bool {
+  @strips.size - @run_start < max_strips and @next_row + cut_count < max_rows
+}
+
+// Ends the run if it has no room for a strip with this many rows of cuts.
+fn Packer.make_room(edit self, cut_count: u8) {
+  claim @has_room(cut_count), @routes.size == (old @routes).size
+  claim every query: Query { @answer(query) == (old self).answer(query) }
+
   if @strips.size - @run_start == max_strips or @next_row + cut_count >= max_rows { @end_run() }
-  Strip {
-    first_cuts: u32(@cuts.size),
-    cut_count,
-    unmapped_lanes,
-    first_row: u8(@next_row),
-    cuts: proof_only([]),
+}
+
+// Appends a strip's rows of cuts.
+fn add_rows(
+  edit cuts: List<Cuts>,
+  overlaps: Overlaps,
+  first: Size,
+  count: Size,
+  unmapped_lanes: u8,
+) {
+  spec cells = overlaps.divisions(first, lanes)
+  spec start = (old cuts).size
+
+  proved require are_consecutive(cells, first), marks_unmapped(unmapped_lanes, cells)
+  proved require every cell in cells { cuts_needed(cell) <= count }
+  claim cuts.size == start + count, (old cuts).is_prefix_of(cuts)
+  claim has_cuts(cuts[start..], cells), has_lanes_in_order(cuts[start..])
+
+  cuts.grow_by(count, [0; lanes])
+  fill_rows(edit cuts[cuts.size - count..], overlaps, first, unmapped_lanes)
+}
+
+inline fn fill_rows(edit rows: [Cuts], overlaps: Overlaps, first: Size, unmapped_lanes: u8) {
+  spec cells = overlaps.divisions(first, lanes)
+
+  proved require marks_unmapped(unmapped_lanes, cells)
+  claim has_cuts(rows, cells)
+
+  for lane in 0..lanes {
+    invariant has_cuts(rows, cells[..lane])
+
+    own = overlaps.of(first + lane)
+    count = own.size - 1 + ((unmapped_lanes >> lane) & 1)
+    prove count == cuts_needed(cells[lane])
+    fill_lane(edit rows, lane, own[..count])
   }
 }
 
-fn Packer.end_strip(edit self, strip: Strip) {
+inline fn fill_lane(edit rows: [Cuts], lane: Int, overlaps: [Overlap]) {
+  require 0 <= lane < lanes, overlaps.size <= rows.size
+
+  spec cell = Division { source: 0, overlaps }
+
+  claim every row, cuts in rows {
+    every k in 0..lanes {
+      cuts[k]
+        == if k == lane { cell.cut_before(min(row + 1, overlaps.size)) } else { (old rows)[row][k] }
+    }
+  }
+
+  var cut = 0
+  for row in 0..rows.size {
+    invariant cut == cell.cut_before(min(row, overlaps.size))
+    invariant every at, cuts in rows {
+      every k in 0..lanes {
+        cuts[k]
+          == if k == lane and at < row {
+            cell.cut_before(min(at + 1, overlaps.size))
+          } else {
+            (old rows)[at][k]
+          }
+      }
+    }
+
+    if row < overlaps.size { cut = overlaps[row].cut }
+    rows[row][lane] = cut
+  }
+}
+
+// Makes a strip of the last rows of cuts, and adds it to the run.
+fn Packer.end_strip(edit self, cut_count: u8, unmapped_lanes: u8) -> Strip {
+  spec start = (old @cuts).size - cut_count
+
+  proved require @has_room(cut_count), start >= 0, has_lanes_in_order(@cuts[start..])
+  proved require every strip in @strips { strip.is_stored_in(@cuts[..start]) }
+  claim @strips == old @strips + [result], @run_start < @strips.size
+  claim result.cuts == (old @cuts)[start..],
+    result.cut_count == cut_count,
+    result.unmapped_lanes == unmapped_lanes
+  claim every query: Query {
+    own = if query.cell == no_cell {
+      strip_leftover(result, (old self).next_cell(), query.amounts)
+    } else {
+      0
+    }
+
+    @answer(query) == (old self).answer(query) + own
+  }
+
+  appended = u32(@cuts.size - cut_count)
   var hash: u64 = 0
-  for row in @cuts[strip.first_cuts..] {
+  for row in @cuts[appended..] {
     var folded = 0
     for k, cut in row { folded ^= cut >> k }
     hash = mix(hash, folded)
   }
 
-  @strips.push(Strip { ..strip, first_cuts: @repeats.share(edit @cuts, strip.first_cuts, hash) })
+  spec cuts = @cuts[appended..]
+  first_cuts = @repeats.share(edit @cuts, appended, hash)
+  strip = Strip {
+    first_cuts,
+    cut_count,
+    unmapped_lanes,
+    first_row: u8(@next_row),
+    cuts: proof_only(cuts),
+  }
+
+  prove strip.is_stored_in(@cuts)
+  @strips.push(strip)
+  @planner.begin_strip(strip)
   @next_row = strip.rest_row() + 1
+  prove @planner.run.strips[..@planner.run.strips.size - 1] == (old @planner).run.strips
+  strip
 }
 
-fn Packer.add_rows(edit self, overlaps: Overlaps, first: Size, strip: Strip) {
-  number = u8(@strips.size - @run_start)
-  @cuts.grow_by(strip.cut_count, [0; lanes])
-  edit rows = @cuts[strip.first_cuts..]
+proof fn leftovers_match(strip: Strip, cells: [Division], first: Int) {
+  require cells.size == lanes,
+    are_consecutive(cells, first),
+    marks_unmapped(strip.unmapped_lanes, cells)
+  require every lane, cell in cells {
+    last_cut(cell) == whole or cut_before(strip.cuts, strip.cuts.size, lane) == last_cut(cell)
+  }
+
+  claim every query: Query {
+    strip_leftover(strip, first, query.amounts) == leftovers(cells, query.amounts)
+  }
+
+  prove every query: Query {
+    strip_leftover(strip, first, query.amounts) == leftovers(cells, query.amounts)
+  } by {
+    prove every lane in 0..lanes {
+      lane_leftover(strip, first, query.amounts, lane) == cells[lane].leftover(query.amounts)
+    }
+  }
+}
+
+// Plans for each overlap's cell to receive its share of the run's latest strip.
+fn plan_shares(edit planner: Planner, overlaps: Overlaps, first: Size, strip: Strip, number: u8) {
+  spec cells = overlaps.divisions(first, lanes)
+
+  proved require number == planner.run.strips.size - 1, planner.run.strips[number] == strip
+  proved require first == planner.run.first_source + number * lanes
+  proved require strip.cuts.size == strip.cut_count,
+    has_cuts(strip.cuts, cells),
+    marks_unmapped(strip.unmapped_lanes, cells)
+  claim every query: Query {
+    planner.answer(query) == (old planner).answer(query) + given(cells, query)
+  }
+
   for lane in 0..lanes {
-    own = overlaps.of(first + lane)
-    count = own.size - 1 + ((strip.unmapped_lanes >> lane) & 1)
-    var cut = 0
-    for row, overlap in own[..count] {
-      cut = overlap.cut
-      rows[row][lane] = cut
-      @planner.add(overlap.cell, number, strip, row, lane)
+    invariant every query: Query {
+      planner.answer(query) == (old planner).answer(query) + given(cells[..lane], query)
     }
 
-    for edit row in rows[count..] { row[lane] = cut }
-    if count < own.size {
-      @planner.add(own[count].cell, number, strip, strip.cut_count, lane)
+    own = overlaps.of(first + lane)
+    count = own.size - 1 + ((strip.unmapped_lanes >> lane) & 1)
+    spec cell = cells[lane]
+    spec before = planner
+    prove count == cuts_needed(cell)
+    for i, overlap in own {
+      invariant every query: Query {
+        planner.answer(query) == before.answer(query) + cell.given(i, query)
+      }
+
+      row = if i < count { i } else { Int(strip.cut_count) }
+      prove cut_before(strip.cuts, row, lane) == cell.cut_before(i)
+      prove cut_before(strip.cuts, row + 1, lane) == cell.cut_before(i + 1)
+      planner.add(overlap.cell, number, strip, row, lane)
     }
   }
 }
 
 fn Packer.add_links(edit self, overlaps: Overlaps, first: Size) {
+  spec cells = overlaps.divisions(first, lanes)
+
+  claim @routes.size == (old @routes).size
+  claim every query: Query {
+    routed(@routes, query) == routed(old @routes, query) + given(cells, query)
+  }
+
   for lane in 0..lanes {
+    invariant @routes.size == (old @routes).size
+    invariant lead_to_their_blocks(@routes, @batch, @block_bits),
+      are_stored(@routes, @first_cell, @strips, @gathers)
+    invariant every query: Query {
+      routed(@routes, query) == routed(old @routes, query) + given(cells[..lane], query)
+    }
+
     var from = 0
-    for overlap in overlaps.of(first + lane) {
+    spec cell = cells[lane]
+    spec before = @routes
+    for i, overlap in overlaps.of(first + lane) {
+      invariant from == cell.cut_before(i), @routes.size == (old @routes).size
+      invariant lead_to_their_blocks(@routes, @batch, @block_bits),
+        are_stored(@routes, @first_cell, @strips, @gathers)
+      invariant every query: Query {
+        routed(@routes, query) == routed(before, query) + cell.given(i, query)
+      }
+
       span = Span { from, to: overlap.cut }
-      edit route = @routes[Int(overlap.cell) >> @block_bits]
-      route.links.push(Link { span, source: u32(first + lane), destination: overlap.cell })
+      @add_link(Link { span, source: u32(first + lane), destination: overlap.cell })
       from = overlap.cut
     }
   }
 }
 
+inline fn Packer.add_link(edit self, link: Link) {
+  claim @routes.size == (old @routes).size
+  claim every query: Query {
+    routed(@routes, query) == routed(old @routes, query) + link.answer(query)
+  }
+
+  block = Int(link.destination) >> @block_bits
+  prove block << @block_bits <= link.destination < (block << @block_bits) + (1 << @block_bits)
+  @routes[block].links.push(link)
+  prove every query: Query {
+    routed(@routes, query) == routed(old @routes, query) + link.answer(query)
+  } by {
+    prove @routes[block].answer(query) == (old @routes)[block].answer(query) + link.answer(query)
+    sum_with(old @routes, block, @routes[block], route => route.answer(query))
+  }
+}
+
+inline fn Packer.add_delivery(edit self, block: Size, delivery: Delivery) {
+  proved require delivery.is_sound(block << @block_bits, 1 << @block_bits)
+  proved require delivery.is_stored_in(@first_cell, @strips, @gathers)
+  claim @routes.size == (old @routes).size
+  claim every query: Query {
+    routed(@routes, query) == routed(old @routes, query) + delivery.answer(query)
+  }
+
+  @routes[block].deliveries.push(delivery)
+  prove every query: Query {
+    routed(@routes, query) == routed(old @routes, query) + delivery.answer(query)
+  } by {
+    prove @routes[block].answer(query)
+      == (old @routes)[block].answer(query) + delivery.answer(query)
+    sum_with(old @routes, block, @routes[block], route => route.answer(query))
+  }
+}
+
 // Gives each block that the run reaches a delivery.
 fn Packer.end_run(edit self) {
+  claim @run_start == @strips.size, @next_row == 0, @routes.size == (old @routes).size
+  claim every query: Query {
+    routed(@routes, query) == (old self).answer(query) and @answer(query) == routed(@routes, query)
+  }
+
   start = u32(@gathers.size)
   empty = Delivery {
     first_strip: u32(@run_start),
     strip_count: u8(@strips.size - @run_start),
     first_gather: start,
     end_gather: start,
-    run: proof_only(Run { first_source: 0, strips: [] }),
+    run: @planner.run,
   }
 
-  var delivery = empty, block = @home_block
-  for i, strip in @strips[@run_start..] {
-    delivery.unmapped_strips |= u32(strip.unmapped_lanes != 0) << i
+  first = Delivery { ..empty, unmapped_strips: unmapped_strips(@strips[@run_start..]) }
+  proof if first.unmapped_strips == 0 { nothing_is_left(first.run.strips, first.run.first_source) }
+  prove every query: Query { first.answer(query) == unmapped_from(first.run, query) }
+  @take_gathers()
+  @add_deliveries(first, empty)
+}
+
+// Returns the strips that have an unmapped part.
+fn unmapped_strips(strips: [Strip]) -> u32 {
+  require strips.size <= max_strips
+  claim every number, strip in strips { strip.unmapped_lanes == 0 or has_bit32(result, number) }
+
+  var set: u32 = 0
+  for i, strip in strips {
+    invariant every number in 0..i { strips[number].unmapped_lanes == 0 or has_bit32(set, number) }
+
+    spec before = set
+    set |= u32(strip.unmapped_lanes != 0) << i
+    prove every j in 0..max_strips {
+      has_bit32(set, j) == (has_bit32(before, j) or (j == i and strip.unmapped_lanes != 0))
+    }
+  }
+
+  set
+}
+
+proof fn nothing_is_left(strips: [Strip], first: Int) {
+  require every strip in strips { strip.unmapped_lanes == 0 }
+  decreases strips.size
+  claim every query: Query { leftover(strips, first, query.amounts) == 0 }
+
+  if strips.size > 0 { nothing_is_left(strips[..strips.size - 1], first) }
+}
+
+// Has the planner finish the run, and appends its gathers.
+fn Packer.take_gathers(edit self) {
+  claim @run_start == @strips.size, @next_row == 0
+  claim are_planned(@planned, @gathers, (old @gathers).size, (old @planner).run, @block_bits)
+  claim every query: Query {
+    planned_answer(@planned, query) == (old @planner).answer(query) and @planner.answer(query) == 0
   }
 
   @planner.end_run(@block_bits, edit @planned)
-  for planned in @planned {
-    (own_block, gather, reach) = (planned.block, planned.gather, planned.reach)
-    if own_block != block and delivery.first_strips != 0 {
-      @routes[block].deliveries.push(delivery)
+  prove every gather in @gathers { gather.is_stored_in(@planner.layers) } by {
+    stays_stored(gather, (old @planner).layers, @planner.layers)
+  }
+
+  for done, planned in @planned {
+    invariant @gathers.size == (old @gathers).size + done, (old @gathers).is_prefix_of(@gathers)
+    invariant every i in 0..done { @gathers[(old @gathers).size + i] == @planned[i].gather }
+    invariant every gather in @gathers { gather.is_stored_in(@planner.layers) }
+
+    @gathers.push(planned.gather)
+  }
+
+  (@run_start, @next_row) = (@strips.size, 0)
+}
+
+// Whether the gathers from `start` on are the ones that were planned for this run.
+spec fn are_planned(
+  planned: [Planned],
+  gathers: [Gather],
+  start: Size,
+  run: Run,
+  bits: BlockBits,
+) -> Bool {
+  gathers.size == start + planned.size
+    and every i, each in planned { gathers[start + i] == each.gather and each.fits(run, bits) }
+}
+
+// Shares out the planned gathers among deliveries. Only the first counts what's unmapped, and the
+// others start out `empty`.
+fn Packer.add_deliveries(edit self, first: Delivery, empty: Delivery) {
+  proved require empty == Delivery { ..first, unmapped_strips: 0 },
+    first.gathers.is_empty(),
+    first.first_strips == 0
+  proved require first.is_sound(0, 0), first.is_stored_in(@first_cell, @strips, @gathers)
+  proved require are_planned(@planned, @gathers, first.end_gather, first.run, @block_bits)
+  claim @routes.size == (old @routes).size
+  claim every query: Query {
+    routed(@routes, query)
+      == routed(old @routes, query) + first.answer(query) + planned_answer(@planned, query)
+  }
+
+  var delivery = first, block = @home_block
+  for done in 0..@planned.size {
+    invariant @routes.size == (old @routes).size
+    invariant lead_to_their_blocks(@routes, @batch, @block_bits),
+      are_stored(@routes, @first_cell, @strips, @gathers)
+    invariant delivery.run == first.run, delivery.end_gather == first.end_gather + done
+    invariant delivery.first_strips != 0 or delivery.gathers.is_empty()
+    invariant delivery.is_sound(block << @block_bits, 1 << @block_bits)
+    invariant delivery.is_stored_in(@first_cell, @strips, @gathers)
+    invariant every query: Query {
+      routed(@routes, query) + delivery.answer(query)
+        == routed(old @routes, query)
+          + first.answer(query)
+          + planned_answer(@planned[..done], query)
+    }
+
+    planned = @planned[done]
+    if planned.block != block and delivery.first_strips != 0 {
+      @add_delivery(block, delivery)
       delivery = Delivery {
         ..empty,
         first_gather: delivery.end_gather,
@@ -164,24 +564,49 @@ fn Packer.end_run(edit self) {
       }
     }
 
-    block = own_block
-    @gathers.push(gather)
-    delivery.end_gather += 1
-    delivery.first_strips |= 1 << gather.first_strip
-    delivery.reach = max(delivery.reach, reach)
+    block = planned.block
+    add_gather(edit delivery, planned, proof_only(@block_bits))
   }
 
-  if (delivery.first_strips | delivery.unmapped_strips) != 0 {
-    @routes[block].deliveries.push(delivery)
+  if (delivery.first_strips | delivery.unmapped_strips) != 0 { @add_delivery(block, delivery) }
+}
+
+inline fn add_gather(edit delivery: Delivery, planned: Planned, bits: ProofOnly<BlockBits>) {
+  proved require planned.fits(delivery.run, bits),
+    delivery.is_sound(planned.block << bits, 1 << bits)
+  claim delivery.is_sound(planned.block << bits, 1 << bits), delivery.first_strips != 0
+  claim delivery.gathers == (old delivery).gathers + [planned.gather]
+  claim delivery.end_gather == (old delivery).end_gather + 1
+  claim every query: Query {
+    delivery.answer(query) == (old delivery).answer(query) + planned.gather.plan.answer(query)
   }
 
-  (@run_start, @next_row) = (@strips.size, 0)
+  delivery.end_gather += 1
+  delivery.first_strips |= 1 << planned.gather.first_strip
+  delivery.reach = max(delivery.reach, planned.reach)
+  delivery.gathers = proof_only(delivery.gathers + [planned.gather])
+  prove every i in 0..max_strips {
+    has_bit32(delivery.first_strips, i)
+      == (has_bit32((old delivery).first_strips, i) or i == planned.gather.first_strip)
+  }
 }
 
 // Returns the batch, and its route to each block.
 pub fn Packer.finish(take self) -> (Batch, List<Route>) {
+  claim result.1.size == @routes.size
+  claim every block, route in result.1 {
+    route.batch == @batch and result.0.has_route(route, block << @block_bits, 1 << @block_bits)
+  }
+
+  claim every query: Query { routed(result.1, query) == @answer(query) }
+
   @end_run()
-  for edit route in @routes { route.links.shrink_to_fit() }
+  spec routes = @routes
+  for block, edit route in @routes {
+    invariant @routes == routes
+
+    route.links.shrink_to_fit()
+  }
 
   // Copies have no room to spare.
   batch = Batch {
