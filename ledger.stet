@@ -24,7 +24,9 @@ pub spec fn share(amounts: [Int], source: Int, from: Int, to: Int) -> Int {
 pub spec data Division { source: Int, overlaps: List<Overlap> }
 
 pub spec fn is_in_order(overlaps: [Overlap]) -> Bool {
-  every i in 1..overlaps.size { overlaps[i - 1].cut <= overlaps[i].cut }
+  every later in 0..overlaps.size {
+    every earlier in 0..later { overlaps[earlier].cut <= overlaps[later].cut }
+  }
 }
 
 // Where overlap i begins. After the last one, that's where the unmapped part does.

@@ -1,8 +1,9 @@
 // Remembers how recent cells were cut. Between two regular grids, a cell often has the same shape
 // as an earlier one, and neighbors of the same shapes at the same offsets, so it has the same cuts.
 import ./geometry { Corner }
+import ./ledger { is_in_order }
 import ./neighbors { Neighbor }
-import ./overlaps { Overlap }
+import ./overlaps { Overlap, has_one_more_cell }
 import ./repeats { mix }
 import ./shares { Fraction }
 
@@ -18,6 +19,18 @@ pub type Memo {
   entries: [Entry; 1 << entry_bits] = [Entry {}; 1 << entry_bits],
   known: List<Known> = [],
 }
+  claim every entry in @entries {
+    entry.start + entry.count <= @known.size
+      and has_cuts_in_order(@known[entry.start..entry.start + entry.count])
+  }
+
+spec fn has_cuts_in_order(known: [Known]) -> Bool {
+  every later in 0..known.size {
+    every earlier in 0..later {
+      known[later].cut == 0 or known[earlier].cut <= known[later].cut
+    }
+  }
+}
 
 pub fn Memo.new() -> Memo { Memo {} }
 
@@ -28,8 +41,10 @@ pub inline fn Memo.recall(
   shape: Size,
   neighbors: [Neighbor],
   edit overlaps: List<Overlap>,
-  divide: fn(edit List<Overlap>),
+  divide: fn([Neighbor], edit List<Overlap>),
 ) {
+  claim has_one_more_cell(old overlaps, overlaps, neighbors)
+
   var sum = Int(shape), previous = -1, has_twins = false
   for neighbor in neighbors {
     sum = sum *% 5
@@ -41,7 +56,7 @@ pub inline fn Memo.recall(
   }
 
   // A neighbor that's there twice has one cut, where two cells in those places would have two.
-  if has_twins or neighbors.size > u8.max_value() { return divide(edit overlaps) }
+  if has_twins or neighbors.size > u8.max_value() { return divide(neighbors, edit overlaps) }
 
   hash = mix(0, sum)
   edit entry = @entries[hash >> (64 - entry_bits)]
@@ -54,7 +69,9 @@ pub inline fn Memo.recall(
     overlaps.truncate(start)
   }
 
-  divide(edit overlaps)
+  prove overlaps == old overlaps
+  divide(neighbors, edit overlaps)
+  prove has_one_more_cell(old overlaps, overlaps, neighbors)
   if entry.hash != hash {
     entry = Entry { hash }
   } else if u16.of(@known.size) is some(first) {
@@ -67,7 +84,15 @@ pub inline fn Memo.recall(
 
 // Appends the known cuts, and returns whether they're really those of these neighbors.
 inline fn replay(known: [Known], neighbors: [Neighbor], edit overlaps: List<Overlap>) -> Bool {
+  proved require has_cuts_in_order(known)
+  claim has_one_more_cell(old overlaps, overlaps, neighbors)
+
   for i, neighbor in neighbors {
+    invariant has_one_more_cell(old overlaps, overlaps, neighbors)
+    invariant every overlap in overlaps[(old overlaps).size..] {
+      every later in i..known.size { known[later].cut == 0 or overlap.cut <= known[later].cut }
+    }
+
     if known[i].shape != neighbor.shape or known[i].offset != neighbor.offset { return false }
     if known[i].cut > 0 {
       overlaps.push(Overlap { cell: neighbor.cell, cut: known[i].cut })
@@ -78,8 +103,22 @@ inline fn replay(known: [Known], neighbors: [Neighbor], edit overlaps: List<Over
 }
 
 fn record(neighbors: [Neighbor], overlaps: [Overlap], edit known: List<Known>) {
+  spec start = (old known).size
+
+  proved require is_in_order(overlaps)
+  claim known.size == start + neighbors.size,
+    (old known).is_prefix_of(known),
+    has_cuts_in_order(known[start..])
+
   var next = 0
-  for neighbor in neighbors {
+  for i, neighbor in neighbors {
+    invariant known.size == start + i,
+      (old known).is_prefix_of(known),
+      has_cuts_in_order(known[start..])
+    invariant every each in known[start..] {
+      next >= overlaps.size or each.cut <= overlaps[next].cut
+    }
+
     overlaps_it = overlaps.get(next)?.cell == neighbor.cell
     cut = if overlaps_it { overlaps[next].cut } else { 0 }
     known.push(Known { shape: neighbor.shape, offset: neighbor.offset, cut })

@@ -26,8 +26,8 @@ test "a memo saves work and changes no cut, even when hashes collide or it fills
     })
 
     size = memo.known.size
-    memo.recall(shape, neighbors, edit overlaps, (edit all) => {
-      all.append(made_up_overlaps(shape, neighbors))
+    memo.recall(shape, neighbors, edit overlaps, (found, edit all) => {
+      all.append(made_up_overlaps(shape, found))
       divided += 1
     })
 

@@ -18,6 +18,15 @@ pub type Mesh {
   // The newest shape with each hash, or -1.
   newest: [Int; 1 << hash_bits] = [-1; 1 << hash_bits],
 }
+  claim @pages.size == (@count + page_size - 1) / page_size
+  claim every cell in @count..@pages.size * page_size {
+    @pages[cell / page_size].ages[cell % page_size] == 0
+  }
+
+// Whether the mesh has this cell, and it isn't masked.
+pub spec fn Mesh.is_open(self, cell: Int) -> Bool {
+  0 <= cell < @count and @pages[cell / page_size].ages[cell % page_size] != 0
+}
 
 const hash_bits = 8
 
@@ -67,6 +76,9 @@ pub fn Mesh.size(self) -> Size { @count }
 // Adds a convex cell. Its corners may go in either direction and may repeat, and each edge takes
 // the shorter way around the map. A cell that's refused leaves the mesh as it was.
 pub fn Mesh.add_cell(edit self, corners: [Point]) fails CellError {
+  claim @size() == (old self).size() + Int(succeeds)
+  claim every cell in 0..(old self).size() { @is_open(cell) == (old self).is_open(cell) }
+
   if @size() == max_cells { fail :mesh_is_full }
   if @add_known(corners) { return }
 
@@ -78,12 +90,16 @@ pub fn Mesh.add_cell(edit self, corners: [Point]) fails CellError {
 // Adds a cell that takes no part in transfers, such as land in an ocean grid. It has a number like
 // any other cell, and needs no shape.
 pub fn Mesh.add_masked_cell(edit self) fails CellError {
+  claim @size() == (old self).size() + Int(succeeds)
+  claim every cell in 0..@size() { @is_open(cell) == (old self).is_open(cell) }
+
   if @size() == max_cells { fail :mesh_is_full }
   @append(0)
 }
 
 pub fn Mesh.is_masked(self, cell: Int) -> Bool {
   require 0 <= cell < @size()
+  claim result == not @is_open(cell)
 
   @pages[cell / page_size].ages[cell % page_size] == 0
 }
@@ -92,9 +108,26 @@ pub fn Mesh.is_masked(self, cell: Int) -> Bool {
 // width. Cells with the same shape number have the same outline.
 pub data Cell { number: u32, bounds: Bounds, shape: Size }
 
-// Calls `visit` for each unmasked cell of a page, in order.
-pub inline fn each_cell(mesh: Mesh, page: Int, visit: fn(Cell)) {
-  walk(mesh, page, 0, page_size, mesh.pages[page].anchor, visit)
+// Replaces `cells` with the unmasked cells of a page, in order.
+pub inline fn list_cells(mesh: Mesh, page: Int, edit cells: List<Cell>) {
+  claim are_on_page(cells, mesh, page)
+
+  cells.clear()
+  var anchor = mesh.pages[page].anchor
+  for k in 0..page_size {
+    invariant are_on_page(cells, mesh, page),
+      every cell in cells { cell.number < page * page_size + k }
+
+    if step_to(mesh, page, k, edit anchor) is some(cell) { cells.push(cell) }
+  }
+}
+
+pub spec fn are_on_page(cells: [Cell], mesh: Mesh, page: Int) -> Bool {
+  every i, cell in cells {
+    mesh.is_open(cell.number)
+      and cell.number / page_size == page
+      and (i == 0 or cells[i - 1].number < cell.number)
+  }
 }
 
 // Some consecutive cells of one page, and the last anchor before them.
@@ -107,27 +140,26 @@ pub fn Stretch.new(mesh: Mesh, first: Cell, last: Cell) -> Stretch {
 }
 
 pub inline fn Stretch.each_cell(self, mesh: Mesh, visit: fn(Cell)) {
-  walk(mesh, @first / page_size, @first % page_size, @last % page_size + 1, @anchor, visit)
+  var anchor = @anchor
+  for k in @first % page_size..@last % page_size + 1 {
+    if step_to(mesh, @first / page_size, k, edit anchor) is some(cell) { visit(cell) }
+  }
 }
 
-inline fn walk(
-  mesh: Mesh,
-  page_number: Int,
-  start: Int,
-  end: Int,
-  anchor: Corner,
-  visit: fn(Cell),
-) {
-  page = mesh.pages[page_number]
-  var west = anchor.x, south = anchor.y
-  for k in start..end {
-    age = page.ages[k]
-    if age == 0 { continue }
-    shape = mesh.shapes[page.horizon - age]
-    (west, south) = (west + shape.step.x, south + shape.step.y)
-    bounds = Bounds { west, south, east: west + shape.size.x, north: south + shape.size.y }
-    visit(Cell { number: u32(page_number * page_size + k), bounds, shape: page.horizon - age })
+// Returns cell k of a page unless it's masked, and moves `anchor` on to it from the cell before.
+inline fn step_to(mesh: Mesh, page_number: Int, k: Int, edit anchor: Corner) -> Cell? {
+  claim if result is some(cell) {
+    cell.number == page_number * page_size + k and mesh.is_open(cell.number)
   }
+
+  page = mesh.pages[page_number]
+  age = page.ages[k]
+  if age == 0 { return none }
+  shape = mesh.shapes[page.horizon - age]
+  (west, south) = (anchor.x + shape.step.x, anchor.y + shape.step.y)
+  anchor = Corner { x: west, y: south }
+  bounds = Bounds { west, south, east: west + shape.size.x, north: south + shape.size.y }
+  Cell { number: u32(page_number * page_size + k), bounds, shape: page.horizon - age }
 }
 
 // Returns a shape's corners, counterclockwise and without repeats. They're measured from the
@@ -152,6 +184,9 @@ fn Mesh.horizon(self) -> Int {
 }
 
 inline fn Mesh.append(edit self, age: u8) {
+  claim @count == old @count + 1, @is_open(old @count) == (age != 0)
+  claim every cell in 0..old @count { @is_open(cell) == (old self).is_open(cell) }
+
   if @count % page_size == 0 {
     @pages.push(Page { anchor: @anchor, horizon: @horizon(), ages: [0; page_size] })
   }
@@ -163,6 +198,9 @@ inline fn Mesh.append(edit self, age: u8) {
 // Adds a cell if its corners are those of a recent shape. Its edges are then the same as that
 // shape's, so only its y needs checking.
 inline fn Mesh.add_known(edit self, corners: [Point]) -> Bool {
+  claim @count == old @count + Int(result)
+  claim every cell in 0..old @count { @is_open(cell) == (old self).is_open(cell) }
+
   if corners.size < 3 { return false }
 
   // Further out, a shape's other corners might not fit in an Int.
@@ -196,6 +234,9 @@ inline fn Mesh.add_known(edit self, corners: [Point]) -> Bool {
 
 // Adds a cell that has been checked, and gives it a shape of its own.
 fn Mesh.add_new(edit self, outline: [Point], given_winding: Winding) {
+  claim @count == old @count + 1
+  claim every cell in 0..old @count { @is_open(cell) == (old self).is_open(cell) }
+
   first_corner = @corners.size
   for point in outline { @corners.push(Corner { x: i32(point.x), y: i32(point.y) }) }
 

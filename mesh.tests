@@ -5,15 +5,16 @@ import ./shapes { points, random_polygon, rectangle }
 
 // Returns a cell's corners as they lie on the map, or none of them if it's masked.
 fn corners_of(mesh: Mesh, number: Int) -> List<Corner> {
-  var corners = List<Corner>()
-  each_cell(mesh, number / page_size, cell => {
-    if cell.number != number { return }
+  var corners = List<Corner>(), cells = List<Cell>()
+  list_cells(mesh, number / page_size, edit cells)
+  for cell in cells {
+    if cell.number != number { continue }
     corners = outline_of(mesh, cell.shape).map(corner => {
       Corner { x: cell.bounds.west + corner.x, y: cell.bounds.south + corner.y }
     })
 
     expect cell.bounds == Bounds.around(corners)
-  })
+  }
 
   corners
 }

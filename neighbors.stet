@@ -6,32 +6,21 @@ import masks
 import parallel
 import ./boxes { Bounds, BoxTree, Node, fanout }
 import ./geometry { Corner, max_extent }
-import ./mesh { Cell, Mesh, Stretch, each_cell, page_size }
+import ./mesh { Cell, Mesh, Stretch, list_cells, page_size }
 
-// Divides a page's unmasked cells into clusters, and calls `visit` with the bounds and the cells of
-// each. `cells` is only there to be reused.
-pub inline fn each_cluster(
-  mesh: Mesh,
-  page: Int,
-  edit cells: List<Cell>,
-  visit: fn(Bounds, [Cell]),
-) {
-  cells.clear()
-  each_cell(mesh, page, cell => cells.push(cell))
+// Returns the bounds and the end of the cluster that begins at `start`, among a page's cells.
+pub inline fn cluster_at(cells: [Cell], start: Size) -> (Bounds, Size) {
+  claim start < result.1 <= cells.size
 
-  var start = 0
-  while start < cells.size {
-    var bounds = cells[start].bounds, end = start + 1
-    for cell in cells[start + 1..] {
-      // A cell joins a cluster unless that would add far more than its own area.
-      joined = bounds.join(cell.bounds)
-      if (joined.area() - bounds.area()) / 8 > cell.bounds.area() { break }
-      (bounds, end) = (joined, end + 1)
-    }
-
-    visit(bounds, cells[start..end])
-    start = end
+  var bounds = cells[start].bounds, end = start + 1
+  while end < cells.size {
+    // A cell joins a cluster unless that would add far more than its own area.
+    joined = bounds.join(cells[end].bounds)
+    if (joined.area() - bounds.area()) / 8 > cells[end].bounds.area() { break }
+    (bounds, end) = (joined, end + 1)
   }
+
+  (bounds, end)
 }
 
 // Box i of the tree is that of cluster i, and the clusters are in the order of their cells.
@@ -45,10 +34,16 @@ pub fn Index.new(mesh: Mesh) -> Index {
     pages,
     (pages / 64).clamp(1, index_parts),
     (List<Stretch>(), List<Bounds>(), List<Cell>()),
-    (edit found, page) => each_cluster(mesh, page, edit found.2, (bounds, cells) => {
-      found.0.push(Stretch.new(mesh, cells[0], cells[cells.size - 1]))
-      found.1.push(bounds)
-    }),
+    (edit found, page) => {
+      list_cells(mesh, page, edit found.2)
+      var start = 0
+      while start < found.2.size {
+        (bounds, end) = cluster_at(found.2, start)
+        found.0.push(Stretch.new(mesh, found.2[start], found.2[end - 1]))
+        found.1.push(bounds)
+        start = end
+      }
+    },
     (edit found, take later) => {
       found.0.extend(later.0)
       found.1.extend(later.1)
@@ -68,6 +63,14 @@ pub type Neighborhood { clusters: List<u32> = [], cells: List<Cell> = [], nodes:
 
 pub fn Neighborhood.new() -> Neighborhood { Neighborhood {} }
 
+pub spec fn Neighborhood.is_open_in(self, mesh: Mesh) -> Bool {
+  every cell in @cells { mesh.is_open(cell.number) }
+}
+
+pub spec fn is_among(neighbors: [Neighbor], cell: Int) -> Bool {
+  any neighbor in neighbors { neighbor.cell == cell }
+}
+
 // Moves a box east by up to a map's width either way. A neighborhood measures x from `max_extent`,
 // so that the result fits in 32 bits.
 fn shifted(box: Bounds, shift: Int) -> Bounds {
@@ -80,6 +83,8 @@ fn shifted(box: Bounds, shift: Int) -> Bounds {
 
 // Collects the cells of a mesh whose bounds overlap these.
 pub fn Neighborhood.move_to(edit self, bounds: Bounds, mesh: Mesh, index: Index) {
+  claim @is_open_in(mesh)
+
   @cells.clear()
   @collect(bounds, 0, mesh, index)
   in_order = @cells.size
@@ -96,12 +101,18 @@ pub fn Neighborhood.move_to(edit self, bounds: Bounds, mesh: Mesh, index: Index)
 
 fn Neighborhood.collect(edit self, bounds: Bounds, shift: Int, mesh: Mesh, index: Index) {
   require -max_extent <= shift <= max_extent
+  proved require @is_open_in(mesh)
+  claim @is_open_in(mesh)
 
   index.tree.find(bounds, shift, edit @clusters)
   @clusters.sort()
   wanted = shifted(bounds, 0)
   for number in @clusters {
+    invariant @is_open_in(mesh)
+
     index.clusters[number].each_cell(mesh, cell => {
+      invariant @is_open_in(mesh)
+
       moved = shifted(cell.bounds, shift)
       if moved.overlaps(wanted) { @cells.push(Cell { ..cell, bounds: moved }) }
     })
@@ -110,6 +121,10 @@ fn Neighborhood.collect(edit self, bounds: Bounds, shift: Int, mesh: Mesh, index
 
 // Replaces `found` with the neighbors of a cell that's within the neighborhood's bounds, in order.
 pub inline fn Neighborhood.find(self, bounds: Bounds, edit found: List<Neighbor>) {
+  claim every neighbor in found {
+    any cell in @cells { cell.number == neighbor.cell }
+  }
+
   found.clear()
   wanted = shifted(bounds, 0)
   for start in 0..@cells.size by 64 {

@@ -2,10 +2,10 @@
 import cpu/simd512
 import ./clip { Estimate, divide, shared_area }
 import ./geometry { Point, twice_area }
-import ./ledger { Division }
+import ./ledger { Division, is_in_order }
 import ./memo { Memo }
-import ./mesh { Cell, Mesh, outline_of, page_size, rectangle_of }
-import ./neighbors { Index, Neighbor, Neighborhood, each_cluster }
+import ./mesh { Cell, Mesh, are_on_page, list_cells, outline_of, page_size, rectangle_of }
+import ./neighbors { Index, Neighbor, Neighborhood, cluster_at, is_among }
 import ./rectangles { shared_by_rectangles, shared_with_rectangle }
 import ./shares { Fraction, fraction_bits, whole }
 
@@ -34,6 +34,45 @@ pub fn Overlaps.of(self, cell: Size) -> [Overlap] {
   claim result == @division(cell).overlaps
 
   @between(cell, cell)
+}
+
+// Whether the first `count` cells have their overlaps in order, and none if they're masked.
+spec fn Overlaps.are_found(self, count: Int, source: Mesh, page: Int) -> Bool {
+  0 <= count <= page_size and every k in 0..count {
+    @starts[k] <= @starts[k + 1] <= @all.size
+      and is_in_order(@all[@starts[k]..@starts[k + 1]])
+      and (source.is_open(page * page_size + k) or @starts[k] == @starts[k + 1])
+  }
+}
+
+// Ends the cells from `first` up to `end`, none of which has any overlaps.
+inline fn Overlaps.pass_over(edit self, first: Size, end: Size) {
+  require first <= end <= page_size
+  claim every k, start in @starts {
+    start == if first < k <= end { @all.size } else { (old @starts)[k] }
+  }
+
+  for k in first..end { @starts[k + 1] = @all.size }
+}
+
+pub spec fn Overlaps.are_open_in(self, mesh: Mesh) -> Bool {
+  every overlap in @all { mesh.is_open(overlap.cell) }
+}
+
+// Whether a source cell has its cuts in order, and overlaps nothing if it's masked and nothing
+// that's masked.
+pub spec fn is_well_found(division: Division, source: Mesh, destination: Mesh) -> Bool {
+  is_in_order(division.overlaps)
+    and (source.is_open(division.source) or division.overlaps.is_empty())
+    and every overlap in division.overlaps { destination.is_open(overlap.cell) }
+}
+
+// Whether all that has happened to a list is that one cell's overlaps with these neighbors have
+// been appended.
+pub spec fn has_one_more_cell(before: [Overlap], after: [Overlap], neighbors: [Neighbor]) -> Bool {
+  before.is_prefix_of(after)
+    and is_in_order(after[before.size..])
+    and every overlap in after[before.size..] { is_among(neighbors, overlap.cell) }
 }
 
 pub fn Overlaps.between(self, first: Size, last: Size) -> [Overlap] {
@@ -65,26 +104,59 @@ pub fn Finder.new() -> Finder { Finder {} }
 // A cut is never less than its true value, and is barely more. So an amount that should be cut on a
 // half reaches that half, and if the mesh covers the cell, the last cut is exactly `whole`.
 pub simd fn Finder.find(edit self, source: Mesh, page: Int, destination: Mesh, index: Index) {
+  claim every cell in page * page_size..(page + 1) * page_size {
+    is_well_found(@overlaps.division(cell), source, destination)
+  }
+
   simd512.enable()
   @overlaps.all.clear()
-  @overlaps.starts.fill(0)
-  each_cluster(source, page, edit @cells, (bounds, cells) => {
-    @neighborhood.move_to(bounds, destination, index)
-    for cell in cells {
-      @neighborhood.find(cell.bounds, edit @neighbors)
-      if @neighbors.is_empty() { continue }
-      @memo.recall(cell.shape, @neighbors, edit @overlaps.all, (edit overlaps) => {
-        divide_cell(source, cell.shape, destination, @neighbors, edit @pieces, edit overlaps)
-      })
-
-      @overlaps.starts[cell.number % page_size + 1] = @overlaps.all.size
+  @overlaps.starts[0] = 0
+  list_cells(source, page, edit @cells)
+  var done = 0, cluster_end = 0
+  for i in 0..@cells.size {
+    invariant are_on_page(@cells, source, page),
+      @overlaps.are_found(done, source, page),
+      @overlaps.are_open_in(destination)
+    invariant @overlaps.starts[done] == @overlaps.all.size
+    invariant if i == 0 {
+      done == 0 and cluster_end == 0
+    } else {
+      done <= @cells[i - 1].number % page_size + 1 and @neighborhood.is_open_in(destination)
     }
-  })
 
-  // A cell that was passed over ends where it starts.
-  for k in 0..page_size {
-    @overlaps.starts[k + 1] = max(@overlaps.starts[k + 1], @overlaps.starts[k])
+    if i == cluster_end {
+      (bounds, end) = cluster_at(@cells, i)
+      @neighborhood.move_to(bounds, destination, index)
+      cluster_end = end
+    }
+
+    cell = @cells[i]
+    @neighborhood.find(cell.bounds, edit @neighbors)
+    if @neighbors.is_empty() { continue }
+
+    k = cell.number % page_size
+    @overlaps.pass_over(done, k)
+    prove @overlaps.are_found(k, source, page)
+    spec before = @overlaps
+    @divide(source, cell.shape, destination)
+    (@overlaps.starts[k + 1], done) = (@overlaps.all.size, k + 1)
+    prove every j in 0..k {
+      @overlaps.all[@overlaps.starts[j]..@overlaps.starts[j + 1]]
+        == before.all[before.starts[j]..before.starts[j + 1]]
+    }
   }
+
+  @overlaps.pass_over(done, page_size)
+  prove @overlaps.are_found(page_size, source, page)
+}
+
+// Appends the overlaps of the source cell whose neighbors have just been found.
+inline fn Finder.divide(edit self, source: Mesh, shape: Size, destination: Mesh) {
+  claim has_one_more_cell((old @overlaps).all, @overlaps.all, @neighbors)
+
+  @memo.recall(shape, @neighbors, edit @overlaps.all, (neighbors, edit overlaps) => {
+    divide_cell(source, shape, destination, neighbors, edit @pieces, edit overlaps)
+  })
 }
 
 // Appends the overlaps of a source cell that has this shape and these neighbors.
@@ -99,6 +171,8 @@ fn divide_cell(
   edit pieces: List<Piece>,
   edit overlaps: List<Overlap>,
 ) {
+  claim has_one_more_cell(old overlaps, overlaps, neighbors)
+
   outline = outline_of(source, shape)
   own_area = u64(twice_area(outline))
   places = area_bits - own_area.bit_width()
@@ -133,14 +207,22 @@ fn divide_cell(
   _ = cut_up(i128(own_area) << places, pieces, edit overlaps)
 }
 
+spec fn are_shared(pieces: [Piece], neighbors: [Neighbor]) -> Bool {
+  every piece in pieces { piece.area.high > 0 and is_among(neighbors, piece.cell) }
+}
+
 // Sets `pieces` to the neighbors that share some area, given the area for a shape at a shift.
 inline fn measure(
   neighbors: [Neighbor],
   edit pieces: List<Piece>,
   area_of: fn(Size, Point) -> Estimate,
 ) {
+  claim are_shared(pieces, neighbors)
+
   pieces.clear()
   for neighbor in neighbors {
+    invariant are_shared(pieces, neighbors)
+
     area = area_of(neighbor.shape, neighbor.offset.point())
     if area.high > 0 { pieces.push(Piece { cell: neighbor.cell, area }) }
   }
@@ -150,10 +232,27 @@ inline fn measure(
 // up, so it can't fall short. It returns how far the estimates could move in all without changing
 // any cut.
 fn cut_up(own_area: i128, pieces: [Piece], edit overlaps: List<Overlap>) -> Int {
+  spec start = (old overlaps).size
+
+  proved require every piece in pieces { piece.area.high > 0 }
+  claim (old overlaps).is_prefix_of(overlaps), is_in_order(overlaps[start..])
+  claim every overlap in overlaps[start..] {
+    any piece in pieces { piece.cell == overlap.cell }
+  }
+
   // The pieces can add up to more than the cell, if the mesh's cells overlap each other.
   total = max(own_area, pieces.sum(piece => piece.area.low))
   var running: i128 = 0, least_leeway = Int.max_value()
   for i, piece in pieces {
+    invariant (old overlaps).is_prefix_of(overlaps), is_in_order(overlaps[start..])
+    invariant every overlap in overlaps[start..] {
+      any each in pieces { each.cell == overlap.cell }
+    }
+
+    invariant every overlap in overlaps[start..] {
+      running <= total and (overlap.cut - 1) * total < running * whole
+    }
+
     running = min(running + piece.area.high, total)
 
     // Two wide cells can overlap at both ends, and those pieces are joined.
