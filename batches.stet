@@ -101,6 +101,15 @@ pub spec fn Route.is_stored_in(self, first_cell: Int, strips: [Strip], gathers: 
   every delivery in @deliveries { delivery.is_stored_in(first_cell, strips, gathers) }
 }
 
+pub proof fn stays_in_its_block(route: Route, start: Int, size: Int, query: Query) {
+  require route.is_sound(start, size), query.cell != no_cell, not start <= query.cell < start + size
+  claim route.answer(query) == 0
+
+  prove every delivery in route.deliveries { delivery.answer(query) == 0 } by {
+    prove every gather in delivery.gathers { gather.plan.answer(query) == 0 }
+  }
+}
+
 pub spec fn routed(routes: [Route], query: Query) -> Int {
   routes.sum(route => route.answer(query))
 }

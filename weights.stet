@@ -4,14 +4,18 @@
 // are grouped in blocks, and one thread adds up each block's shares without writing anywhere else.
 // All sums are of integers, so their order doesn't matter.
 import parallel
-import ./batches { Batch, Route }
-import ./gathers { max_block_size }
+import ./batches { Batch, Route, routed, stays_in_its_block }
+import ./gathers { BlockBits, max_block_size }
+import ./ledger {
+  Division, Query, are_consecutive, due, is_nonnegative, no_cell, nothing_is_lost,
+  rain_stays_nonnegative, reaches, total_due, unreached_cells_get_nothing,
+}
 import ./mesh { Mesh, page_size }
 import ./neighbors { Index }
-import ./overlaps { Finder }
+import ./overlaps { Finder, is_well_found }
 import ./packing { Packer }
 import ./shares { whole }
-import ./strips { lanes, table_size }
+import ./strips { ends_in_zeros, lanes, table_size }
 
 // There are about this many batches, which keeps threads evenly busy, unless they'd be larger than
 // `max_batch_size`. That keeps the positions within a batch to 32 bits.
@@ -23,16 +27,50 @@ const max_batch_size = 1 << 20
 const cells_per_block = 2048
 const max_blocks = 64
 
-// Each source cell's shares and leftover run from 0 to `whole`, with no gap or overlap.
 pub type Weights {
   pub readonly source_size: Size,
   pub readonly destination_size: Size,
   batch_size: Size,
-  block_size: Size,
+  block_bits: BlockBits,
   batches: List<Batch>,
   // The routes to each block. Even an empty mesh has a block, to count what's unmapped.
   blocks: List<List<Route>>,
+  // How each source cell was cut, before its cuts were packed.
+  divisions: ProofOnly<List<Division>>,
 }
+  claim @source_size <= @divisions.size, are_consecutive(@divisions, 0)
+  claim every division in @divisions {
+    every overlap in division.overlaps { overlap.cell < @destination_size }
+  }
+  claim @destination_size <= @blocks.size << @block_bits
+  claim can_be_followed(@blocks, @batches, @block_bits)
+
+  // Packing has lost nothing, and added nothing.
+  claim every query: Query { all_routed(@blocks, query) == due(@divisions, query) }
+
+spec fn can_be_followed(blocks: [List<Route>], batches: [Batch], bits: BlockBits) -> Bool {
+  every block, routes in blocks {
+    every route in routes {
+      route.batch < batches.size and batches[route.batch].has_route(route, block << bits, 1 << bits)
+    }
+  }
+}
+
+spec fn all_routed(blocks: [List<Route>], query: Query) -> Int {
+  blocks.sum(routes => routed(routes, query))
+}
+
+// What the rule gives a destination cell, from the cuts that were found.
+pub spec fn Weights.due_to(self, cell: Int, amounts: [Int]) -> Int {
+  due(@divisions, Query { amounts, cell })
+}
+
+pub spec fn Weights.due_unmapped(self, amounts: [Int]) -> Int {
+  due(@divisions, Query { amounts, cell: no_cell })
+}
+
+// Whether any source cell overlaps this destination cell.
+pub spec fn Weights.reaches(self, cell: Int) -> Bool { reaches(@divisions, cell) }
 
 pub data DifferentWidths { source: Int, destination: Int }
 
@@ -44,45 +82,165 @@ DifferentWidths is Shown {
 
 // Finds the areas that the two meshes' cells share, on all cores.
 pub fn Weights.new(source: Mesh, destination: Mesh) -> Weights fails DifferentWidths {
+  claim fails == (source.width != destination.width)
+  claim if succeeds {
+    result.source_size == source.size()
+      and result.destination_size == destination.size()
+      and every cell in 0..destination.size() {
+        destination.is_open(cell) or not result.reaches(cell)
+      }
+  }
+
   if source.width != destination.width {
     fail DifferentWidths { source: source.width, destination: destination.width }
   }
 
   batch_size = source.size().ceil_div(batch_count).clamp(1, max_batch_size).round_up(page_size)
-  wanted_blocks = ((source.size() + destination.size()) / cells_per_block).clamp(1, max_blocks)
-  block_bits =
-    u64(destination.size().ceil_div(wanted_blocks).clamp(lanes, max_block_size) - 1).bit_width()
-  block_count = max(destination.size().ceil_div(1 << block_bits), 1)
-
+  (block_bits, block_count) = choose_blocks(source.size(), destination.size())
+  layout = Layout { batch_size, block_bits, block_count }
   index = Index.new(destination)
   packed = parallel.filled_by(source.size().ceil_div(batch_size), batch => {
-    start = batch * batch_size
-    var finder = Finder.new()
-    var packer =
-      Packer.new(batch, start, block_count, block_bits, start * block_count / source.size())
-    for first in start..min(start + batch_size, source.size()) by lanes {
-      if first % page_size == 0 { finder.find(source, first / page_size, destination, index) }
-      packer.add_strip(finder.overlaps, first)
-    }
-
-    packer.finish()
+    pack(source, batch, destination, index, layout)
   })
 
   var batches = List<Batch>(), blocks = List.filled(block_count, List<Route>())
-  for (batch, routes) in take packed {
-    batches.push(batch)
-    for block, route in take routes {
-      if route.deliveries.size + route.links.size > 0 { blocks[block].push(route) }
-    }
+  spec var divisions = List<Division>()
+  spec all = packed
+  prove every batch, each in all { each.is_batch(batch, layout, source, destination) }
+  for number, each in take packed {
+    invariant batches.size == number,
+      blocks.size == block_count,
+      can_be_followed(blocks, batches, block_bits)
+    invariant divisions.size == min(number * batch_size, source.size().round_up(lanes))
+    invariant are_found(divisions, 0, source, destination)
+    invariant every query: Query { all_routed(blocks, query) == due(divisions, query) }
+
+    prove each.is_batch(number, layout, source, destination)
+    spec divisions = divisions + each.divisions
+    batches.push(take each.batch)
+    add_routes(edit blocks, take each.routes, proof_only(batches), proof_only(block_bits))
   }
 
   Weights {
     source_size: source.size(),
     destination_size: destination.size(),
     batch_size,
-    block_size: 1 << block_bits,
+    block_bits,
     batches,
     blocks,
+    divisions: proof_only(divisions),
+  }
+}
+
+// Returns the size of a block, as a power of two, and how many there are.
+fn choose_blocks(source_size: Size, destination_size: Size) -> (BlockBits, Size) {
+  claim never panics
+  claim destination_size <= result.1 << result.0
+
+  wanted = ((source_size + destination_size) / cells_per_block).clamp(1, max_blocks)
+  bits = u64(destination_size.ceil_div(wanted).clamp(lanes, max_block_size) - 1).bit_width()
+  (bits, max(destination_size.ceil_div(1 << bits), 1))
+}
+
+data Layout { batch_size: Size, block_bits: BlockBits, block_count: Size }
+
+// A batch, its route to each block, and how its cells were cut.
+data Packed { batch: Batch, routes: List<Route>, divisions: ProofOnly<List<Division>> }
+
+spec fn are_found(divisions: [Division], first: Int, source: Mesh, destination: Mesh) -> Bool {
+  every i, division in divisions {
+    division.source == first + i and is_well_found(division, source, destination)
+  }
+}
+
+spec fn Packed.is_batch(
+  self,
+  number: Int,
+  layout: Layout,
+  source: Mesh,
+  destination: Mesh,
+) -> Bool {
+  (start, bits) = (number * layout.batch_size, layout.block_bits)
+  @divisions.size == min(layout.batch_size, source.size().round_up(lanes) - start)
+    and are_found(@divisions, start, source, destination)
+    and @routes.size == layout.block_count
+    and (every block, route in @routes {
+      route.batch == number and @batch.has_route(route, block << bits, 1 << bits)
+    })
+    and every query: Query { routed(@routes, query) == due(@divisions, query) }
+}
+
+// Finds and packs the overlaps of one batch.
+fn pack(source: Mesh, number: Size, destination: Mesh, index: Index, layout: Layout) -> Packed {
+  proved require layout.batch_size % page_size == 0, number * layout.batch_size < source.size()
+  claim result.is_batch(number, layout, source, destination)
+
+  start = number * layout.batch_size
+  size = min(layout.batch_size, source.size() - start)
+  home_block = start * layout.block_count / source.size()
+  var finder = Finder.new()
+  var packer = Packer.new(number, start, layout.block_count, layout.block_bits, home_block)
+  spec var divisions = List<Division>()
+  prove start % page_size == 0
+  for strip in 0..size.ceil_div(lanes) {
+    invariant packer.batch == number,
+      packer.block_bits == layout.block_bits,
+      packer.routes.size == layout.block_count
+    invariant packer.next_cell() == start + strip * lanes, divisions.size == strip * lanes
+    invariant are_found(divisions, start, source, destination)
+    invariant strip % 2 == 0
+      or are_found(
+        finder.overlaps.divisions(start + strip * lanes, lanes),
+        start + strip * lanes,
+        source,
+        destination,
+      )
+    invariant every query: Query { packer.answer(query) == due(divisions, query) }
+
+    first = start + strip * lanes
+    if first % page_size == 0 { finder.find(source, first / page_size, destination, index) }
+    prove are_found(finder.overlaps.divisions(first, lanes), first, source, destination)
+    packer.add_strip(finder.overlaps, first)
+    spec divisions = divisions + finder.overlaps.divisions(first, lanes)
+  }
+
+  (batch, routes) = packer.finish()
+  Packed { batch, routes, divisions: proof_only(divisions) }
+}
+
+// Gives each block the latest batch's route to it, unless that's empty.
+fn add_routes(
+  edit blocks: List<List<Route>>,
+  take routes: List<Route>,
+  batches: ProofOnly<List<Batch>>,
+  bits: ProofOnly<BlockBits>,
+) {
+  proved require can_be_followed(blocks, batches, bits)
+  proved require every block, route in routes {
+    route.batch < batches.size and batches[route.batch].has_route(route, block << bits, 1 << bits)
+  }
+
+  claim can_be_followed(blocks, batches, bits), blocks.size == (old blocks).size
+  claim every query: Query {
+    all_routed(blocks, query) == all_routed(old blocks, query) + routed(routes, query)
+  }
+
+  for block, route in take routes {
+    invariant can_be_followed(blocks, batches, bits), blocks.size == (old blocks).size
+    invariant every query: Query {
+      all_routed(blocks, query)
+        == all_routed(old blocks, query) + routed((old routes)[..block], query)
+    }
+
+    spec before = blocks
+    spec added = route
+    if route.deliveries.size + route.links.size == 0 { continue }
+    blocks[block].push(route)
+    prove every query: Query {
+      all_routed(blocks, query) == all_routed(before, query) + added.answer(query)
+    } by {
+      sum_with(before, block, blocks[block], each => routed(each, query))
+    }
   }
 }
 
@@ -108,40 +266,210 @@ TransferError is Shown {
 // whole quantity, such as grams of rain, and not a depth or a rate per area.
 pub fn Weights.transfer(self, amounts: [Int]) -> Transfer fails TransferError {
   claim if succeeds { result.received.size == @destination_size }
-  tested claim if succeeds and is_nonnegative(amounts) {
+
+  // No rain is lost or made up.
+  claim if succeeds { result.received.sum() + result.unmapped == amounts.sum() }
+
+  claim if succeeds and is_nonnegative(amounts) {
     is_nonnegative(result.received) and result.unmapped >= 0
+  }
+
+  // Each cell gets what the rule gives it, which is nothing if no source cell overlaps it.
+  claim if succeeds {
+    result.unmapped == @due_unmapped(amounts) and every cell, total in result.received {
+      total == @due_to(cell, amounts) and (@reaches(cell) or total == 0)
+    }
+  }
+
+  // It fails only for a wrong size, or for a final total that doesn't fit.
+  claim succeeds
+    == (amounts.size == @source_size
+      and @cells_fit(amounts, @destination_size)
+      and fits(@due_unmapped(amounts)))
+  claim if amounts.size != @source_size { fails :wrong_size(size) and size == @source_size }
+  claim if fails :wrong_size(_) { amounts.size != @source_size }
+  claim if fails :cell_overflow(cell) {
+    0 <= cell < @destination_size and not fits(@due_to(cell, amounts)) and @cells_fit(amounts, cell)
+  }
+
+  claim if fails :unmapped_overflow {
+    @cells_fit(amounts, @destination_size) and not fits(@due_unmapped(amounts))
   }
 
   if amounts.size != @source_size { fail :wrong_size(@source_size) }
 
+  var received = List.filled(@destination_size.round_up(lanes), 0)
+  outcomes = @gather_all(amounts, edit received)
+
   // What's unmapped is added up from its own shares. Taking it to be whatever wasn't delivered
   // would hide a share that was lost.
-  var unmapped = List.filled(@blocks.size, i128(0))
-  var received = List.filled(@destination_size.round_up(lanes), 0)
-  block_size = @block_size
-  parallel.each_index(unmapped.size, block => {
-    unmapped[block] = @gather(block, amounts, edit received.chunk_up_to(block, block_size))
-  })
+  var unmapped: i128 = 0
+  for block, outcome in outcomes {
+    invariant unmapped == all_routed(@blocks[..block], Query { amounts, cell: no_cell })
+    invariant every cell in 0..min(block << @block_bits, received.size) {
+      received[cell] == @due_to(cell, amounts)
+    }
+
+    if outcome.first_overflow is some(cell) {
+      proof if cell >= @destination_size {
+        unreached_cells_get_nothing(@divisions, Query { amounts, cell })
+      }
+
+      fail :cell_overflow(cell)
+    }
+
+    unmapped += outcome.unmapped
+  }
 
   received.truncate(@destination_size)
-  Transfer { received, unmapped: Int.of(unmapped.sum()) else fail :unmapped_overflow }
+  proof rules_follow(self, amounts, received)
+  Transfer { received, unmapped: Int.of(unmapped) else fail :unmapped_overflow }
 }
 
-spec fn is_nonnegative(amounts: [Int]) -> Bool {
-  every amount in amounts { amount >= 0 }
+pub spec fn fits(total: Int) -> Bool { Int.min_value() <= total <= Int.max_value() }
+
+// Whether each of the first `count` destination cells has a total that fits in an Int.
+pub spec fn Weights.cells_fit(self, amounts: [Int], count: Int) -> Bool {
+  every cell in 0..count { fits(@due_to(cell, amounts)) }
 }
 
-// Sets a block's cells, which start at 0, to the totals of their shares. It returns the block's
-// part of the unmapped total.
-fn Weights.gather(self, block: Int, amounts: [Int], edit cells: [Int]) -> i128 fails TransferError {
-  start = block * @block_size
+proof fn rules_follow(weights: Weights, amounts: [Int], received: [Int]) {
+  require amounts.size == weights.source_size, received.size == weights.destination_size
+  require every cell, total in received { total == weights.due_to(cell, amounts) }
+  claim received.sum() + weights.due_unmapped(amounts) == amounts.sum()
+  claim if is_nonnegative(amounts) {
+    is_nonnegative(received) and weights.due_unmapped(amounts) >= 0
+  }
+
+  claim every cell, total in received { weights.reaches(cell) or total == 0 }
+
+  nothing_is_lost(weights.divisions, amounts, weights.destination_size)
+  prove every count in 0..received.size + 1 {
+    received[..count].sum() + weights.due_unmapped(amounts)
+      == total_due(weights.divisions, amounts, count)
+  }
+
+  if is_nonnegative(amounts) {
+    prove every cell in no_cell..received.size { weights.due_to(cell, amounts) >= 0 } by {
+      rain_stays_nonnegative(weights.divisions, Query { amounts, cell })
+    }
+  }
+
+  prove every cell in 0..received.size {
+    weights.reaches(cell) or weights.due_to(cell, amounts) == 0
+  } by {
+    unreached_cells_get_nothing(weights.divisions, Query { amounts, cell })
+  }
+}
+
+// A block's part of the unmapped total, and the first of its cells whose total doesn't fit.
+data Outcome { unmapped: i128 = 0, first_overflow: Int? = none }
+
+// Whether a block's cells have their totals, up to the first that doesn't fit.
+spec fn Weights.is_gathered(
+  self,
+  block: Int,
+  amounts: [Int],
+  cells: [Int],
+  outcome: Outcome,
+) -> Bool {
+  start = block << @block_bits
+  count = (outcome.first_overflow else start + cells.size) - start
+  0 <= block < @blocks.size
+    and 0 <= count <= cells.size
+    and outcome.unmapped == routed(@blocks[block], Query { amounts, cell: no_cell })
+    and (every i in 0..count { cells[i] == @due_to(start + i, amounts) })
+    and (outcome.first_overflow is none
+      or (count < cells.size and not fits(@due_to(start + count, amounts))))
+}
+
+// The same, given all the cells.
+spec fn Weights.has_block(
+  self,
+  block: Int,
+  amounts: [Int],
+  received: [Int],
+  outcome: Outcome,
+) -> Bool {
+  start = block << @block_bits
+  end = min(start + (1 << @block_bits), received.size)
+  stop = outcome.first_overflow else end
+  0 <= block < @blocks.size
+    and start <= stop <= end
+    and outcome.unmapped == routed(@blocks[block], Query { amounts, cell: no_cell })
+    and (every cell in start..stop { received[cell] == @due_to(cell, amounts) })
+    and (outcome.first_overflow is none or (stop < end and not fits(@due_to(stop, amounts))))
+}
+
+// Gathers each block on a thread of its own.
+fn Weights.gather_all(self, amounts: [Int], edit received: [Int]) -> List<Outcome> {
+  proved require every total in received { total == 0 }
+  claim result.size == @blocks.size
+  claim every block, outcome in result { @has_block(block, amounts, received, outcome) }
+
+  var outcomes = List.filled(@blocks.size, Outcome {})
+  block_size = 1 << @block_bits
+  parallel.each_index(outcomes.size, block => {
+    invariant every done in 0..block { @has_block(done, amounts, received, outcomes[done]) }
+    invariant every cell in block * block_size..received.size { received[cell] == 0 }
+
+    outcomes[block] = @gather(block, amounts, edit received.chunk_up_to(block, block_size))
+  })
+
+  outcomes
+}
+
+// Only its own block's routes reach a cell.
+proof fn block_has_all(weights: Weights, block: Int, amounts: [Int]) {
+  spec start = block << weights.block_bits
+
+  require 0 <= block < weights.blocks.size
+
+  claim every cell in start..start + (1 << weights.block_bits) {
+    routed(weights.blocks[block], Query { amounts, cell }) == weights.due_to(cell, amounts)
+  }
+
+  prove every cell in start..start + (1 << weights.block_bits) {
+    routed(weights.blocks[block], Query { amounts, cell }) == weights.due_to(cell, amounts)
+  } by {
+    query = Query { amounts, cell }
+    prove every other, routes in weights.blocks {
+      other == block or routed(routes, query) == 0
+    } by {
+      prove every route in routes { route.answer(query) == 0 } by {
+        stays_in_its_block(route, other << weights.block_bits, 1 << weights.block_bits, query)
+      }
+    }
+
+    sum_differs_at(
+      range_list(0, weights.blocks.size),
+      block,
+      i => routed(weights.blocks.get(i) else [], query),
+      _ => 0,
+    )
+  }
+}
+
+// Sets a block's cells, which start at 0, to the totals of their shares.
+fn Weights.gather(self, block: Int, amounts: [Int], edit cells: [Int]) -> Outcome {
+  claim if cells.size <= 1 << @block_bits and every total in old cells { total == 0 } {
+    @is_gathered(block, amounts, cells, result)
+  }
+
+  start = block << @block_bits
   var table = [0; table_size], unmapped: i128 = 0
-  for route in @blocks[block] {
+  for done, route in @blocks[block] {
+    invariant ends_in_zeros(table),
+      unmapped == routed(@blocks[block][..done], Query { amounts, cell: no_cell })
+    invariant every i, total in cells {
+      total == (old cells)[i] + routed(@blocks[block][..done], Query { amounts, cell: start + i })
+    }
+
     part = @batches[route.batch].deliver(
       route,
       amounts,
       start,
-      proof_only(@block_size),
+      proof_only(1 << @block_bits),
       edit table,
       edit cells,
     ) else return @gather_wide(block, amounts, edit cells)
@@ -149,27 +477,39 @@ fn Weights.gather(self, block: Int, amounts: [Int], edit cells: [Int]) -> i128 f
     unmapped += part
   }
 
-  unmapped
+  proof block_has_all(self, block, amounts)
+  Outcome { unmapped }
 }
 
 // With amounts of both signs, a total that fits in an Int may not fit along the way.
-fn Weights.gather_wide(self, block: Int, amounts: [Int], edit cells: [Int]) -> i128
-    fails TransferError {
-  start = block * @block_size
+fn Weights.gather_wide(self, block: Int, amounts: [Int], edit cells: [Int]) -> Outcome {
+  claim if cells.size <= 1 << @block_bits { @is_gathered(block, amounts, cells, result) }
+
+  start = block << @block_bits
   var table = [0; table_size], totals = List.filled(cells.size, i128(0)), unmapped: i128 = 0
-  for route in @blocks[block] {
+  for done, route in @blocks[block] {
+    invariant ends_in_zeros(table),
+      unmapped == routed(@blocks[block][..done], Query { amounts, cell: no_cell })
+    invariant every i, total in totals {
+      total == routed(@blocks[block][..done], Query { amounts, cell: start + i })
+    }
+
     unmapped += @batches[route.batch].deliver_wide(
       route,
       amounts,
       start,
-      proof_only(@block_size),
+      proof_only(1 << @block_bits),
       edit table,
       edit totals,
     )
   }
 
-  for i, edit cell in cells { cell = Int.of(totals[i]) else fail :cell_overflow(start + i) }
-  unmapped
+  proof block_has_all(self, block, amounts)
+  for i, edit cell in cells {
+    cell = Int.of(totals[i]) else return Outcome { unmapped, first_overflow: start + i }
+  }
+
+  Outcome { unmapped }
 }
 
 // Returns the part of this amount that a transfer would report as unmapped if it were in this
@@ -189,7 +529,7 @@ pub fn Weights.list(self) -> List<Weight> {
   var all = List<Weight>()
   for block, routes in @blocks {
     for route in routes {
-      @batches[route.batch].each_link(route, block * @block_size, link => {
+      @batches[route.batch].each_link(route, block * (1 << @block_bits), link => {
         // An overlap can be so thin that both its cuts round to the same place. It still has an
         // area.
         fraction = F64(max(link.span.to - link.span.from, 1)) / F64(whole)
