@@ -69,6 +69,11 @@ pub spec fn Weights.due_unmapped(self, amounts: [Int]) -> Int {
   due(@divisions, Query { amounts, cell: no_cell })
 }
 
+// Whether this source cell overlaps any destination cell. If not, all its amount is unmapped.
+pub spec fn Weights.spreads(self, source: Int) -> Bool {
+  0 <= source < @divisions.size and not @divisions[source].overlaps.is_empty()
+}
+
 // Whether any source cell overlaps this destination cell.
 pub spec fn Weights.reaches(self, cell: Int) -> Bool { reaches(@divisions, cell) }
 
@@ -89,6 +94,10 @@ pub fn Weights.new(source: Mesh, destination: Mesh) -> Weights fails DifferentWi
       and every cell in 0..destination.size() {
         destination.is_open(cell) or not result.reaches(cell)
       }
+  }
+
+  claim if succeeds {
+    every cell in 0..source.size() { source.is_open(cell) or not result.spreads(cell) }
   }
 
   if source.width != destination.width {
@@ -331,6 +340,20 @@ pub spec fn fits(total: Int) -> Bool { Int.min_value() <= total <= Int.max_value
 // Whether each of the first `count` destination cells has a total that fits in an Int.
 pub spec fn Weights.cells_fit(self, amounts: [Int], count: Int) -> Bool {
   every cell in 0..count { fits(@due_to(cell, amounts)) }
+}
+
+// If no amount is negative, no total is more than the source total.
+pub proof fn rain_fits(weights: Weights, amounts: [Int]) {
+  require amounts.size == weights.source_size
+  claim if is_nonnegative(amounts) and fits(amounts.sum()) {
+    weights.cells_fit(amounts, weights.destination_size) and fits(weights.due_unmapped(amounts))
+  }
+
+  totals = range_list(0, weights.destination_size).map(cell => weights.due_to(cell, amounts))
+  rules_follow(weights, amounts, totals)
+  if is_nonnegative(amounts) {
+    prove every cell in 0..totals.size { 0 <= totals[cell] <= totals.sum() }
+  }
 }
 
 proof fn rules_follow(weights: Weights, amounts: [Int], received: [Int]) {
