@@ -267,10 +267,17 @@ fn cut_up(own_area: i128, pieces: [Piece], edit overlaps: List<Overlap>) -> Int 
 
 // Returns how far a part and its total can each move, and still be rounded up to this cut.
 fn leeway(part: i128, total: i128, cut: Fraction) -> Int {
+  proved require 0 < total < 1 << 126, (cut - 1) * total < part * whole <= cut * total
+  claim (cut - 1) * (total + result) < (part - result) * whole
+  claim (part + result) * whole <= cut * (total - result) or cut == whole
+
   // This is less than the total, even though the products wrap.
   excess = total *% i128(cut) -% part *% whole
   room = if cut == whole { total - 1 - excess } else { min(excess, total - 1 - excess) }
-  Int(room >> (fraction_bits + 1))
+  distance = Int(room >> (fraction_bits + 1))
+  prove excess == total * cut - part * whole
+  prove 0 <= cut * distance <= whole * distance
+  distance
 }
 
 // Returns part / total, rounded up, and at most `whole`. i128.mul_div would take up to a

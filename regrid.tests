@@ -312,6 +312,25 @@ test "rectangles and small cells get the plain version's cuts, to the last bit" 
   }
 }
 
+// The two clippers round a sliver's area a few units apart, and a thousand copies add that up. In
+// these cases, which a search found among 60,000, it's enough to change a cut's last bit. So they
+// fail if `divide_cell` allows too little for the difference.
+test "many slivers across a rectangle get the plain version's cuts, to the last bit" {
+  (east, north, low, right, top, left) = each(
+    (7463, 8251, 3454, 7495, 8335, 136),
+    (8460, 5127, 3477, 8514, 5151, 2599),
+    (6394, 6794, 2846, 6476, 6795, 1729),
+    (7851, 6345, 1947, 7860, 6348, 3360),
+    (8088, 5488, 768, 8163, 5575, 1482),
+  )
+
+  from: Cells = [rectangle(0, 0, east, north)]
+  to = List.filled(1000, points([(right, low), (right, low + 1), (left + 1, top), (left, top)]))
+  weights = Weights.new(mesh_of(36_000, from), mesh_of(36_000, to))
+  most = Int.max_value()
+  expect weights.transfer([most]) == PlainWeights.new(36_000, from, to).transfer([most])
+}
+
 test "large grids get the plain version's answers, in order or shuffled" {
   set_time_limit(120s)
   var rng = random.new(1)
