@@ -5,7 +5,7 @@ set -e
 
 work=$(mktemp -d)
 trap 'rm -rf "$work"' EXIT
-stet build bench/coupled.stet -o "$work/coupled"
+stet build $BUILD_FLAGS bench/coupled.stet -o "$work/coupled"
 
 "$work/coupled" > "$work/found"
 "$work/coupled" 1583 >> "$work/found"
