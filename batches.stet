@@ -5,8 +5,7 @@
 import ./gathers { Gather, Layer, add_shares, add_shares_wide, gathered }
 import ./ledger { Query, no_cell, share }
 import ./plans {
-  Run, dry_plans_give_nothing, leaves_nothing, leftover, leftovers_are_counted,
-  split_plans_are_read,
+  Run, dry_plans_give_nothing, leftover, leftovers_are_counted, split_plans_are_read,
 }
 import ./shares { Span, whole }
 import ./strips {
@@ -104,10 +103,6 @@ pub spec fn Route.is_stored_in(self, first_cell: Int, strips: [Strip], gathers: 
 pub proof fn stays_in_its_block(route: Route, start: Int, size: Int, query: Query) {
   require route.is_sound(start, size), query.cell != no_cell, not start <= query.cell < start + size
   claim route.answer(query) == 0
-
-  prove every delivery in route.deliveries { delivery.answer(query) == 0 } by {
-    prove every gather in delivery.gathers { gather.plan.answer(query) == 0 }
-  }
 }
 
 pub spec fn routed(routes: [Route], query: Query) -> Int {
@@ -142,8 +137,6 @@ pub fn Batch.deliver(
 
   var unmapped: i128 = 0
   for done, delivery in route.deliveries {
-    invariant ends_in_zeros(table)
-    invariant unmapped == delivered(route.deliveries[..done], Query { amounts, cell: no_cell })
     invariant every i, total in cells {
       total
         == (old cells)[i] + delivered(route.deliveries[..done], Query { amounts, cell: start + i })
@@ -153,7 +146,6 @@ pub fn Batch.deliver(
     if chosen == 0 { continue }
     (gathers, strips) = (@gathers[delivery.first_gather..], @strips_of(delivery))
     count = delivery.end_gather - delivery.first_gather
-    prove gathers[..count] == delivery.gathers
     if not add_shares(gathers, count, @layers, strips, chosen, table, edit cells) { return none }
   }
 
@@ -214,8 +206,6 @@ pub fn Batch.deliver_wide(
 
   var unmapped: i128 = 0
   for done, delivery in route.deliveries {
-    invariant ends_in_zeros(table)
-    invariant unmapped == delivered(route.deliveries[..done], Query { amounts, cell: no_cell })
     invariant every i, total in totals {
       total
         == (old totals)[i] + delivered(route.deliveries[..done], Query { amounts, cell: start + i })
@@ -324,35 +314,17 @@ fn Batch.split_whole_strips(
   split(strips, needed, @cuts, own, edit table)
   if counted != 0 { unmapped += unmapped_total(strips, counted, table) }
 
+  // A chosen gather's strips are all `needed`, and those of any other have no rain.
   prove every gather in delivery.gathers {
     is_split_or_dry(gather, delivery.run, chosen, table, own)
-  } by {
-    if has_bit32(chosen, gather.first_strip) {
-      prove every number in gather.first_strip..gather.plan.last_strip + 1 {
-        has_bit32(needed, number)
-      }
-    } else {
-      prove every number in gather.first_strip..gather.plan.last_strip + 1 {
-        not has_bit32(nonzero, number)
-      }
-    }
   }
 
   proof gathers_are_ready(delivery, chosen, table, own, amounts, start, size)
   proof if delivery.unmapped_strips != 0 {
-    prove every number, strip in strips {
-      if has_bit32(counted, number) {
-        has_shares(table, strip, number, own)
-      } else {
-        leaves_nothing(strip, number, own)
-      }
-    }
-
     leftovers_are_counted(delivery.run, counted, table, own, amounts, max_strips)
   }
 
   prove if counted == 0 { unmapped_in(table, strips, counted, max_strips) == 0 }
-  prove delivery.gathers.sum(gather => gather.plan.answer(Query { amounts, cell: no_cell })) == 0
   chosen
 }
 
@@ -419,10 +391,6 @@ inline fn with_earlier(set: StripSet, reach: StripNumber) -> StripSet {
       every j in i..i + step + 1 { not has_bit32(set, j) or has_bit32(wider, i) }
     }
 
-    prove every i in 0..max_strips {
-      has_bit32(wider | wider >> 1, i) == (has_bit32(wider, i) or has_bit32(wider, i + 1))
-    }
-
     wider |= wider >> 1
   }
 
@@ -440,10 +408,6 @@ inline fn with_later(set: StripSet, reach: StripNumber, count: Size) -> StripSet
   for step in 0..reach {
     invariant every j in 0..max_strips {
       every i in j - step..j + 1 { not has_bit32(set, i) or has_bit32(wider, j) }
-    }
-
-    prove every j in 0..max_strips {
-      has_bit32(wider | wider <<% 1, j) == (has_bit32(wider, j) or has_bit32(wider, j - 1))
     }
 
     wider |= wider <<% 1

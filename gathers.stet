@@ -152,7 +152,6 @@ pub simd fn add_shares(
 
     base = Int(strips[gather.first_strip].first_row) * lanes
     nearby = table[base..base + max_shares + 1]
-    spec before = cells
     edit group = cells.chunk(gather.group, lanes)
     own = gather.layers_in(layers)
 
@@ -164,12 +163,7 @@ pub simd fn add_shares(
     }
 
     prove every k in 0..lanes { layered(own, nearby, 0, k) == gather.plan.read(table, k) } by {
-      prove layered(own, nearby, 0, k) == layered(own, table, base, k)
       layers_read_their_plan(own, gather.plan, table, k, own.size)
-    }
-
-    prove if has_no_mark(wrapped) {
-      every cell, total in cells { total == before[cell] + gather.read(chosen, table, cell) }
     }
   }
 
@@ -269,11 +263,7 @@ fn add_layers_wide(layers: [Layer], table: ShareTable, base: Size, edit group: [
   require group.size == lanes
   claim every k in 0..lanes { group[k] == (old group)[k] + layered(layers, table, base, k) }
 
-  for depth, layer in layers {
-    invariant every k in 0..lanes {
-      group[k] == (old group)[k] + layered(layers[..depth], table, base, k)
-    }
-
+  for layer in layers {
     for k in 0..lanes { group[k] += table[base + layer[k]] }
   }
 }
@@ -397,12 +387,7 @@ pub inline fn Planner.add(
   at = @draft_for(cell, number, strip)
   place = (strip.first_row + row) * lanes + lane
   spec slot = Slot { place, strip: number, source, from, to }
-  spec before = @drafts
   @drafts[at].add(cell % lanes, number, place, proof_only(slot), @run)
-  prove every query: Query {
-    @answer(query) - @drafts[at].plan().answer(query)
-      == before.sum(draft => draft.plan().answer(query)) - before[at].plan().answer(query)
-  }
 }
 
 // Returns the position of a draft that has room for another of this cell's shares.
@@ -459,16 +444,10 @@ pub fn Planner.end_run(edit self, block_bits: BlockBits, edit planned: List<Plan
   sort_drafts(@drafts, edit @order)
   planned.clear()
   for done, key in @order {
-    invariant (old @layers).is_prefix_of(@layers)
-    invariant every each in planned {
-      each.fits(@run, block_bits) and each.gather.is_stored_in(@layers)
-    }
-
     invariant every query: Query {
       planned_answer(planned, query) == keyed_answer(@drafts, @order[..done], query)
     }
 
-    spec before = @layers
     draft = @drafts[key & 0xffff]
     (block, group) = place_group(draft.group, block_bits)
     (first_layer, layer_count) = draft.store(edit @layers, edit @repeats)
@@ -480,20 +459,11 @@ pub fn Planner.end_run(edit self, block_bits: BlockBits, edit planned: List<Plan
       plan: proof_only(draft.plan()),
     }
 
-    prove every each in planned { each.gather.is_stored_in(@layers) } by {
-      stays_stored(each.gather, before, @layers)
-    }
-
     planned.push(Planned { gather, block, reach: draft.last_strip - draft.first_strip })
   }
 
   @drafts.clear()
   @run = proof_only(Run { first_source: @run.first_source + @run.strips.size * lanes, strips: [] })
-}
-
-pub proof fn stays_stored(gather: Gather, layers: [Layer], longer: [Layer]) {
-  require gather.is_stored_in(layers), layers.is_prefix_of(longer)
-  claim gather.is_stored_in(longer)
 }
 
 spec fn key_answer(drafts: [Draft], key: Int, query: Query) -> Int {
@@ -517,22 +487,9 @@ inline fn sort_drafts(drafts: [Draft], edit order: List<Int>) {
   }
 
   order.clear()
-  for at, draft in drafts {
-    invariant every key in order { key >= 0 }
-    invariant every query: Query {
-      keyed_answer(drafts, order, query) == drafts[..at].sum(each => each.plan().answer(query))
-    }
+  for at, draft in drafts { order.push((Int(draft.group) << 16) + at) }
 
-    order.push((Int(draft.group) << 16) + at)
-  }
-
-  spec unsorted = order
   order.sort()
-  prove every query: Query {
-    keyed_answer(drafts, order, query) == keyed_answer(drafts, unsorted, query)
-  } by {
-    permutation_sum(order, unsorted, key => key_answer(drafts, key, query))
-  }
 }
 
 // Adds the layers that a draft uses to a list, unless they're there already. It returns where they
@@ -558,6 +515,5 @@ inline fn Draft.store(self, edit layers: List<Layer>, edit repeats: Repeats) -> 
   }
 
   first = repeats.share(edit layers, start, hash)
-  prove layers[first..first + count] == @layers[..count]
   (first, count)
 }

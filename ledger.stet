@@ -2,7 +2,7 @@
 //
 // None of this runs. Claims use it to say that strips, gathers and links add up to the same thing.
 import ./overlaps { Overlap }
-import ./shares { rounded, rounding_keeps_order, whole }
+import ./shares { rounded, whole }
 
 // Asks what one destination cell receives from these source amounts, or with `no_cell`, what's
 // unmapped. Two sets of weights that answer every query alike give the same transfers.
@@ -76,38 +76,13 @@ pub spec fn is_nonnegative(amounts: [Int]) -> Bool {
 pub proof fn unreached_cells_get_nothing(divisions: [Division], query: Query) {
   require query.cell != no_cell, not reaches(divisions, query.cell)
   claim due(divisions, query) == 0
-
-  prove every division in divisions { division.answer(query) == 0 } by {
-    gives_nothing(division, division.overlaps.size, query)
-  }
-}
-
-proof fn gives_nothing(division: Division, count: Int, query: Query) {
-  require every overlap in division.overlaps { overlap.cell != query.cell }
-  claim division.given(count, query) == 0
 }
 
 pub proof fn rain_stays_nonnegative(divisions: [Division], query: Query) {
   require are_consecutive(divisions, 0), is_nonnegative(query.amounts)
   claim due(divisions, query) >= 0
 
-  prove every division in divisions { division.answer(query) >= 0 } by {
-    gives_no_less_than_0(division, division.overlaps.size, query)
-    last_cut = division.cut_before(division.overlaps.size)
-    rounding_keeps_order(amount_at(query.amounts, division.source), last_cut, whole)
-  }
-}
-
-proof fn gives_no_less_than_0(division: Division, count: Int, query: Query) {
-  require is_in_order(division.overlaps), is_nonnegative(query.amounts)
-  decreases count
-  claim division.given(count, query) >= 0
-
-  if 0 < count <= division.overlaps.size {
-    gives_no_less_than_0(division, count - 1, query)
-    amount = amount_at(query.amounts, division.source)
-    rounding_keeps_order(amount, division.cut_before(count - 1), division.cut_before(count))
-  }
+  prove every division in divisions { division.answer(query) >= 0 }
 }
 
 // What's due to the first `size` destination cells, and what's unmapped.
@@ -139,8 +114,6 @@ pub proof fn nothing_is_lost(divisions: [Division], amounts: [Int], size: Size) 
     nothing_is_lost(divisions[..divisions.size - 1], amounts, size)
     add_division(divisions, amounts, size)
     shares_add_up(last, last.overlaps.size, amounts, size)
-  } else {
-    add_division(divisions, amounts, size)
   }
 }
 

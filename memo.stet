@@ -69,9 +69,7 @@ pub inline fn Memo.recall(
     overlaps.truncate(start)
   }
 
-  prove overlaps == old overlaps
   divide(neighbors, edit overlaps)
-  prove has_one_more_cell(old overlaps, overlaps, neighbors)
   if entry.hash != hash {
     entry = Entry { hash }
   } else if u16.of(@known.size) is some(first) {
@@ -88,7 +86,6 @@ inline fn replay(known: [Known], neighbors: [Neighbor], edit overlaps: List<Over
   claim has_one_more_cell(old overlaps, overlaps, neighbors)
 
   for i, neighbor in neighbors {
-    invariant has_one_more_cell(old overlaps, overlaps, neighbors)
     invariant every overlap in overlaps[(old overlaps).size..] {
       every later in i..known.size { known[later].cut == 0 or overlap.cut <= known[later].cut }
     }
@@ -111,10 +108,7 @@ fn record(neighbors: [Neighbor], overlaps: [Overlap], edit known: List<Known>) {
     has_cuts_in_order(known[start..])
 
   var next = 0
-  for i, neighbor in neighbors {
-    invariant known.size == start + i,
-      (old known).is_prefix_of(known),
-      has_cuts_in_order(known[start..])
+  for neighbor in neighbors {
     invariant every each in known[start..] {
       next >= overlaps.size or each.cut <= overlaps[next].cut
     }

@@ -111,8 +111,6 @@ fn Neighborhood.collect(edit self, bounds: Bounds, shift: Int, mesh: Mesh, index
     invariant @is_open_in(mesh)
 
     index.clusters[number].each_cell(mesh, cell => {
-      invariant @is_open_in(mesh)
-
       moved = shifted(cell.bounds, shift)
       if moved.overlaps(wanted) { @cells.push(Cell { ..cell, bounds: moved }) }
     })

@@ -147,7 +147,6 @@ pub simd fn Finder.find(edit self, source: Mesh, page: Int, destination: Mesh, i
   }
 
   @overlaps.pass_over(done, page_size)
-  prove @overlaps.are_found(page_size, source, page)
 }
 
 // Appends the overlaps of the source cell whose neighbors have just been found.
@@ -221,8 +220,6 @@ inline fn measure(
 
   pieces.clear()
   for neighbor in neighbors {
-    invariant are_shared(pieces, neighbors)
-
     area = area_of(neighbor.shape, neighbor.offset.point())
     if area.high > 0 { pieces.push(Piece { cell: neighbor.cell, area }) }
   }
@@ -244,11 +241,6 @@ fn cut_up(own_area: i128, pieces: [Piece], edit overlaps: List<Overlap>) -> Int 
   total = max(own_area, pieces.sum(piece => piece.area.low))
   var running: i128 = 0, least_leeway = Int.max_value()
   for i, piece in pieces {
-    invariant (old overlaps).is_prefix_of(overlaps), is_in_order(overlaps[start..])
-    invariant every overlap in overlaps[start..] {
-      any each in pieces { each.cell == overlap.cell }
-    }
-
     invariant every overlap in overlaps[start..] {
       running <= total and (overlap.cut - 1) * total < running * whole
     }

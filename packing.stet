@@ -1,9 +1,9 @@
 // Packs the overlaps of consecutive source cells into a batch, a strip at a time.
 import ./batches { Batch, Delivery, Link, Route, routed }
-import ./gathers { BlockBits, Gather, Planned, Planner, planned_answer, stays_stored }
-import ./ledger { Division, Query, are_consecutive, due, no_cell, share }
+import ./gathers { BlockBits, Gather, Planned, Planner, planned_answer }
+import ./ledger { Division, Query, are_consecutive, due, no_cell }
 import ./overlaps { Overlap, Overlaps }
-import ./plans { Run, lane_leftover, leftover, strip_leftover }
+import ./plans { Run, leftover, strip_leftover }
 import ./repeats { Repeats, mix }
 import ./shares { Span, whole }
 import ./strips { Cuts, Strip, cut_before, has_lanes_in_order, is_run, lanes, max_rows, max_strips }
@@ -72,7 +72,6 @@ pub fn Packer.new(
   claim every query: Query { result.answer(query) == 0 }
 
   routes = List.filled(block_count, Route { batch })
-  prove every query: Query { routed(routes, query) == 0 }
   Packer { batch, first_cell, block_bits, home_block, planner: Planner.new(first_cell), routes }
 }
 
@@ -155,18 +154,9 @@ inline fn survey(overlaps: Overlaps, first: Size) -> (Size, u8, Cuts) {
       has_bit(unmapped_lanes, k) == (k < lane and last_cut(cells[k]) < whole)
     }
 
-    invariant every k in 0..lane {
-      cuts_needed(cells[k]) <= cut_count and last_cuts[k] == last_cut(cells[k])
-    }
-
     own = overlaps.of(first + lane)
     last_cuts[lane] = own.last()?.cut else 0
-    spec before = unmapped_lanes
     unmapped_lanes |= u8(last_cuts[lane] < whole) << lane
-    prove every k in 0..lanes {
-      has_bit(unmapped_lanes, k) == (has_bit(before, k) or (k == lane and last_cuts[lane] < whole))
-    }
-
     cut_count = max(cut_count, own.size - Int(last_cuts[lane] == whole))
   }
 
@@ -226,11 +216,8 @@ inline fn fill_rows(edit rows: [Cuts], overlaps: Overlaps, first: Size, unmapped
   claim has_cuts(rows, cells)
 
   for lane in 0..lanes {
-    invariant has_cuts(rows, cells[..lane])
-
     own = overlaps.of(first + lane)
     count = own.size - 1 + ((unmapped_lanes >> lane) & 1)
-    prove count == cuts_needed(cells[lane])
     fill_lane(edit rows, lane, own[..count])
   }
 }
@@ -249,18 +236,6 @@ inline fn fill_lane(edit rows: [Cuts], lane: Int, overlaps: [Overlap]) {
 
   var cut = 0
   for row in 0..rows.size {
-    invariant cut == cell.cut_before(min(row, overlaps.size))
-    invariant every at, cuts in rows {
-      every k in 0..lanes {
-        cuts[k]
-          == if k == lane and at < row {
-            cell.cut_before(min(at + 1, overlaps.size))
-          } else {
-            (old rows)[at][k]
-          }
-      }
-    }
-
     if row < overlaps.size { cut = overlaps[row].cut }
     rows[row][lane] = cut
   }
@@ -304,11 +279,9 @@ fn Packer.end_strip(edit self, cut_count: u8, unmapped_lanes: u8) -> Strip {
     cuts: proof_only(cuts),
   }
 
-  prove strip.is_stored_in(@cuts)
   @strips.push(strip)
   @planner.begin_strip(strip)
   @next_row = strip.rest_row() + 1
-  prove @planner.run.strips[..@planner.run.strips.size - 1] == (old @planner).run.strips
   strip
 }
 
@@ -322,14 +295,6 @@ proof fn leftovers_match(strip: Strip, cells: [Division], first: Int) {
 
   claim every query: Query {
     strip_leftover(strip, first, query.amounts) == leftovers(cells, query.amounts)
-  }
-
-  prove every query: Query {
-    strip_leftover(strip, first, query.amounts) == leftovers(cells, query.amounts)
-  } by {
-    prove every lane in 0..lanes {
-      lane_leftover(strip, first, query.amounts, lane) == cells[lane].leftover(query.amounts)
-    }
   }
 }
 
@@ -362,8 +327,6 @@ fn plan_shares(edit planner: Planner, overlaps: Overlaps, first: Size, strip: St
       }
 
       row = if i < count { i } else { Int(strip.cut_count) }
-      prove cut_before(strip.cuts, row, lane) == cell.cut_before(i)
-      prove cut_before(strip.cuts, row + 1, lane) == cell.cut_before(i + 1)
       planner.add(overlap.cell, number, strip, row, lane)
     }
   }
@@ -378,9 +341,6 @@ fn Packer.add_links(edit self, overlaps: Overlaps, first: Size) {
   }
 
   for lane in 0..lanes {
-    invariant @routes.size == (old @routes).size
-    invariant lead_to_their_blocks(@routes, @batch, @block_bits),
-      are_stored(@routes, @first_cell, @strips, @gathers)
     invariant every query: Query {
       routed(@routes, query) == routed(old @routes, query) + given(cells[..lane], query)
     }
@@ -390,8 +350,6 @@ fn Packer.add_links(edit self, overlaps: Overlaps, first: Size) {
     spec before = @routes
     for i, overlap in overlaps.of(first + lane) {
       invariant from == cell.cut_before(i), @routes.size == (old @routes).size
-      invariant lead_to_their_blocks(@routes, @batch, @block_bits),
-        are_stored(@routes, @first_cell, @strips, @gathers)
       invariant every query: Query {
         routed(@routes, query) == routed(before, query) + cell.given(i, query)
       }
@@ -410,14 +368,7 @@ inline fn Packer.add_link(edit self, link: Link) {
   }
 
   block = Int(link.destination) >> @block_bits
-  prove block << @block_bits <= link.destination < (block << @block_bits) + (1 << @block_bits)
   @routes[block].links.push(link)
-  prove every query: Query {
-    routed(@routes, query) == routed(old @routes, query) + link.answer(query)
-  } by {
-    prove @routes[block].answer(query) == (old @routes)[block].answer(query) + link.answer(query)
-    sum_with(old @routes, block, @routes[block], route => route.answer(query))
-  }
 }
 
 inline fn Packer.add_delivery(edit self, block: Size, delivery: Delivery) {
@@ -429,13 +380,6 @@ inline fn Packer.add_delivery(edit self, block: Size, delivery: Delivery) {
   }
 
   @routes[block].deliveries.push(delivery)
-  prove every query: Query {
-    routed(@routes, query) == routed(old @routes, query) + delivery.answer(query)
-  } by {
-    prove @routes[block].answer(query)
-      == (old @routes)[block].answer(query) + delivery.answer(query)
-    sum_with(old @routes, block, @routes[block], route => route.answer(query))
-  }
 }
 
 // Gives each block that the run reaches a delivery.
@@ -456,7 +400,6 @@ fn Packer.end_run(edit self) {
 
   first = Delivery { ..empty, unmapped_strips: unmapped_strips(@strips[@run_start..]) }
   proof if first.unmapped_strips == 0 { nothing_is_left(first.run.strips, first.run.first_source) }
-  prove every query: Query { first.answer(query) == unmapped_from(first.run, query) }
   @take_gathers()
   @add_deliveries(first, empty)
 }
@@ -467,16 +410,7 @@ fn unmapped_strips(strips: [Strip]) -> u32 {
   claim every number, strip in strips { strip.unmapped_lanes == 0 or has_bit32(result, number) }
 
   var set: u32 = 0
-  for i, strip in strips {
-    invariant every number in 0..i { strips[number].unmapped_lanes == 0 or has_bit32(set, number) }
-
-    spec before = set
-    set |= u32(strip.unmapped_lanes != 0) << i
-    prove every j in 0..max_strips {
-      has_bit32(set, j) == (has_bit32(before, j) or (j == i and strip.unmapped_lanes != 0))
-    }
-  }
-
+  for i, strip in strips { set |= u32(strip.unmapped_lanes != 0) << i }
   set
 }
 
@@ -497,18 +431,8 @@ fn Packer.take_gathers(edit self) {
   }
 
   @planner.end_run(@block_bits, edit @planned)
-  prove every gather in @gathers { gather.is_stored_in(@planner.layers) } by {
-    stays_stored(gather, (old @planner).layers, @planner.layers)
-  }
-
-  for done, planned in @planned {
-    invariant @gathers.size == (old @gathers).size + done, (old @gathers).is_prefix_of(@gathers)
-    invariant every i in 0..done { @gathers[(old @gathers).size + i] == @planned[i].gather }
-    invariant every gather in @gathers { gather.is_stored_in(@planner.layers) }
-
-    @gathers.push(planned.gather)
-  }
-
+  prove every gather in @gathers { gather.is_stored_in(@planner.layers) }
+  for planned in @planned { @gathers.push(planned.gather) }
   (@run_start, @next_row) = (@strips.size, 0)
 }
 
@@ -585,10 +509,6 @@ inline fn add_gather(edit delivery: Delivery, planned: Planned, bits: ProofOnly<
   delivery.first_strips |= 1 << planned.gather.first_strip
   delivery.reach = max(delivery.reach, planned.reach)
   delivery.gathers = proof_only(delivery.gathers + [planned.gather])
-  prove every i in 0..max_strips {
-    has_bit32(delivery.first_strips, i)
-      == (has_bit32((old delivery).first_strips, i) or i == planned.gather.first_strip)
-  }
 }
 
 // Returns the batch, and its route to each block.
@@ -601,12 +521,7 @@ pub fn Packer.finish(take self) -> (Batch, List<Route>) {
   claim every query: Query { routed(result.1, query) == @answer(query) }
 
   @end_run()
-  spec routes = @routes
-  for block, edit route in @routes {
-    invariant @routes == routes
-
-    route.links.shrink_to_fit()
-  }
+  for block, edit route in @routes { route.links.shrink_to_fit() }
 
   // Copies have no room to spare.
   batch = Batch {

@@ -79,12 +79,6 @@ pub proof fn dry_plans_give_nothing(plan: Plan, run: Run, own: [Int], query: Que
   require plan.fits(run), run.has_amounts(own, query.amounts)
   require every i in plan.first_strip * lanes..(plan.last_strip + 1) * lanes { own[i] == 0 }
   claim plan.answer(query) == 0
-
-  prove every slot in plan.slots_of(query.cell - plan.first_cell) {
-    slot.share(query.amounts) == 0
-  } by {
-    prove own[slot.strip * lanes + slot.place % lanes] == 0
-  }
 }
 
 // What's unmapped from one lane of a strip that begins with source cell `first`.
@@ -139,19 +133,13 @@ pub proof fn leftovers_are_counted(
   if 0 < count <= run.strips.size {
     strip = run.strips[count - 1]
     first = run.first_source + (count - 1) * lanes
-    prove every lane in 0..lanes {
-      own[(count - 1) * lanes + lane] == amount_at(amounts, first + lane)
-    }
 
     if has_bit32(counted, count - 1) {
       prove every lane in 0..lanes {
         strip.unmapped_in(table, lane) == lane_leftover(strip, first, amounts, lane)
       }
-
-      prove strip.all_unmapped_in(table) == strip_leftover(strip, first, amounts)
     } else {
       prove every lane in 0..lanes { lane_leftover(strip, first, amounts, lane) == 0 }
-      prove strip_leftover(strip, first, amounts) == 0
     }
   }
 }

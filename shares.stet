@@ -36,9 +36,6 @@ pub proof fn rounding_keeps_order(amount: Int, from: Int, to: Int) {
   spec far = rounded(amount, to)
 
   claim if amount >= 0 { 0 <= near <= far <= amount } else { amount <= far <= near <= 0 }
-
-  unfold rounded(amount, from)
-  unfold rounded(amount, to)
 }
 
 pub fn portion(amount: Int, fraction: Fraction) -> Int {
@@ -121,5 +118,4 @@ pub proof fn a_slight_excess_keeps_halves(
   spec rounding = portion(amount, fraction) * whole - amount * fraction
   prove error * whole == rounding * total + amount * excess
   prove -whole * total < 2 * rounding * total <= whole * total
-  prove if excess >= 0 { 0 <= amount * excess <= 1_000_000_000_000 * excess }
 }

@@ -95,21 +95,13 @@ pub simd fn nonzero_strips(amounts: [Int]) -> StripSet {
   simd512.enable()
   var found: u32 = 0
   for strip in 0..amounts.size / lanes {
-    invariant every i in 0..strip * lanes { amounts[i] == 0 or has_bit32(found, i / lanes) }
-    invariant every later in strip..max_strips { not has_bit32(found, later) }
-
     row = amounts.chunk(strip, lanes)
     var nonzero: u8 = 0
     for k in 0..lanes {
       nonzero |= if row[k] != 0 { u8(1) << k } else { 0 }
     }
 
-    prove every k in 0..lanes { row[k] == 0 or nonzero != 0 }
-    spec before = found
     found |= u32(nonzero != 0) << strip
-    prove every j in 0..max_strips {
-      has_bit32(found, j) == (has_bit32(before, j) or (j == strip and nonzero != 0))
-    }
   }
 
   found
@@ -136,7 +128,6 @@ pub simd fn split(
   simd512.enable()
   var left = u64(chosen)
   while left != 0 {
-    invariant ends_in_zeros(table)
     invariant every done, strip in strips {
       if has_bit32(chosen, done) and not has_bit(left, done) {
         has_shares(table, strip, done, amounts)
@@ -149,15 +140,8 @@ pub simd fn split(
     amounts.prefetch((number + max_strips) * lanes)  // This is for the next run.
     own_amounts = amounts.chunk(number, lanes)
     own_cuts = cuts[strip.first_cuts..Int(strip.first_cuts) + strip.cut_count]
-    spec before = table
     edit shares = table[Int(strip.first_row) * lanes..(strip.rest_row() + 1) * lanes]
     split_exactly(own_cuts, own_amounts, edit shares)
-    prove has_shares(table, strip, number, amounts)
-    prove every i, other in strips {
-      if i != number and has_shares(before, other, i, amounts) {
-        has_shares(table, other, i, amounts)
-      }
-    }
   }
 }
 
@@ -180,7 +164,6 @@ inline fn split_exactly(cuts: [Cuts], amounts: [Int], edit shares: [Int]) {
     fractions.prefetch(rows_ahead * lanes)
     var cut = [0; lanes]
     for k in 0..lanes { cut[k] = portion_by_halves(own[k], fractions[k]) }
-    prove every k in 0..lanes { cut[k] == rounded(amounts[k], fractions[k]) }
     prove every k in 0..lanes { cut[k] -% given[k] == share_in(cuts, row, k, amounts[k]) } by {
       rounding_keeps_order(amounts[k], cut_before(cuts, row, k), fractions[k])
     }
@@ -233,7 +216,6 @@ pub simd fn unmapped_total(strips: [Strip], chosen: StripSet, table: ShareTable)
 
     number = masks.first_set_bit(left)
     left = masks.clear_first_set_bit(left)
-    prove done <= number < max_strips
     prove every i in done..number + 1 {
       unmapped_in(table, strips, chosen, i) == unmapped_in(table, strips, chosen, done)
     }
@@ -267,11 +249,6 @@ inline fn Halves.add_unmapped(edit self, strip: Strip, table: ShareTable, count:
 
   rest = table.chunk(strip.rest_row(), lanes)
   for k in 0..lanes {
-    invariant @has_at_most(count + 1)
-    invariant every j in k..lanes {
-      @lows[j] == (old self).lows[j] and @highs[j] == (old self).highs[j]
-    }
-
     invariant @total()
       == (old self).total() + range_list(0, k).sum(lane => strip.unmapped_in(table, lane))
 

@@ -190,13 +190,8 @@ fn pack(source: Mesh, number: Size, destination: Mesh, index: Index, layout: Lay
   var finder = Finder.new()
   var packer = Packer.new(number, start, layout.block_count, layout.block_bits, home_block)
   spec var divisions = List<Division>()
-  prove start % page_size == 0
   for strip in 0..size.ceil_div(lanes) {
-    invariant packer.batch == number,
-      packer.block_bits == layout.block_bits,
-      packer.routes.size == layout.block_count
     invariant packer.next_cell() == start + strip * lanes, divisions.size == strip * lanes
-    invariant are_found(divisions, start, source, destination)
     invariant strip % 2 == 0
       or are_found(
         finder.overlaps.divisions(start + strip * lanes, lanes),
@@ -433,6 +428,7 @@ fn Weights.gather_all(self, amounts: [Int], edit received: [Int]) -> List<Outcom
   var outcomes = List.filled(@blocks.size, Outcome {})
   block_size = 1 << @block_bits
   parallel.each_index(outcomes.size, block => {
+    // A pass leaves the earlier blocks finished, and the later ones untouched.
     invariant every done in 0..block { @has_block(done, amounts, received, outcomes[done]) }
     invariant every cell in block * block_size..received.size { received[cell] == 0 }
 
@@ -463,13 +459,6 @@ proof fn block_has_all(weights: Weights, block: Int, amounts: [Int]) {
         stays_in_its_block(route, other << weights.block_bits, 1 << weights.block_bits, query)
       }
     }
-
-    sum_differs_at(
-      range_list(0, weights.blocks.size),
-      block,
-      i => routed(weights.blocks.get(i) else [], query),
-      _ => 0,
-    )
   }
 }
 
