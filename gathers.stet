@@ -1,6 +1,8 @@
 // Adds a run's shares to eight destination cells at once, and plans which shares those are.
 //
 // Eight destination cells with consecutive numbers are a group.
+part proofs/gathers
+
 import cpu/simd
 import cpu/simd512
 import ./ledger { Query, share }
@@ -25,16 +27,6 @@ pub data Gather {
   first_strip: StripNumber,
   layer_count: u8,
   plan: ProofOnly<Plan>,
-}
-
-// Whether these layers lead to each of a plan's slots once, and otherwise to zeros.
-spec fn follows(layers: [Layer], plan: Plan) -> Bool {
-  every k in 0..lanes {
-    slots = plan.slots_of(k)
-    slots.size <= layers.size and every depth, layer in layers {
-      layer[k] == if depth < slots.size { slots[depth].place - plan.base } else { no_share }
-    }
-  }
 }
 
 pub spec fn Gather.is_stored_in(self, layers: [Layer]) -> Bool {
@@ -65,25 +57,6 @@ pub spec fn Gather.read(self, chosen: StripSet, table: [Int], cell: Int) -> Int 
 
 pub spec fn gathered(gathers: [Gather], chosen: StripSet, table: [Int], cell: Int) -> Int {
   gathers.sum(gather => gather.read(chosen, table, cell))
-}
-
-// What some layers lead to in one lane, counting from `base`.
-spec fn layered(layers: [Layer], table: [Int], base: Int, lane: Int) -> Int {
-  require 0 <= lane < lanes
-
-  layers.sum(layer => table.get(base + layer[lane]) else 0)
-}
-
-proof fn layers_read_their_plan(layers: [Layer], plan: Plan, table: [Int], lane: Int, depth: Int) {
-  require follows(layers, plan), ends_in_zeros(table), 0 <= lane < lanes, 0 <= depth <= layers.size
-  decreases depth
-
-  spec slots = plan.slots_of(lane)
-
-  claim layered(layers[..depth], table, plan.base, lane)
-    == slots[..min(depth, slots.size)].sum(slot => table.get(slot.place) else 0)
-
-  if depth > 0 { layers_read_their_plan(layers, plan, table, lane, depth - 1) }
 }
 
 pub const max_block_size = lanes << 16
@@ -173,10 +146,6 @@ pub simd fn add_shares(
   }
 
   negative == 0
-}
-
-spec fn has_no_mark(wrapped: [Int; lanes]) -> Bool {
-  every mark in wrapped { mark >= 0 }
 }
 
 // Makes a lane of `wrapped` negative if its total wraps.
@@ -290,22 +259,6 @@ data Draft {
   depths: [u8; lanes] = [0; lanes],
   layers: [Layer; max_layers] = [[no_share; lanes]; max_layers],
   slots: ProofOnly<List<List<Slot>>> = proof_only([[], [], [], [], [], [], [], []]),
-}
-
-spec fn Draft.plan(self) -> Plan {
-  Plan {
-    first_cell: @group * lanes,
-    first_strip: @first_strip,
-    last_strip: @last_strip,
-    base: @base,
-    slots: @slots,
-  }
-}
-
-spec fn Draft.fits(self, run: Run) -> Bool {
-  @plan().fits(run)
-    and follows(@layers, @plan())
-    and every k in 0..lanes { @depths[k] == @slots[k].size }
 }
 
 inline fn Draft.add(
@@ -464,18 +417,6 @@ pub fn Planner.end_run(edit self, block_bits: BlockBits, edit planned: List<Plan
 
   @drafts.clear()
   @run = proof_only(Run { first_source: @run.first_source + @run.strips.size * lanes, strips: [] })
-}
-
-spec fn key_answer(drafts: [Draft], key: Int, query: Query) -> Int {
-  if 0 <= key and key % (1 << 16) < drafts.size {
-    drafts[key % (1 << 16)].plan().answer(query)
-  } else {
-    0
-  }
-}
-
-spec fn keyed_answer(drafts: [Draft], keys: [Int], query: Query) -> Int {
-  keys.sum(key => key_answer(drafts, key, query))
 }
 
 // Replaces `order` with a key for each draft, whose low 16 bits are its position.

@@ -1,4 +1,6 @@
 // Packs the overlaps of consecutive source cells into a batch, a strip at a time.
+part proofs/packing
+
 import ./batches { Batch, Delivery, Link, Route, routed }
 import ./gathers { BlockBits, Gather, Planned, Planner, planned_answer }
 import ./ledger { Division, Query, are_consecutive, due, no_cell }
@@ -32,32 +34,12 @@ pub type Packer {
   claim lead_to_their_blocks(@routes, @batch, @block_bits)
   claim are_stored(@routes, @first_cell, @strips, @gathers)
 
-spec fn run_from(first_cell: Int, strips: [Strip], start: Int) -> Run {
-  require 0 <= start <= strips.size
-
-  Run { first_source: first_cell + start * lanes, strips: strips[start..] }
-}
-
-spec fn lead_to_their_blocks(routes: [Route], batch: Int, bits: BlockBits) -> Bool {
-  every block, route in routes {
-    route.batch == batch and route.is_sound(block << bits, 1 << bits)
-  }
-}
-
-spec fn are_stored(routes: [Route], first_cell: Int, strips: [Strip], gathers: [Gather]) -> Bool {
-  every route in routes { route.is_stored_in(first_cell, strips, gathers) }
-}
-
 // The source cell that the next strip begins with.
 pub spec fn Packer.next_cell(self) -> Int { @first_cell + @strips.size * lanes }
 
 // What the strips so far give to the query's cell.
 pub spec fn Packer.answer(self, query: Query) -> Int {
   routed(@routes, query) + @planner.answer(query) + unmapped_from(@planner.run, query)
-}
-
-spec fn unmapped_from(run: Run, query: Query) -> Int {
-  if query.cell == no_cell { leftover(run.strips, run.first_source, query.amounts) } else { 0 }
 }
 
 pub fn Packer.new(
@@ -109,34 +91,6 @@ pub fn Packer.add_strip(edit self, overlaps: Overlaps, first: Size) {
   }
 }
 
-spec fn given(cells: [Division], query: Query) -> Int {
-  cells.sum(cell => cell.given(cell.overlaps.size, query))
-}
-
-spec fn leftovers(cells: [Division], amounts: [Int]) -> Int {
-  cells.sum(cell => cell.leftover(amounts))
-}
-
-spec fn last_cut(cell: Division) -> Int { cell.cut_before(cell.overlaps.size) }
-
-// If nothing is unmapped, the last overlap takes the rest, and needs no cut.
-spec fn cuts_needed(cell: Division) -> Int {
-  cell.overlaps.size - if last_cut(cell) == whole { 1 } else { 0 }
-}
-
-spec fn marks_unmapped(unmapped_lanes: u8, cells: [Division]) -> Bool {
-  every lane, cell in cells { has_bit(unmapped_lanes, lane) == (last_cut(cell) < whole) }
-}
-
-// Whether each lane has its cell's cuts, and then repeats the last.
-spec fn has_cuts(rows: [Cuts], cells: [Division]) -> Bool {
-  cells.size <= lanes and every lane, cell in cells {
-    cuts_needed(cell) <= rows.size and every row, cuts in rows {
-      cuts[lane] == cell.cut_before(min(row + 1, cuts_needed(cell)))
-    }
-  }
-}
-
 // Returns how many rows of cuts a strip needs, the lanes that have an unmapped part, and where
 // those parts begin.
 inline fn survey(overlaps: Overlaps, first: Size) -> (Size, u8, Cuts) {
@@ -175,10 +129,6 @@ fn is_scattered(overlaps: [Overlap], block_bits: Int) -> Bool {
   }
 
   groups.count_ones() > max(lanes, sample.size / 4) or blocks.count_ones() > 4
-}
-
-spec fn Packer.has_room(self, cut_count: Int) -> Bool {
-  @strips.size - @run_start < max_strips and @next_row + cut_count < max_rows
 }
 
 // Ends the run if it has no room for a strip with this many rows of cuts.
@@ -222,6 +172,7 @@ inline fn fill_rows(edit rows: [Cuts], overlaps: Overlaps, first: Size, unmapped
   }
 }
 
+// Gives a lane the cuts of these overlaps, and then repeats the last.
 inline fn fill_lane(edit rows: [Cuts], lane: Int, overlaps: [Overlap]) {
   require 0 <= lane < lanes, overlaps.size <= rows.size
 
@@ -283,19 +234,6 @@ fn Packer.end_strip(edit self, cut_count: u8, unmapped_lanes: u8) -> Strip {
   @planner.begin_strip(strip)
   @next_row = strip.rest_row() + 1
   strip
-}
-
-proof fn leftovers_match(strip: Strip, cells: [Division], first: Int) {
-  require cells.size == lanes,
-    are_consecutive(cells, first),
-    marks_unmapped(strip.unmapped_lanes, cells)
-  require every lane, cell in cells {
-    last_cut(cell) == whole or cut_before(strip.cuts, strip.cuts.size, lane) == last_cut(cell)
-  }
-
-  claim every query: Query {
-    strip_leftover(strip, first, query.amounts) == leftovers(cells, query.amounts)
-  }
 }
 
 // Plans for each overlap's cell to receive its share of the run's latest strip.
@@ -414,14 +352,6 @@ fn unmapped_strips(strips: [Strip]) -> u32 {
   set
 }
 
-proof fn nothing_is_left(strips: [Strip], first: Int) {
-  require every strip in strips { strip.unmapped_lanes == 0 }
-  decreases strips.size
-  claim every query: Query { leftover(strips, first, query.amounts) == 0 }
-
-  if strips.size > 0 { nothing_is_left(strips[..strips.size - 1], first) }
-}
-
 // Has the planner finish the run, and appends its gathers.
 fn Packer.take_gathers(edit self) {
   claim @run_start == @strips.size, @next_row == 0
@@ -434,18 +364,6 @@ fn Packer.take_gathers(edit self) {
   prove every gather in @gathers { gather.is_stored_in(@planner.layers) }
   for planned in @planned { @gathers.push(planned.gather) }
   (@run_start, @next_row) = (@strips.size, 0)
-}
-
-// Whether the gathers from `start` on are the ones that were planned for this run.
-spec fn are_planned(
-  planned: [Planned],
-  gathers: [Gather],
-  start: Size,
-  run: Run,
-  bits: BlockBits,
-) -> Bool {
-  gathers.size == start + planned.size
-    and every i, each in planned { gathers[start + i] == each.gather and each.fits(run, bits) }
 }
 
 // Shares out the planned gathers among deliveries. Only the first counts what's unmapped, and the

@@ -1,0 +1,141 @@
+// Why the routes to each block add up to what the ledger says, and what follows from that.
+part of weights
+
+spec fn can_be_followed(blocks: [List<Route>], batches: [Batch], bits: BlockBits) -> Bool {
+  every block, routes in blocks {
+    every route in routes {
+      route.batch < batches.size and batches[route.batch].has_route(route, block << bits, 1 << bits)
+    }
+  }
+}
+
+spec fn all_routed(blocks: [List<Route>], query: Query) -> Int {
+  blocks.sum(routes => routed(routes, query))
+}
+
+spec fn are_found(divisions: [Division], first: Int, source: Mesh, destination: Mesh) -> Bool {
+  every i, division in divisions {
+    division.source == first + i and is_well_found(division, source, destination)
+  }
+}
+
+spec fn Packed.is_batch(
+  self,
+  number: Int,
+  layout: Layout,
+  source: Mesh,
+  destination: Mesh,
+) -> Bool {
+  (start, bits) = (number * layout.batch_size, layout.block_bits)
+  @divisions.size == min(layout.batch_size, source.size().round_up(lanes) - start)
+    and are_found(@divisions, start, source, destination)
+    and @routes.size == layout.block_count
+    and (every block, route in @routes {
+      route.batch == number and @batch.has_route(route, block << bits, 1 << bits)
+    })
+    and every query: Query { routed(@routes, query) == due(@divisions, query) }
+}
+
+// Whether a block's cells have their totals, up to the first that doesn't fit.
+spec fn Weights.is_gathered(
+  self,
+  block: Int,
+  amounts: [Int],
+  cells: [Int],
+  outcome: Outcome,
+) -> Bool {
+  start = block << @block_bits
+  count = (outcome.first_overflow else start + cells.size) - start
+  0 <= block < @blocks.size
+    and 0 <= count <= cells.size
+    and outcome.unmapped == routed(@blocks[block], Query { amounts, cell: no_cell })
+    and (every i in 0..count { cells[i] == @due_to(start + i, amounts) })
+    and (outcome.first_overflow is none
+      or (count < cells.size and not fits(@due_to(start + count, amounts))))
+}
+
+// The same, given all the cells.
+spec fn Weights.has_block(
+  self,
+  block: Int,
+  amounts: [Int],
+  received: [Int],
+  outcome: Outcome,
+) -> Bool {
+  start = block << @block_bits
+  end = min(start + (1 << @block_bits), received.size)
+  stop = outcome.first_overflow else end
+  0 <= block < @blocks.size
+    and start <= stop <= end
+    and outcome.unmapped == routed(@blocks[block], Query { amounts, cell: no_cell })
+    and (every cell in start..stop { received[cell] == @due_to(cell, amounts) })
+    and (outcome.first_overflow is none or (stop < end and not fits(@due_to(stop, amounts))))
+}
+
+// Only its own block's routes reach a cell.
+proof fn block_has_all(weights: Weights, block: Int, amounts: [Int]) {
+  spec start = block << weights.block_bits
+
+  require 0 <= block < weights.blocks.size
+
+  claim every cell in start..start + (1 << weights.block_bits) {
+    routed(weights.blocks[block], Query { amounts, cell }) == weights.due_to(cell, amounts)
+  }
+
+  prove every cell in start..start + (1 << weights.block_bits) {
+    routed(weights.blocks[block], Query { amounts, cell }) == weights.due_to(cell, amounts)
+  } by {
+    query = Query { amounts, cell }
+    prove every other, routes in weights.blocks {
+      other == block or routed(routes, query) == 0
+    } by {
+      prove every route in routes { route.answer(query) == 0 } by {
+        stays_in_its_block(route, other << weights.block_bits, 1 << weights.block_bits, query)
+      }
+    }
+  }
+}
+
+// Totals that are what the ledger says keep the rules in NOTES.md.
+proof fn rules_follow(weights: Weights, amounts: [Int], received: [Int]) {
+  require amounts.size == weights.source_size, received.size == weights.destination_size
+  require every cell, total in received { total == weights.due_to(cell, amounts) }
+  claim received.sum() + weights.due_unmapped(amounts) == amounts.sum()
+  claim if is_nonnegative(amounts) {
+    is_nonnegative(received) and weights.due_unmapped(amounts) >= 0
+  }
+
+  claim every cell, total in received { weights.reaches(cell) or total == 0 }
+
+  nothing_is_lost(weights.divisions, amounts, weights.destination_size)
+  prove every count in 0..received.size + 1 {
+    received[..count].sum() + weights.due_unmapped(amounts)
+      == total_due(weights.divisions, amounts, count)
+  }
+
+  if is_nonnegative(amounts) {
+    prove every cell in no_cell..received.size { weights.due_to(cell, amounts) >= 0 } by {
+      rain_stays_nonnegative(weights.divisions, Query { amounts, cell })
+    }
+  }
+
+  prove every cell in 0..received.size {
+    weights.reaches(cell) or weights.due_to(cell, amounts) == 0
+  } by {
+    unreached_cells_get_nothing(weights.divisions, Query { amounts, cell })
+  }
+}
+
+// If no amount is negative, no total is more than the source total.
+pub proof fn rain_fits(weights: Weights, amounts: [Int]) {
+  require amounts.size == weights.source_size
+  claim if is_nonnegative(amounts) and fits(amounts.sum()) {
+    weights.cells_fit(amounts, weights.destination_size) and fits(weights.due_unmapped(amounts))
+  }
+
+  totals = range_list(0, weights.destination_size).map(cell => weights.due_to(cell, amounts))
+  rules_follow(weights, amounts, totals)
+  if is_nonnegative(amounts) {
+    prove every cell in 0..totals.size { 0 <= totals[cell] <= totals.sum() }
+  }
+}
