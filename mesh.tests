@@ -168,3 +168,15 @@ test "a column of equal cells is refused where it leaves the map" {
 
   expect mesh.size() == 5 and mesh.shapes.size == 2
 }
+
+// A cell names its shape by an age of one byte, so these cross the oldest shape that it can reuse.
+test "a row of shapes is stored correctly when it repeats, however long ago it came" {
+  count = each(max_age - page_size - 2..max_age + 2)
+  var mesh = Mesh.new(3600), cells = List<List<Point>>()
+  for i in 0..3 * count {
+    cells.push(rectangle(i, 0, i + 1, 1 + i % count))
+    mesh.add_cell(cells[i])
+  }
+
+  for number, cell in cells { expect corners_of(mesh, number) == laid_out(cell, 3600) }
+}

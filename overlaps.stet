@@ -6,7 +6,7 @@ import ./ledger { Division, is_in_order }
 import ./memo { Memo }
 import ./mesh { Cell, Mesh, are_on_page, list_cells, outline_of, page_size, rectangle_of }
 import ./neighbors { Index, Neighbor, Neighborhood, cluster_at, is_among }
-import ./rectangles { shared_by_rectangles, shared_with_rectangle }
+import ./rectangles { clippers_gap, shared_by_rectangles, shared_with_rectangle }
 import ./shares { Fraction, fraction_bits, whole }
 
 // The overlaps of one cell divide it from 0 up. Each begins at the cut where the one before it
@@ -186,7 +186,7 @@ fn divide_cell(
 
     corners = outline_of(mesh, other)
     size = own_size else other_size else return shared_area(outline, corners, shift, places)
-    slack += 2 * (outline.size + corners.size)
+    slack += clippers_gap(outline, corners)
     if own_size is none {
       shared_with_rectangle(size, outline, Point { x: -shift.x, y: -shift.y }, places)
     } else {

@@ -52,6 +52,10 @@ pub fn shared_with_rectangle(
   Estimate { low: area - rounded_up, high: area + rounded_down }
 }
 
+// Returns the most that either end of an estimate from `shared_with_rectangle` can differ from that
+// of `shared_area`, for these two cells.
+pub fn clippers_gap(first: [Corner], second: [Corner]) -> Int { 2 * (first.size + second.size) }
+
 // Returns twice the integral, from 0 to x, of a position that's held between 0 and `width`.
 inline fn sweep(x: Int, width: Int) -> i128 {
   held = min(max(x, 0), width)

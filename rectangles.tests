@@ -19,6 +19,13 @@ fn expect_like_model(box: [Point], cell: [Point]) {
     expect (found.high == 0) == (exact.sign() == 0)
     expect not Ratio(found.high).is_less(exact) and not exact.is_less(Ratio(found.low))
     expect found.high - found.low <= cell.size
+
+    // Either cell may be the source, and the general clipper rounds each way differently.
+    for (first, second) in [(corners(box), corners(cell)), (corners(cell), corners(box))] {
+      general = shared_area(first, second, Point { x: 0, y: 0 }, places)
+      gap = max((general.high - found.high).abs(), (general.low - found.low).abs())
+      expect gap <= clippers_gap(first, second)
+    }
   }
 }
 
