@@ -82,9 +82,11 @@ From 1,036,800 rectangles (a quarter of a degree) to 1,520,640 hexagons, on a Xe
 | `Weights.new` | 0.14 s | 0.05 s |
 | `transfer` | 4 ms | 1.4 ms |
 
-With 16 times the cells, 4 cores take 0.9 s and 30 ms. A coupled run on those grids, with three meshes,
-three sets of weights and 800 transfers, spends about 1.1 s in the package. Its meshes take 5 MB and
-its weights 17 MB. Without AVX-512, transfers take about a third longer.
+With 16 times the cells, 4 cores take 0.9 s and 30 ms. A coupled run on those grids, with three
+meshes, three sets of weights and 800 transfers, spends about 1.1 s in the package. Its meshes take
+5 MB and its weights 17 MB. These times are from when transfers rounded most cuts by floats. They
+now use only integers, which could be proved, and take about 5% longer. Without AVX-512, they take
+about a quarter longer again.
 
 - **Number cells along rows,** and the same way in both meshes. If they're numbered in no order, or a
   source cell has hundreds of pieces, weights keep 24 bytes for each overlap, and a transfer takes up
@@ -98,32 +100,51 @@ its weights 17 MB. Without AVX-512, transfers take about a third longer.
 `stet build bench/main.stet -o tmp/bench && tmp/bench`, or the same with bench/coupled.stet.
 
 ## What's proved
-These are about the rule for splitting one amount, in shares.stet. That a whole transfer follows the
-rule is only tested.
+These hold for all meshes and amounts, and are about the tuned code that really runs. They're the
+claims on `Weights.new` and `Weights.transfer`, and in proved.stet.
 
-- However one amount is cut up from end to end, its shares add up to it exactly.
+- **Nothing is lost or made up.** What's delivered plus what's unmapped is exactly the source total.
+- **A masked cell receives nothing,** and a masked source cell gives nothing to any cell.
+- **If no amount is negative,** no cell's result is, and nor is the unmapped total.
+- **Each cell gets just its shares.** Each source cell's cuts are in order. A transfer rounds them
+  to the nearest unit, with a half away from zero, and adds each share to its cell once. That's so
+  however the weights are packed, and even if a total overflows along the way. ledger.stet states
+  the rule.
+- **A transfer fails only for a wrong size, or for a final total that doesn't fit.** If several cells'
+  don't, it names the first. So a field with no negative amounts is never refused if its own total
+  fits. `Weights.new` fails only if the widths differ.
+
+These are about rounding one cut, in shares.stet and overlaps.stet:
+
 - A share is less than one unit from the amount times its stored weight, and opposite amounts have
   opposite shares. Working one out never overflows.
 - For amounts up to 10^12, a cut is rounded as described above, provided that its stored fraction is
   no less than the true one and at most 10^-14 more. The division that makes that fraction rounds
-  up, by less than 2^-62. Finding and adding up the areas that it divides is only tested.
-- Working out a cut in 32-bit halves, as vectors do, gives the same cut.
+  up, by less than 2^-62.
+
+### Where the proofs stop
+- **They start from the overlaps that were found.** Finding the right cells and areas is only tested.
+  Weights that missed an overlap would keep every rule above, and report its rain as unmapped.
+- **They're about calls that end without a panic.** Indexes and arithmetic that aren't proved safe are
+  checked at run time, and that none of those checks fails is only tested. The sums that may wrap in
+  a transfer are proved not to, or to be noticed and done again in 128 bits.
+- **They take a parallel loop to give the same result as a plain one,** and vector instructions the
+  same as plain arithmetic. Stet promises both, and the scripts below try them.
 
 ## What's only tested
-- That if no source amount is negative, no cell's result is, and nor is the unmapped total.
+- That the weights match the shared areas, that a source cell is cut in the order of the destination
+  cells' numbers, and that cells which only touch get no weight. Random meshes are compared with a
+  slow clipper that uses exact fractions.
+- That nothing is unmapped from a cell that's fully covered.
+- That whole transfers give the numbers that you'd work out by hand from the true areas, and that the
+  largest amounts are cut within 3 units. The tests choose amounts that put cuts on halves, on random
+  meshes and on cells with 100,000 pieces.
 - That every result, weight and refusal is the same as that of a plain version in plain.tests, to the
-  last bit. test/coupled.sh checks a whole coupled run against digests from before any tuning.
-- That a whole transfer loses nothing. The proof covers splitting an amount, but not that the weights
-  cut each source cell from end to end, or that each share is gathered once.
-- That masked cells receive nothing, and that nothing is unmapped from a cell that's fully covered.
-- That the weights match the shared areas, and that cells which only touch get no weight. Random
-  meshes are compared with a slow clipper that uses exact fractions.
-- That whole transfers give the numbers that you'd work out by hand, and that the largest amounts are
-  cut within 3 units. The tests choose amounts that put cuts on halves, on random meshes and on cells
-  with 100,000 pieces.
-- That results don't depend on the threads. test/threads.sh compares million-cell transfers with
-  `STET_CORES` set to 1, 2, 3 and 8.
-- That a transfer fails only for the reasons above, and that cells which aren't convex are refused.
-
-Indexes and arithmetic that aren't proved safe are checked at run time, apart from a few wrapping sums,
-mostly in vector code. Those detect their own overflow, or have a comment that says why there's none.
+  last bit, whichever clipper measured a cell. test/coupled.sh checks a whole coupled run against
+  digests from before any tuning.
+- That `unmapped_part` and `list` agree with transfers.
+- That results don't depend on the threads. test/threads.sh sets `STET_CORES` to 1, 2, 3 and 8. It
+  runs million-cell grids, shuffled meshes, totals that overflow along the way or in many places at
+  once, and a mesh of 34 million cells.
+- That results are the same without AVX-512. test/no_avx512.sh repeats both scripts with such builds.
+- That cells which aren't convex are refused, and that `add_cell` stores the shape that it's given.
