@@ -5,7 +5,7 @@ import ./model { Ratio, twice_overlap }
 import ./plain { PlainWeights }
 import ./shapes {
   hexagon_grid, mesh_of, moved_east, points, random_polygon, random_tiling, rectangle,
-  rectangle_grid,
+  rectangle_grid, subdivided,
 }
 
 type Cells = List<List<Point>>
@@ -170,6 +170,28 @@ test "cuts follow the true areas in a cell that's covered exactly" (seed: u64) {
   hub = Point { x: rng.between(0, size), y: rng.between(-size, size) }
   destination = List.filled_by(4, i => magnified([hub, frame[i], frame[(i + 1) % 4]], zoom))
   expect_cuts_like_model(edit rng, cell, destination, (2 * size + 5) * zoom)
+}
+
+// Returns a cell that may be as wide as the map, with corners along its edges.
+fn wide_cell(edit rng: Rng, width: Int) -> List<Point> {
+  zoom = rng.between(3, 5)
+  size = width / zoom
+  polygon = if rng.chance(0.3) {
+    rectangle(0, -rng.between(0, size), size - rng.below(2), rng.between(1, size))
+  } else {
+    random_polygon(edit rng, size, size)
+  }
+
+  moved_east(subdivided(polygon, zoom), rng.below(width))
+}
+
+test "cuts follow the true areas among wide cells, which may overlap at both ends" (seed: u64) {
+  var rng = random.new(seed)
+  width = rng.choice([12, 360, 1_000_000_000]) else panic("there are choices")
+  cell = wide_cell(edit rng, width)
+  destination = List.filled_by(3, _ => wide_cell(edit rng, width))
+  expect_cuts_like_model(edit rng, cell, destination, width)
+  expect_like_plain(edit rng, width, [cell], destination)
 }
 
 // Enough that a tiny error in each piece would add up to more than a hundredth of a unit.

@@ -13,6 +13,15 @@ pub fn moved_east(polygon: [Point], shift: Int) -> List<Point> {
   polygon.map(point => Point { x: point.x + shift, y: point.y })
 }
 
+// Magnifies a polygon, and adds corners that divide each edge into `zoom` of its old length.
+pub fn subdivided(polygon: [Point], zoom: Int) -> List<Point> {
+  List.filled_by(polygon.size * zoom, i => {
+    (from, to) = (polygon[i / zoom], polygon[(i / zoom + 1) % polygon.size])
+    (done, left) = (i % zoom, zoom - i % zoom)
+    Point { x: from.x * left + to.x * done, y: from.y * left + to.y * done }
+  })
+}
+
 // Returns a counterclockwise convex polygon with x from 0 to `width` and y within `height` of 0.
 // It may have corners along its edges, and may start at any corner.
 pub fn random_polygon(edit rng: Rng, width: Int, height: Int) -> List<Point> {
