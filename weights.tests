@@ -153,6 +153,15 @@ test "even the thinnest overlap is listed with a positive fraction" {
   expect listed.size == 2 and 0.0 < listed[1].fraction < 1e-18
 }
 
+test "an overlap is listed even if it's smaller than the rounding of its area" {
+  n = 300_000_000
+  cell = points([(0, 0), (n, 0), (n, n + 1)])
+
+  // Its first corner is 1 / n inside the cell.
+  needle = points([(1, 1), (0, 5), (0, 4)])
+  expect Weights(mesh_of(max_extent, [cell]), mesh_of(max_extent, [needle])).list().size == 1
+}
+
 // Returns a row of equal cells.
 fn bands(count: Int, size: Int) -> List<List<Point>> {
   List.filled_by(count, i => band(i * size, (i + 1) * size))
