@@ -190,3 +190,19 @@ test "totals of many pieces may overflow along the way" {
   expect weights.transfer(excess + List.filled(count, -most)) == delivered(List.filled(pieces, 5))
   expect weights.transfer(excess + List.filled(count, 0)) fails :cell_overflow(0)
 }
+
+// Returns bands of latitude that go around the map, with a corner at every tenth of a degree.
+fn zones(count: Int, height: Int) -> Mesh {
+  cells = List.filled_by(count, row => {
+    south = List.filled_by(3601, x => Point { x, y: row * height })
+    south + south.reversed().map(corner => Point { ..corner, y: corner.y + height })
+  })
+
+  mesh_of(3600, cells)
+}
+
+// Clipping by every corner would take minutes, so the usual time limit is part of this test.
+test "corners along their edges don't make bands of latitude slow" {
+  transfer = Weights(zones(480, 3), zones(720, 2)).transfer(List.filled(480, 3))
+  expect transfer == delivered(List.filled(720, 2))
+}
