@@ -1,7 +1,7 @@
 import random
 import ./geometry { twice_area }
 import ./plain { laid_out }
-import ./shapes { points, random_polygon, rectangle }
+import ./shapes { moved_east, points, random_polygon, rectangle, subdivided }
 
 // Returns a cell's corners as they lie on the map, or none of them if it's masked.
 fn corners_of(mesh: Mesh, number: Int) -> List<Corner> {
@@ -107,6 +107,39 @@ test "of all five-cornered outlines on a 3 by 3 lattice, only convex ones are st
   }
 
   expect accepted > 10_000
+}
+
+// Whether an outline turns left at every corner, so that it needs them all.
+fn has_only_turns(corners: [Corner]) -> Bool {
+  around = (corners + corners[..2]).map(corner => corner.point())
+  every i in 0..corners.size {
+    around[i + 1].minus(around[i]).cross(around[i + 2].minus(around[i + 1])) > 0
+  }
+}
+
+// Clipping two cells takes a step for each pair of their stored corners.
+test "however a cell is written, it's stored with just the corners that it needs" (seed: u64) {
+  var rng = random.new(seed)
+  var mesh = Mesh.new(rng.choice([16, 360, max_extent]) else panic("there are choices"))
+  zoom = rng.between(3, 8)
+  polygon = random_polygon(edit rng, mesh.width / zoom, mesh.width / zoom)
+  area = zoom * zoom * twice_area(polygon.map(p => Corner { x: i32(p.x), y: i32(p.y) }))
+
+  var corners = moved_east(subdivided(polygon, zoom), rng.below(mesh.width))
+  for number in 0..12 {
+    at = rng.below(corners.size)
+    match rng.below(6) {
+      0 => corners.insert(at, corners[at])
+      1 => corners.rotate_left(at)
+      2 => corners.reverse()
+      3 => corners[at].x += mesh.width
+      else => {}
+    }
+
+    mesh.add_cell(corners)
+    kept = corners_of(mesh, number)
+    expect has_only_turns(kept) and twice_area(kept) == area
+  }
 }
 
 // Adds a cell, and checks that it's stored or refused just as the plain version would.
