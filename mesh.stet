@@ -82,8 +82,10 @@ pub fn Mesh.add_cell(edit self, corners: [Point]) fails CellError {
   if @size() == max_cells { fail :mesh_is_full }
   if @add_known(corners) { return }
 
-  // A cell that had repeated corners may turn out to be known without them.
-  outline = unwrap(corners, @width)
+  var outline = unwrap(corners, @width)
+  drop_straight_corners(edit outline)
+
+  // A cell that had needless corners may turn out to be known without them.
   if outline.size == corners.size or not @add_known(outline) { @add_new(outline, winding(outline)) }
 }
 
@@ -162,7 +164,7 @@ inline fn step_to(mesh: Mesh, page_number: Int, k: Int, edit anchor: Corner) -> 
   Cell { number: u32(page_number * page_size + k), bounds, shape: page.horizon - age }
 }
 
-// Returns a shape's corners, counterclockwise and without repeats. They're measured from the
+// Returns the corners where a shape's outline turns, counterclockwise. They're measured from the
 // southwest corner of its bounds.
 pub fn outline_of(mesh: Mesh, shape: Int) -> [Corner] {
   end = mesh.shapes.get(shape + 1)?.first_corner else mesh.corners.size
@@ -195,8 +197,9 @@ inline fn Mesh.append(edit self, age: u8) {
   @count += 1
 }
 
-// Adds a cell if its corners are those of a recent shape. Its edges are then the same as that
-// shape's, so only its y needs checking.
+// Adds a cell if its corners are those of a recent shape that's less than half as wide as the map.
+// Its edges are then the same as that shape's, so only its y needs checking. A wider shape's
+// corners can mean another cell, whose edges go the other way around the map.
 inline fn Mesh.add_known(edit self, corners: [Point]) -> Bool {
   claim @count == old @count + Int(result)
   claim every cell in 0..old @count { @is_open(cell) == (old self).is_open(cell) }
@@ -219,6 +222,7 @@ inline fn Mesh.add_known(edit self, corners: [Point]) -> Bool {
     placed = @anchor.point().plus(shape.step.point())
     if on_map(anchor.x, @width) == placed.x
         and anchor.y == placed.y
+        and 2 * Int(shape.size.x) < @width
         and is_outline(corners, anchor, outline, shape.given_winding) {
       if placed.y < -max_extent or placed.y + shape.size.y > max_extent { return false }
       @append(u8(horizon - number))
@@ -324,6 +328,24 @@ fn eastward_step(from: Int, to: Int, width: Width) -> Int fails CellError {
   step = on_map(to, width) - on_map(from, width)
   if 2 * step.abs() == width { fail :ambiguous_edge }
   if 2 * step.abs() < width { step } else { step - step.sign() * width }
+}
+
+// Drops the corners where an outline goes straight on, since clipping two cells takes a step for
+// each pair of their corners. One where it doubles back stays, for `winding` to refuse.
+fn drop_straight_corners(edit outline: List<Point>) {
+  [first, .., last] = outline else return
+  var edge = first.minus(last), kept = 0
+  for i in 0..outline.size {
+    next_edge = (outline.get(i + 1) else first).minus(outline[i])
+    if edge.cross(next_edge) != 0 or edge.dot(next_edge) < 0 {
+      outline[kept] = outline[i]
+      kept += 1
+    }
+
+    edge = next_edge
+  }
+
+  outline.truncate(kept)
 }
 
 type Winding = clockwise | counterclockwise

@@ -42,7 +42,17 @@ test "repeated corners are dropped" {
 
 test "corners along its edges let a cell be as wide as the map" {
   band = points([(0, 0), (120, 0), (240, 0), (360, 0), (360, 9), (240, 9), (120, 9), (0, 9)])
-  expect stored(band) == band
+  expect stored(band) == rectangle(0, 0, 360, 9)
+}
+
+test "an edge still takes the shorter way after a column of cells that took the longer" {
+  east = each(177, 180, 183, 360)
+  var mesh = Mesh.new(360)
+  for y in 0..3 {
+    mesh.add_cell(subdivided(rectangle(0, y, east / 3, y + 1), 3))
+  }
+
+  expect_like_plain(edit mesh, rectangle(0, 9, east, 12))
 }
 
 test "a bad cell is refused, and the mesh is left as it was" {

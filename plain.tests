@@ -10,7 +10,7 @@ import ./mesh { CellError }
 import ./shares { Span, whole }
 import ./weights { Transfer, TransferError, Weight }
 
-// Returns a cell's corners in one piece, counterclockwise and without repeats.
+// Returns the corners where a cell's outline turns, in one piece and counterclockwise.
 pub fn laid_out(corners: [Point], width: Int) -> List<Corner> fails CellError {
   if corners.is_empty() { fail :no_area }
   var outline = List<Point>(), x = 0
@@ -29,7 +29,17 @@ pub fn laid_out(corners: [Point], width: Int) -> List<Corner> fails CellError {
   if is_clockwise(outline) { outline.reverse() }
 
   offset = (corners[0].x.floor_mod(width) + west).floor_mod(width) - west
-  outline.map(point => Corner { x: i32(point.x + offset), y: i32(point.y) })
+  turning_points(outline).map(point => Corner { x: i32(point.x + offset), y: i32(point.y) })
+}
+
+fn turning_points(outline: [Point]) -> List<Point> {
+  var kept = List<Point>()
+  for i, point in outline {
+    (before, after) = (outline[(i - 1).floor_mod(outline.size)], outline[(i + 1) % outline.size])
+    if point.minus(before).cross(after.minus(point)) != 0 { kept.push(point) }
+  }
+
+  kept
 }
 
 fn is_clockwise(outline: [Point]) -> Bool fails CellError {
