@@ -23,6 +23,12 @@ pub type Mesh {
     @pages[cell / page_size].ages[cell % page_size] == 0
   }
 
+  // Every shape that a page can name is below its horizon, so no shape has a masked cell's age.
+  claim every number in @newest { number < @shapes.size }
+  claim if @pages.last() is some(page) {
+    page.horizon >= @shapes.size + (@pages.size * page_size - @count)
+  }
+
 // Whether the mesh has this cell, and it isn't masked.
 pub spec fn Mesh.is_open(self, cell: Int) -> Bool {
   0 <= cell < @count and @pages[cell / page_size].ages[cell % page_size] != 0
@@ -78,6 +84,7 @@ pub fn Mesh.size(self) -> Size { @count }
 pub fn Mesh.add_cell(edit self, corners: [Point]) fails CellError {
   claim @size() == (old self).size() + Int(succeeds)
   claim every cell in 0..(old self).size() { @is_open(cell) == (old self).is_open(cell) }
+  claim if succeeds { @is_open((old self).size()) } else { self == old self }
 
   if @size() == max_cells { fail :mesh_is_full }
   if @add_known(corners) { return }
@@ -94,6 +101,7 @@ pub fn Mesh.add_cell(edit self, corners: [Point]) fails CellError {
 pub fn Mesh.add_masked_cell(edit self) fails CellError {
   claim @size() == (old self).size() + Int(succeeds)
   claim every cell in 0..@size() { @is_open(cell) == (old self).is_open(cell) }
+  claim fails == ((old self).size() == 1 << 32)
 
   if @size() == max_cells { fail :mesh_is_full }
   @append(0)
@@ -187,6 +195,7 @@ fn Mesh.horizon(self) -> Int {
 
 inline fn Mesh.append(edit self, age: u8) {
   claim @count == old @count + 1, @is_open(old @count) == (age != 0)
+  claim @pages.last()?.horizon == (old self).horizon()
   claim every cell in 0..old @count { @is_open(cell) == (old self).is_open(cell) }
 
   if @count % page_size == 0 {
@@ -201,7 +210,7 @@ inline fn Mesh.append(edit self, age: u8) {
 // Its edges are then the same as that shape's, so only its y needs checking. A wider shape's
 // corners can mean another cell, whose edges go the other way around the map.
 inline fn Mesh.add_known(edit self, corners: [Point]) -> Bool {
-  claim @count == old @count + Int(result)
+  claim if result { @count == old @count + 1 and @is_open(old @count) } else { self == old self }
   claim every cell in 0..old @count { @is_open(cell) == (old self).is_open(cell) }
 
   if corners.size < 3 { return false }
@@ -238,7 +247,7 @@ inline fn Mesh.add_known(edit self, corners: [Point]) -> Bool {
 
 // Adds a cell that has been checked, and gives it a shape of its own.
 fn Mesh.add_new(edit self, outline: [Point], given_winding: Winding) {
-  claim @count == old @count + 1
+  claim @count == old @count + 1, @is_open(old @count)
   claim every cell in 0..old @count { @is_open(cell) == (old self).is_open(cell) }
 
   first_corner = @corners.size
@@ -254,7 +263,6 @@ fn Mesh.add_new(edit self, outline: [Point], given_winding: Winding) {
   is_rectangle = corners.size == 4 and twice_area(corners) == 2 * bounds.area()
 
   hash = @hash_of(outline)
-  previous = replace(edit @newest[hash], @shapes.size)
   @append(u8(@horizon() - @shapes.size))
   @shapes.push(Shape {
     step: Corner { x: bounds.west - @anchor.x, y: bounds.south - @anchor.y },
@@ -262,9 +270,10 @@ fn Mesh.add_new(edit self, outline: [Point], given_winding: Winding) {
     first_corner,
     given_winding,
     is_rectangle,
-    hash_gap: u8(min(@shapes.size - previous, max_age)),
+    hash_gap: u8(min(@shapes.size - @newest[hash], max_age)),
   })
 
+  @newest[hash] = @shapes.size - 1
   @anchor = Corner { x: bounds.west, y: bounds.south }
 }
 
