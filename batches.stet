@@ -5,14 +5,14 @@
 part proofs/batches
 
 import ./gathers { Gather, Layer, add_shares, add_shares_wide, gathered }
-import ./ledger { Query, no_cell, share }
+import ./ledger { Division, Query, last_cut, no_cell, share }
 import ./plans {
   Run, dry_plans_give_nothing, leftover, leftovers_are_counted, split_plans_are_read,
 }
 import ./shares { Span, whole }
 import ./strips {
   Cuts, ShareTable, Strip, StripNumber, StripSet, ends_in_zeros, has_shares, is_run, lanes,
-  max_rows, max_strips, nonzero_strips, split, unmapped_in, unmapped_total,
+  max_rows, max_strips, nonzero_strips, split, unmapped_in, unmapped_start, unmapped_total,
 }
 
 pub data Batch {
@@ -355,9 +355,22 @@ fn Batch.span_of(self, strip: Strip, row: Int, lane: Int) -> Span {
   }
 }
 
+// Whether each cell's unmapped part begins at its last cut. Its cells' divisions begin at `start`.
+pub spec fn Batch.has_leftovers(self, divisions: [Division], start: Size) -> Bool {
+  @is_complete()
+    and start + @strips.size * lanes <= divisions.size
+    and every i in 0..@strips.size * lanes {
+      unmapped_start(@strips, i) == last_cut(divisions[start + i])
+    }
+}
+
 // The part of a source cell's amount that goes nowhere.
 pub fn Batch.leftover(self, source: Int) -> Span {
-  (strip, lane) = (@strips[(source - @first_cell) / lanes], source % lanes)
+  require source >= @first_cell
+  proved require @is_complete()
+  claim result.from == unmapped_start(@strips, source - @first_cell), result.to == whole
+
+  (strip, lane) = (@strips[(source - @first_cell) / lanes], (source - @first_cell) % lanes)
   if ((strip.unmapped_lanes >> lane) & 1) == 0 { return Span { from: whole, to: whole } }
   @span_of(strip, strip.cut_count, lane)
 }

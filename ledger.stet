@@ -36,6 +36,8 @@ pub spec fn Division.cut_before(self, i: Int) -> Int {
   if 0 < i <= @overlaps.size { @overlaps[i - 1].cut } else { 0 }
 }
 
+pub spec fn last_cut(cell: Division) -> Int { cell.cut_before(cell.overlaps.size) }
+
 // What the first few overlaps give to the query's cell.
 pub spec fn Division.given(self, count: Int, query: Query) -> Int {
   decreases count

@@ -3,21 +3,23 @@ part proofs/packing
 
 import ./batches { Batch, Delivery, Link, Route, routed }
 import ./gathers { BlockBits, Gather, Planned, Planner, planned_answer }
-import ./ledger { Division, Query, are_consecutive, due, no_cell }
+import ./ledger { Division, Query, are_consecutive, due, last_cut, no_cell }
 import ./overlaps { Overlap, Overlaps }
 import ./plans { Run, leftover, strip_leftover }
 import ./repeats { Repeats, mix }
 import ./shares { Span, whole }
-import ./strips { Cuts, Strip, cut_before, has_lanes_in_order, is_run, lanes, max_rows, max_strips }
+import ./strips {
+  Cuts, Strip, cut_before, has_lanes_in_order, is_run, lanes, max_rows, max_strips, unmapped_start,
+}
 
 pub type Packer {
   pub readonly batch: Size,
-  first_cell: Size,
+  pub readonly first_cell: Size,
   pub readonly block_bits: BlockBits,
   // The block that counts what's unmapped from a run that reaches no block.
   home_block: Size,
   pub readonly routes: List<Route>,
-  strips: List<Strip> = [],
+  pub readonly strips: List<Strip> = [],
   cuts: List<Cuts> = [],
   gathers: List<Gather> = [],
   repeats: Repeats = Repeats.new(),
@@ -50,7 +52,7 @@ pub fn Packer.new(
   home_block: Size,
 ) -> Packer {
   claim result.batch == batch, result.block_bits == block_bits, result.routes.size == block_count
-  claim result.next_cell() == first_cell
+  claim result.first_cell == first_cell, result.next_cell() == first_cell
   claim every query: Query { result.answer(query) == 0 }
 
   routes = List.filled(block_count, Route { batch })
@@ -65,6 +67,11 @@ pub fn Packer.add_strip(edit self, overlaps: Overlaps, first: Size) {
   claim @next_cell() == first + lanes, @routes.size == (old @routes).size
   claim every query: Query {
     @answer(query) == (old self).answer(query) + due(cells, query)
+  }
+
+  claim (old @strips).is_prefix_of(@strips)
+  claim every lane, cell in cells {
+    unmapped_start(@strips, first - @first_cell + lane) == last_cut(cell)
   }
 
   (cut_count, unmapped_lanes, last_cuts) = survey(overlaps, first)
@@ -431,6 +438,7 @@ inline fn add_gather(edit delivery: Delivery, planned: Planned, bits: ProofOnly<
 
 // Returns the batch, and its route to each block.
 pub fn Packer.finish(take self) -> (Batch, List<Route>) {
+  claim result.0.first_cell == @first_cell, result.0.strips == @strips, result.0.is_complete()
   claim result.1.size == @routes.size
   claim every block, route in result.1 {
     route.batch == @batch and result.0.has_route(route, block << @block_bits, 1 << @block_bits)

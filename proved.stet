@@ -1,6 +1,7 @@
 // Rules that span several calls. Nothing imports this: it's here for `stet prove`.
+import ./ledger { amount_at }
 import ./mesh { Mesh }
-import ./weights { DifferentWidths, Transfer, TransferError, Weights, rain_fits }
+import ./weights { DifferentWidths, Transfer, TransferError, Weights, leftovers_add_up, rain_fits }
 
 pub fn transfer_between(source: Mesh, destination: Mesh, amounts: [Int]) -> Transfer
     fails DifferentWidths | TransferError {
@@ -21,4 +22,23 @@ pub fn transfer_between(source: Mesh, destination: Mesh, amounts: [Int]) -> Tran
   weights = Weights.new(source, destination)
   proof if amounts.size == source.size() { rain_fits(weights, amounts) }
   weights.transfer(amounts)
+}
+
+// Returns what the ocean's cells receive, and what a coupler would give to the land.
+pub fn share_with_land(weights: Weights, amounts: [Int]) -> (Transfer, List<Int>)
+    fails TransferError {
+  // The land gets just what the transfer reports as unmapped.
+  claim if succeeds { result.1.sum() == result.0.unmapped }
+
+  transfer = weights.transfer(amounts)
+  var parts = List<Int>()
+  for source, amount in amounts {
+    invariant parts.sum()
+      == range_list(0, source).sum(cell => weights.left_of(cell, amount_at(amounts, cell)))
+
+    parts.push(weights.unmapped_part(source, amount))
+  }
+
+  proof leftovers_add_up(weights, amounts)
+  (transfer, parts)
 }

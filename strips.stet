@@ -183,6 +183,13 @@ inline fn split_exactly(cuts: [Cuts], amounts: [Int], edit shares: [Int]) {
 
 pub spec fn Strip.is_unmapped(self, lane: Int) -> Bool { has_bit(@unmapped_lanes, lane) }
 
+// Where the unmapped part begins, for cell i of some consecutive strips.
+pub spec fn unmapped_start(strips: [Strip], i: Int) -> Int {
+  if not 0 <= i < strips.size * lanes { return whole }
+  (strip, lane) = (strips[i / lanes], i % lanes)
+  if strip.is_unmapped(lane) { cut_before(strip.cuts, strip.cuts.size, lane) } else { whole }
+}
+
 // What the table has for the unmapped part of one lane.
 pub spec fn Strip.unmapped_in(self, table: [Int], lane: Int) -> Int {
   if @is_unmapped(lane) { table.get(@rest_row() * lanes + lane) else 0 } else { 0 }

@@ -9,15 +9,15 @@ import parallel
 import ./batches { Batch, Route, routed, stays_in_its_block }
 import ./gathers { BlockBits, max_block_size }
 import ./ledger {
-  Division, Query, are_consecutive, due, is_nonnegative, no_cell, nothing_is_lost,
-  rain_stays_nonnegative, reaches, total_due, unreached_cells_get_nothing,
+  Division, Query, amount_at, are_consecutive, due, is_nonnegative, last_cut, no_cell,
+  nothing_is_lost, rain_stays_nonnegative, reaches, total_due, unreached_cells_get_nothing,
 }
 import ./mesh { Mesh, page_size }
 import ./neighbors { Index }
 import ./overlaps { Finder, is_well_found }
 import ./packing { Packer }
-import ./shares { whole }
-import ./strips { ends_in_zeros, lanes, table_size }
+import ./shares { rounded, whole }
+import ./strips { ends_in_zeros, lanes, table_size, unmapped_start }
 
 // There are about this many batches, which keeps threads evenly busy, unless they'd be larger than
 // `max_batch_size`. That keeps the positions within a batch to 32 bits.
@@ -46,6 +46,7 @@ pub type Weights {
   }
   claim @destination_size <= @blocks.size << @block_bits
   claim can_be_followed(@blocks, @batches, @block_bits)
+  claim every batch in @batches { batch.has_leftovers(@divisions, batch.first_cell) }
 
   // Packing has lost nothing, and added nothing.
   claim every query: Query { all_routed(@blocks, query) == due(@divisions, query) }
@@ -57,6 +58,12 @@ pub spec fn Weights.due_to(self, cell: Int, amounts: [Int]) -> Int {
 
 pub spec fn Weights.due_unmapped(self, amounts: [Int]) -> Int {
   due(@divisions, Query { amounts, cell: no_cell })
+}
+
+// What the rule leaves of an amount in this source cell, after its last cut.
+pub spec fn Weights.left_of(self, source: Int, amount: Int) -> Int {
+  division = @divisions.get(source) else return amount
+  amount - rounded(amount, last_cut(division))
 }
 
 // Whether this source cell overlaps any destination cell. If not, all its amount is unmapped.
@@ -113,6 +120,7 @@ pub fn Weights.new(source: Mesh, destination: Mesh) -> Weights fails DifferentWi
       can_be_followed(blocks, batches, block_bits)
     invariant divisions.size == min(number * batch_size, source.size().round_up(lanes))
     invariant are_found(divisions, 0, source, destination)
+    invariant every batch in batches { batch.has_leftovers(divisions, batch.first_cell) }
     invariant every query: Query { all_routed(blocks, query) == due(divisions, query) }
 
     prove each.is_batch(number, layout, source, destination)
@@ -171,6 +179,7 @@ fn pack(source: Mesh, number: Size, destination: Mesh, index: Index, layout: Lay
         destination,
       )
     invariant every query: Query { packer.answer(query) == due(divisions, query) }
+    invariant every i, cell in divisions { unmapped_start(packer.strips, i) == last_cut(cell) }
 
     first = start + strip * lanes
     if first % page_size == 0 { finder.find(source, first / page_size, destination, index) }
@@ -396,6 +405,7 @@ fn Weights.gather_wide(self, block: Int, amounts: [Int], edit cells: [Int]) -> O
 // source cell. A coupler can give that part to another model, such as the land's.
 pub fn Weights.unmapped_part(self, source: Int, amount: Int) -> Int {
   require 0 <= source < @source_size
+  claim result == @left_of(source, amount)
 
   @batches[source / @batch_size].leftover(source).share_of(amount)
 }

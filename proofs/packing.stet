@@ -34,8 +34,6 @@ spec fn leftovers(cells: [Division], amounts: [Int]) -> Int {
   cells.sum(cell => cell.leftover(amounts))
 }
 
-spec fn last_cut(cell: Division) -> Int { cell.cut_before(cell.overlaps.size) }
-
 // If nothing is unmapped, the last overlap takes the rest, and needs no cut.
 spec fn cuts_needed(cell: Division) -> Int {
   cell.overlaps.size - if last_cut(cell) == whole { 1 } else { 0 }

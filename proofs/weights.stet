@@ -29,6 +29,8 @@ spec fn Packed.is_batch(
   (start, bits) = (number * layout.batch_size, layout.block_bits)
   @divisions.size == min(layout.batch_size, source.size().round_up(lanes) - start)
     and are_found(@divisions, start, source, destination)
+    and @batch.first_cell == start
+    and @batch.has_leftovers(@divisions, 0)
     and @routes.size == layout.block_count
     and (every block, route in @routes {
       route.batch == number and @batch.has_route(route, block << bits, 1 << bits)
@@ -137,5 +139,21 @@ pub proof fn rain_fits(weights: Weights, amounts: [Int]) {
   rules_follow(weights, amounts, totals)
   if is_nonnegative(amounts) {
     prove every cell in 0..totals.size { 0 <= totals[cell] <= totals.sum() }
+  }
+}
+
+pub proof fn leftovers_add_up(weights: Weights, amounts: [Int]) {
+  require amounts.size == weights.source_size
+  claim weights.due_unmapped(amounts)
+    == range_list(0, amounts.size).sum(cell => weights.left_of(cell, amount_at(amounts, cell)))
+
+  query = Query { amounts, cell: no_cell }
+  prove every cell, division in weights.divisions {
+    division.answer(query) == weights.left_of(cell, amount_at(amounts, cell))
+  }
+
+  prove every count in 0..weights.divisions.size + 1 {
+    due(weights.divisions[..count], query) == range_list(0, min(count, amounts.size))
+      .sum(cell => weights.left_of(cell, amount_at(amounts, cell)))
   }
 }
