@@ -1,7 +1,10 @@
 // Rules that span several calls. Nothing imports this: it's here for `stet prove`.
 import ./ledger { amount_at }
 import ./mesh { Mesh }
-import ./weights { DifferentWidths, Transfer, TransferError, Weights, leftovers_add_up, rain_fits }
+import ./weights {
+  DifferentWidths, Transfer, TransferError, Weights, leftovers_add_up, only_spread_amounts_matter,
+  rain_fits,
+}
 
 pub fn transfer_between(source: Mesh, destination: Mesh, amounts: [Int]) -> Transfer
     fails DifferentWidths | TransferError {
@@ -22,6 +25,28 @@ pub fn transfer_between(source: Mesh, destination: Mesh, amounts: [Int]) -> Tran
   weights = Weights.new(source, destination)
   proof if amounts.size == source.size() { rain_fits(weights, amounts) }
   weights.transfer(amounts)
+}
+
+pub fn transfer_both(
+  source: Mesh,
+  destination: Mesh,
+  amounts: [Int],
+  others: [Int],
+) -> (Transfer, Transfer) fails DifferentWidths | TransferError {
+  require amounts.size == source.size(), others.size == source.size()
+  require every cell in 0..source.size() { source.is_masked(cell) or amounts[cell] == others[cell] }
+
+  // What's in a masked source cell makes no difference to what any cell receives.
+  claim if succeeds { result.0.received == result.1.received }
+
+  weights = Weights.new(source, destination)
+  prove every cell in 0..destination.size() {
+    weights.due_to(cell, amounts) == weights.due_to(cell, others)
+  } by {
+    only_spread_amounts_matter(weights, amounts, others, cell)
+  }
+
+  (weights.transfer(amounts), weights.transfer(others))
 }
 
 // Returns what the ocean's cells receive, and what a coupler would give to the land.

@@ -157,3 +157,27 @@ pub proof fn leftovers_add_up(weights: Weights, amounts: [Int]) {
       .sum(cell => weights.left_of(cell, amount_at(amounts, cell)))
   }
 }
+
+pub proof fn only_spread_amounts_matter(
+  weights: Weights,
+  amounts: [Int],
+  others: [Int],
+  cell: Size,
+) {
+  require every source: Int {
+    not weights.spreads(source) or amount_at(amounts, source) == amount_at(others, source)
+  }
+
+  claim weights.due_to(cell, amounts) == weights.due_to(cell, others)
+
+  prove every source, division in weights.divisions {
+    division.answer(Query { amounts, cell }) == division.answer(Query { amounts: others, cell })
+  } by {
+    prove if weights.spreads(source) {
+      every count in 0..division.overlaps.size + 1 {
+        division.given(count, Query { amounts, cell })
+          == division.given(count, Query { amounts: others, cell })
+      }
+    }
+  }
+}
