@@ -74,23 +74,6 @@ pub fn Span.share_of(self, amount: Int) -> Int {
   portion(amount, @to) - portion(amount, @from)
 }
 
-// However an amount is cut up, its shares add up to it.
-pub fn add_up_shares(amount: Int, cuts: [Fraction]) -> Int {
-  require cuts.first() == 0, cuts.last() == whole
-  require every i in 1..cuts.size { cuts[i - 1] <= cuts[i] }
-  claim never panics
-  claim result == amount
-
-  var total = 0
-  for i in 1..cuts.size {
-    invariant total == portion(amount, cuts[i - 1])
-
-    total += Span { from: cuts[i - 1], to: cuts[i] }.share_of(amount)
-  }
-
-  total
-}
-
 pub proof fn opposite_amounts_cancel(span: Span, amount: Int) {
   require amount > Int.min_value()
   claim span.share_of(amount) + span.share_of(-amount) == 0
