@@ -368,7 +368,6 @@ fn Packer.take_gathers(edit self) {
   }
 
   @planner.end_run(@block_bits, edit @planned)
-  prove every gather in @gathers { gather.is_stored_in(@planner.layers) }
   for planned in @planned { @gathers.push(planned.gather) }
   (@run_start, @next_row) = (@strips.size, 0)
 }

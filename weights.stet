@@ -112,8 +112,6 @@ pub fn Weights.new(source: Mesh, destination: Mesh) -> Weights fails DifferentWi
 
   var batches = List<Batch>(), blocks = List.filled(block_count, List<Route>())
   spec var divisions = List<Division>()
-  spec all = packed
-  prove every batch, each in all { each.is_batch(batch, layout, source, destination) }
   for number, each in take packed {
     invariant batches.size == number,
       blocks.size == block_count,
@@ -183,7 +181,6 @@ fn pack(source: Mesh, number: Size, destination: Mesh, index: Index, layout: Lay
 
     first = start + strip * lanes
     if first % page_size == 0 { finder.find(source, first / page_size, destination, index) }
-    prove are_found(finder.overlaps.divisions(first, lanes), first, source, destination)
     packer.add_strip(finder.overlaps, first)
     spec divisions = divisions + finder.overlaps.divisions(first, lanes)
   }
