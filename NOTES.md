@@ -1,7 +1,10 @@
 # Notes
 
 ## Open questions
-None.
+- Does `Weights.new` have to be quick for long, slanted slivers, or for curved cells with thousands
+  of corners? The spec asks for speed only of transfers. Such cells get the right weights, in a time
+  that grows as a square (README.md, Speed). The alternative is an index that doesn't use upright
+  boxes, and a clipper that walks both outlines once.
 
 ## Rules that must always hold
 1. No rain is lost or made up: what's delivered plus what's reported as unmapped is exactly the

@@ -79,22 +79,25 @@ From 1,036,800 rectangles (a quarter of a degree) to 1,520,640 hexagons, on a Xe
 
 | | 1 core | 4 cores |
 |-|-:|-:|
-| `Weights.new` | 0.14 s | 0.05 s |
-| `transfer` | 4 ms | 1.4 ms |
+| `Weights.new` | 0.18 s | 0.07 s |
+| `transfer` | 5 ms | 2 ms |
 
-With 16 times the cells, 4 cores take 0.9 s and 30 ms. A coupled run on those grids, with three
-meshes, three sets of weights and 800 transfers, spends about 1.1 s in the package. Its meshes take
-5 MB and its weights 17 MB. These times are from when transfers rounded most cuts by floats. They
-now use only integers, which could be proved, and take about 5% longer. Without AVX-512, they take
-about a quarter longer again.
+With 16 times the cells, 4 cores take 1.2 s and 43 ms. A coupled run on those grids, with three
+meshes, three sets of weights and 800 transfers, spends about 2 s in the package. Its meshes take
+5 MB and its weights 17 MB. Without AVX-512, transfers take about half as long again.
 
-- **Number cells along rows,** and the same way in both meshes. If they're numbered in no order, or a
-  source cell has hundreds of pieces, weights keep 24 bytes for each overlap, and a transfer takes up
-  to four times as long.
+- **Number cells along rows,** and the same way in both meshes. If they're numbered differently or in
+  no order, or a source cell has hundreds of pieces, weights keep 24 bytes for each overlap, and a
+  transfer can take eight times as long.
 - **Regular grids are cheapest.** Shapes and cuts that repeat are stored once, which leaves about 2
   bytes for each overlap above. If two grids never meet in the same way twice, it's about 9 bytes,
   weights take two to three times as long, and transfers take half as long again.
 - **Stretches of zeros cost less,** since they're read but not split.
+- **Two kinds of cell make `Weights.new` slow,** in a time that grows as the square of their number
+  or their corners. It clips every pair of cells whose upright bounding boxes overlap, so two meshes
+  of 8,000 long, slanted slivers take over a second. And it tries each edge of one against each edge
+  of the other, so two cells with 8,000 corners each take a second too. Corners along a straight edge
+  don't count.
 
 `STET_CORES` limits the threads. To time your own machine, run
 `stet build bench/main.stet -o tmp/bench && tmp/bench`, or the same with bench/coupled.stet.
