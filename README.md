@@ -39,10 +39,13 @@ For a larger example, which draws a storm on an ocean of hexagons, run
 | `Mesh.new(width)` | Starts a mesh on a map where x and x + width are the same place. |
 | `mesh.add_cell(corners)` | Adds a convex cell, or fails with a `CellError`. Cells are numbered from 0. |
 | `mesh.add_masked_cell()` | Adds a cell that has a number, and takes no part in transfers. |
+| `mesh.size()`, `mesh.is_masked(cell)` | Say how many cells there are, and whether one is masked. |
 | `Weights.new(source, destination)` | Finds the shared areas. It fails if the maps' widths differ. |
 | `weights.transfer(amounts)` | Returns each destination cell's total, and the unmapped total. It fails if there isn't one amount for each source cell, or if a total doesn't fit in 64 bits. |
 | `weights.unmapped_part(cell, amount)` | Says how much of one source cell's amount is unmapped, so that you can give it to a land model. |
 | `weights.list()` | Lists each overlapping pair, with its fraction of the source cell. |
+
+A call panics if it's given the number of a cell that doesn't exist, or a width outside 1 to 10^9.
 
 ## Describing your data
 - **Coordinates are integers,** such as millionths of a degree. The width can be up to 10^9, y can
@@ -104,10 +107,13 @@ meshes, three sets of weights and 800 transfers, spends about 2 s in the package
 
 ## What's proved
 These hold for all meshes and amounts, and are about the tuned code that really runs. They're the
-claims on `Weights.new` and `Weights.transfer`, and in proved.stet.
+claims on the calls of `Mesh` and `Weights`, and in proved.stet.
 
 - **Nothing is lost or made up.** What's delivered plus what's unmapped is exactly the source total.
-- **A masked cell receives nothing,** and a masked source cell gives nothing to any cell.
+- **A masked cell receives nothing,** and a masked source cell's amount changes no cell's result.
+- **A cell is masked only if it was added as masked.** A cell that `add_cell` refuses leaves the mesh
+  as it was.
+- **The source cells' unmapped parts add up** to the unmapped total that a transfer reports.
 - **If no amount is negative,** no cell's result is, and nor is the unmapped total.
 - **Each cell gets just its shares.** Each source cell's cuts are in order. A transfer rounds them
   to the nearest unit, with a half away from zero, and adds each share to its cell once. That's so
@@ -145,9 +151,10 @@ These are about rounding one cut, in shares.stet and overlaps.stet:
 - That every result, weight and refusal is the same as that of a plain version in plain.tests, to the
   last bit, whichever clipper measured a cell. test/coupled.sh checks a whole coupled run against
   digests from before any tuning.
-- That `unmapped_part` and `list` agree with transfers.
+- That `list` agrees with transfers.
 - That results don't depend on the threads. test/threads.sh sets `STET_CORES` to 1, 2, 3 and 8. It
   runs million-cell grids, shuffled meshes, totals that overflow along the way or in many places at
   once, and a mesh of 34 million cells.
 - That results are the same without AVX-512. test/no_avx512.sh repeats both scripts with such builds.
-- That cells which aren't convex are refused, and that `add_cell` stores the shape that it's given.
+- That cells which aren't convex are refused, and that `add_cell` stores the shape that it's given,
+  with just the corners where it turns.
