@@ -1,17 +1,14 @@
 # Notes
 
 ## Open questions
-- Does `Weights.new` have to be quick for long, slanted slivers, or for curved cells with thousands
-  of corners? The spec asks for speed only of transfers. Such cells get the right weights, in a time
-  that grows as a square (README.md, Speed). The alternative is an index that doesn't use upright
-  boxes, and a clipper that walks both outlines once.
+None.
 
 ## Rules that must always hold
 1. No rain is lost or made up: what's delivered plus what's reported as unmapped is exactly the
    source total.
 2. A masked cell receives nothing.
 3. If no source amount is negative, no cell's result is, and nor is the unmapped amount.
-4. Every cell gets the same whole number at any thread count.
+4. Every cell gets the same total, mean and coverage at any thread count.
 5. Rain lands where it fell: a source cell's amount is split by shared area, across the map's seam
    too, and a cell that only touches it gets none.
 6. Nothing is reported as unmapped from an unmasked source cell that unmasked cells cover completely,
@@ -21,6 +18,15 @@
    rounded to the nearest unit, and a half away from zero. This holds for amounts up to 10^12 either
    side of zero, except that a cut within a hundredth of a unit of a half, but not on it, may go
    either way.
+8. A mean is never below the least, or above the greatest, value of the counting cells that overlap
+   its cell, for any 64-bit values. So an even field arrives exactly even. A source cell *counts*
+   unless it's masked, or marked as missing in that call.
+9. A masked cell never gets a mean, and a masked or missing source cell's value changes nothing.
+10. An unmasked cell has a mean just when it shares some area with a counting cell, however little,
+    and its reported coverage is no less than the call's least coverage.
+11. A mean is weighted by the true areas shared with counting cells. A coverage is their sum, in
+    millionths of the cell, and stops at 1,000,000. Both are rounded as a cut is. For a mean, that
+    holds for values up to 10^9 either side of zero, where the coverage is at least 10,000.
 
 ## Other rules
 - A source cell is cut in the order of the destination cells' numbers, with the unmapped part last.
@@ -31,3 +37,7 @@
   or has an edge exactly half as wide as the map. A mesh holds at most 2^32 cells.
 - Only a transfer's final totals have to fit in 64 bits. If several cells' don't, the failure names
   the first.
+- If a call for means gives marks, it needs one for each source cell, masked or not. An empty list
+  doesn't stand for "nothing is missing".
+- If a call for means has both a wrong size and a bad least coverage, it fails for the size.
+- Weights needn't be quick for slanted slivers, or for cells with thousands of corners.
