@@ -114,6 +114,17 @@ pub fn Mesh.is_masked(self, cell: Int) -> Bool {
   @pages[cell / page_size].ages[cell % page_size] == 0
 }
 
+// Returns twice a cell's exact area on the flat map, or none if it's masked. An area may end in a
+// half, so it's doubled to make a whole number.
+pub fn Mesh.twice_area(self, cell: Int) -> Int? {
+  require 0 <= cell < @size()
+  claim (result is none) == @is_masked(cell)
+
+  if @is_masked(cell) { return none }
+  page = @pages[cell / page_size]
+  twice_area(outline_of(self, page.horizon - page.ages[cell % page_size]))
+}
+
 // An unmasked cell. It has 0 <= bounds.west < width, so one that crosses the seam reaches past the
 // width. Cells with the same shape number have the same outline.
 pub data Cell { number: u32, bounds: Bounds, shape: Size }

@@ -1,7 +1,8 @@
 import random
 import ./geometry { twice_area }
+import ./model { Ratio, twice_overlap }
 import ./plain { laid_out }
-import ./shapes { moved_east, points, random_polygon, rectangle, subdivided }
+import ./shapes { hexagon_grid, mesh_of, moved_east, points, random_polygon, rectangle, subdivided }
 
 // Returns a cell's corners as they lie on the map, or none of them if it's masked.
 fn corners_of(mesh: Mesh, number: Int) -> List<Corner> {
@@ -222,4 +223,33 @@ test "a row of shapes is stored correctly when it repeats, however long ago it c
   }
 
   for number, cell in cells { expect corners_of(mesh, number) == laid_out(cell, 3600) }
+}
+
+test "an area keeps its half, across the seam too, and a masked cell has none" {
+  mesh =
+    mesh_of(360, [points([(355, 0), (4, 0), (355, 9)]), points([(4, 0), (4, 9), (355, 9)]), []])
+  expect mesh.twice_area(0) == 81 and mesh.twice_area(1) == 81 and mesh.twice_area(2) is none
+}
+
+test "the largest areas are exact" {
+  m = max_extent
+  whole_map = subdivided(rectangle(0, -m / 4, m / 4, m / 4), 4)
+  chipped = points([(0, 1 - m), (1, -m)]) + whole_map[1..]
+  mesh = mesh_of(m, [whole_map, chipped])
+  expect mesh.twice_area(0) == 4 * m * m and mesh.twice_area(1) == 4 * m * m - 1
+}
+
+test "each cell has its own area, whether its shape is new or repeated" (seed: u64) {
+  var rng = random.new(seed)
+  cells = hexagon_grid(360, 12, 3).map(hexagon => match rng.below(6) {
+    0 => List<Point>()
+    1 => random_polygon(edit rng, 100, 100)
+    else => hexagon
+  })
+
+  mesh = mesh_of(360, cells.map(cell => if rng.chance(0.2) { cell.reversed() } else { cell }))
+  for number, cell in cells {
+    expect (mesh.twice_area(number) is none) == cell.is_empty()
+    if mesh.twice_area(number) is some(area) { expect Ratio(area) == twice_overlap(cell, cell) }
+  }
 }
