@@ -1,6 +1,6 @@
 // Finds the cells of a mesh that overlap a given cell, and the fraction of it that each covers.
 import cpu/simd512
-import ./clip { Estimate, divide, shared_area }
+import ./clip { Estimate, Places, divide, shared_area }
 import ./geometry { Point, twice_area }
 import ./ledger { Division, is_in_order }
 import ./memo { Memo }
@@ -84,7 +84,7 @@ pub fn Overlaps.between(self, first: Size, last: Size) -> [Overlap] {
 // less than a cut's last bit, and the total of 2^32 pieces still fits in an i128.
 const area_bits = 94
 
-data Piece { cell: u32, area: Estimate }
+pub data Piece { cell: u32, area: Estimate }
 
 // Holds what one thread reuses from cell to cell. Its memo is only good for one pair of meshes.
 pub type Finder {
@@ -172,10 +172,43 @@ fn divide_cell(
 ) {
   claim has_one_more_cell(old overlaps, overlaps, neighbors)
 
-  outline = outline_of(source, shape)
+  Scale { own_area, places, slack } = measure_cell(source, shape, mesh, neighbors, edit pieces)
+  start = overlaps.size
+  if cut_up(i128(own_area) << places, pieces, edit overlaps) >= slack { return }
+
+  overlaps.truncate(start)
+  measure(
+    neighbors,
+    edit pieces,
+    (other, shift) => shared_area(
+      outline_of(source, shape),
+      outline_of(mesh, other),
+      shift,
+      places,
+    ),
+  )
+  _ = cut_up(i128(own_area) << places, pieces, edit overlaps)
+}
+
+// A cell's pieces are in units of 2^-places, and `own_area` is in whole units. Both are doubled.
+// `slack` is the most that the pieces can differ in all from those that `shared_area` gives.
+pub data Scale { own_area: u64, places: Places, slack: Int }
+
+// Sets `pieces` to what a cell with this shape shares with its neighbors in another mesh, by the
+// quickest way for each.
+pub inline fn measure_cell(
+  own_mesh: Mesh,
+  shape: Size,
+  mesh: Mesh,
+  neighbors: [Neighbor],
+  edit pieces: List<Piece>,
+) -> Scale {
+  claim are_shared(pieces, neighbors)
+
+  outline = outline_of(own_mesh, shape)
   own_area = u64(twice_area(outline))
   places = area_bits - own_area.bit_width()
-  own_size = rectangle_of(source, shape)
+  own_size = rectangle_of(own_mesh, shape)
 
   var slack = 0
   measure(neighbors, edit pieces, (other, shift) => {
@@ -194,19 +227,10 @@ fn divide_cell(
     }
   })
 
-  start = overlaps.size
-  if cut_up(i128(own_area) << places, pieces, edit overlaps) >= slack { return }
-
-  overlaps.truncate(start)
-  measure(
-    neighbors,
-    edit pieces,
-    (other, shift) => shared_area(outline, outline_of(mesh, other), shift, places),
-  )
-  _ = cut_up(i128(own_area) << places, pieces, edit overlaps)
+  Scale { own_area, places, slack }
 }
 
-spec fn are_shared(pieces: [Piece], neighbors: [Neighbor]) -> Bool {
+pub spec fn are_shared(pieces: [Piece], neighbors: [Neighbor]) -> Bool {
   every piece in pieces { piece.area.high > 0 and is_among(neighbors, piece.cell) }
 }
 
