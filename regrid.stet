@@ -1,8 +1,11 @@
-// Moves amounts such as rainfall between two climate grids, without losing any.
+// Moves amounts such as rainfall between two climate grids, without losing any, and carries means
+// such as temperatures.
 
 pub module
 
+import ./cover
 import ./geometry
+import ./means
 import ./mesh
 import ./weights
 
@@ -15,3 +18,6 @@ pub type Weight = weights.Weight
 pub type DifferentWidths = weights.DifferentWidths
 pub type Transfer = weights.Transfer
 pub type TransferError = weights.TransferError
+pub type MeanWeights = means.MeanWeights
+pub type Mean = cover.Mean
+pub type MeanError = means.MeanError
