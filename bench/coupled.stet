@@ -6,24 +6,9 @@
 // error, and leave out the model's own work. Standard output has a digest of every result.
 import regrid { Transfer, Weights }
 import ../demo/grids
+import ./planet { air_columns, air_rows, land_mask, noise, sea_rows }
 
 const steps = 200
-const air_columns = 1440
-const air_rows = 720
-const sea_rows = 960
-
-// Made-up continents and islands, on three tenths of the map.
-fn is_land(across: F64, down: F64) -> Bool {
-  east = (360.0 * across).to_radians()
-  height = (3.0 * east + 2.0 * (7.0 * down).sin()).sin() * (8.0 * down + east.cos()).sin()
-  height + 0.2 * (17.0 * east + 40.0 * down).sin() > 0.29
-}
-
-// Returns a number from 0 to about 10^12, which differs from one cell or seed to the next.
-fn noise(cell: Int, seed: Int) -> Int {
-  mixed = u64(cell + (seed << 32)) *% 0x9e37_79b9_7f4a_7c15
-  Int(((mixed ^ (mixed >> 32)) *% 0xd6e8_feb8_6659_fd93) >> 24)
-}
 
 // Rains on two fifths of the cells, in patches that drift east.
 fn set_rain(edit rain: [Int], step: Int) {
@@ -61,9 +46,7 @@ fn main() -> u8 {
     }
   }
 
-  land = List.filled_by(sea_columns * sea_rows, cell => {
-    is_land(F64(cell % sea_columns) / F64(sea_columns), F64(cell / sea_columns) / F64(sea_rows))
-  })
+  land = land_mask(sea_columns)
 
   start = Clock.monotonic()
   air = grids.latitude_longitude(air_columns, air_rows)
