@@ -1,5 +1,5 @@
 // Works out one destination cell's mean and coverage, from the source cells that cover it.
-import ./clip { Places, quotient }
+import ./clip { Places, divide, quotient }
 
 pub const full_coverage = 1_000_000
 
@@ -41,49 +41,49 @@ pub data Cover { first: u32, patches: [Patch] }
 pub fn Cover.source_of(self, patch: Patch) -> Int { Int(@first) + patch.step }
 
 pub inline fn Cover.mean(self, field: Field, least_coverage: Coverage) -> Mean {
-  var total: i128 = 0, least = Int.max_value(), greatest = Int.min_value()
+  var total: i128 = 0, sum = WideSum {}
   for patch in @patches {
-    if field.is_missing(@source_of(patch)) { continue }
-    value = field.values[@source_of(patch)]
-    (least, greatest) = (min(least, value), max(greatest, value))
+    source = @source_of(patch)
+    if field.is_missing(source) { continue }
     total += patch.weight()
+    sum.add(patch, field.values[source])
   }
 
   coverage = min(Int((total + (1 << (weight_places - 1))) >> weight_places), full_coverage)
   if total == 0 or coverage < least_coverage { return Mean { value: none, coverage } }
 
-  (rise, rest) = @mean_rise(field, least, u64(i128(greatest) - least).bit_width(), total)
-  Mean { value: nearest(Int(least + rise), rest, total), coverage }
+  (floor, rest) = sum.over(total)
+  Mean { value: nearest(Int(floor), rest, total), coverage }
 }
 
-// Returns how far the mean is above the least value, as a quotient and a remainder of the total
-// weight. Each value's own rise has at most `bits` bits.
-//
-// The weighted sum can have 190 bits, so this is a long division. It takes as many bits of each
-// rise at a time as there's room for, which is at least 33 unless source cells overlap.
-inline fn Cover.mean_rise(self, field: Field, least: Int, bits: Int, total: i128) -> (i128, i128) {
-  room = 62 - u64(total >> 64).bit_width()
-  var rise: i128 = 0, rest: i128 = 0, left = bits
-  while left > 0 {
-    taken = min(left, room)
-    left -= taken
-    rest <<= taken
-    for patch in @patches {
-      if field.is_missing(@source_of(patch)) { continue }
-      own_rise = u64(i128(field.values[@source_of(patch)]) - least)
-      rest += patch.weight() * ((own_rise >> left) & ((1 << taken) - 1))
-    }
+// A sum of values times their weights, which can have 190 bits. It's `upper` * 2^64 + `lower`.
+data WideSum { upper: i128 = 0, lower: i128 = 0 }
 
-    (rise, rest) = ((rise << taken) + rest / total, rest % total)
-  }
+inline fn WideSum.add(edit self, patch: Patch, value: Int) {
+  product = i128(patch.low) * value
+  @upper += i128(patch.high) * value + (product >> 64)
+  @lower += u64.wrap(product)
+}
 
-  (rise, rest)
+// Divides by the total weight, and returns the quotient rounded down and the remainder.
+inline fn WideSum.over(self, total: i128) -> (i128, i128) {
+  // The total's top 63 bits give a quotient that's at most 2 off, and nearly always right.
+  dropped = u64(total >> 63).bit_width()
+  (top_total, top) = (total >> dropped, (@upper << (64 - dropped)) + (@lower >> dropped))
+  size = i128(divide(if top < 0 { -1 - top } else { top }, u64(top_total)).0)
+  var floor = if top < 0 { -1 - size } else { size }
+
+  // So the remainder fits in an i128, even though the products wrap.
+  var rest = (@upper <<% 64) +% @lower -% floor *% total
+  while rest < 0 { (floor, rest) = (floor - 1, rest + total) }
+  while rest >= total { (floor, rest) = (floor + 1, rest - total) }
+  (floor, rest)
 }
 
 // Rounds `floor + rest / total` to the nearest whole number, and a half away from zero. The weights
 // were rounded, so a mean that's truly on a half may have fallen just short of it. Anything within
 // 1/256 of a half is therefore taken to be on it.
 fn nearest(floor: Int, rest: i128, total: i128) -> Int {
-  slack = total >> 7
-  floor + Int(if floor >= 0 { 2 * rest >= total - slack } else { 2 * rest > total + slack })
+  (past_half, slack) = (rest - (total - rest), total >> 7)
+  floor + Int(if floor >= 0 { past_half >= -slack } else { past_half > slack })
 }
