@@ -67,3 +67,17 @@ test "the least and greatest values don't overflow, alone or together" {
   expect mean_of(6, [1, 5], [least + 1, least]).value == least
   expect mean_of(6, [6, 6], [least, most]).value == -1
 }
+
+test "there's room for a full mesh of cells that each cover the whole destination cell" {
+  (least, most) = (Int.min_value(), Int.max_value())
+  (first, second) = each((least, least), (most, most), (least, most), (most - 1, most))
+  patch = Patch(0, (7 << 91) + 99, 91, 7)  // A clipper's estimate can be a little high.
+  var pair = WideSum {}
+  pair.add(patch, first)
+  pair.add(patch, second)
+
+  all = WideSum { upper: pair.upper << 31, lower: pair.lower << 31 }
+  both = i128(first) + second
+  expect all.over(patch.weight() << 32)
+    == (both.floor_div(2), both.floor_mod(2) * (patch.weight() << 31))
+}

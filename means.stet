@@ -2,9 +2,11 @@
 //
 // A transfer's weights are parts of each source cell, and are scaled down where destination cells
 // overlap. A mean needs parts of each destination cell, so it has weights of its own.
+part proofs/means
+
 import parallel
-import ./cover { Cover, Coverage, Field, Mean, Patch }
-import ./mesh { Cell, Mesh, list_cells, page_size }
+import ./cover { Cover, Coverage, Field, Mean, Patch, every_overlap_weighs, means_stay_in_range }
+import ./mesh { Cell, Mesh, are_on_page, list_cells, page_size }
 import ./neighbors { Index, Neighbor, Neighborhood, cluster_at }
 import ./overlaps { Piece, Scale, measure_cell }
 import ./repeats { Repeats, mix }
@@ -23,18 +25,58 @@ pub type MeanWeights {
   sections: List<Section>,
 }
 
+// The source cells that were found to overlap a destination cell.
+internal spec fn MeanWeights.cover(self, cell: Int) -> Cover {
+  number = cell >> @section_bits
+  section = @sections.get(number) else return Cover { first: 0, patches: [] }
+  section.cover(cell - (number << @section_bits))
+}
+
+// Whether a destination cell overlaps nothing if it's masked, and nothing that's masked.
+pub spec fn is_well_covered(cell: Int, cover: Cover, source: Mesh, destination: Mesh) -> Bool {
+  every patch in cover.patches {
+    destination.is_open(cell) and source.is_open(cover.source_of(patch))
+  }
+}
+
+// Whether a cell's mean and coverage keep the rules in NOTES.md that don't depend on the areas.
+internal spec fn MeanWeights.allows(
+  self,
+  cell: Int,
+  mean: Mean,
+  field: Field,
+  least_coverage: Int,
+) -> Bool {
+  cover = @cover(cell)
+  if every patch in cover.patches { field.at(cover.source_of(patch)) is none } {
+    return mean.value is none and mean.coverage == 0
+  }
+
+  0 <= mean.coverage <= 1_000_000
+    and (mean.value is none) == (mean.coverage < least_coverage)
+    and if mean.value is some(value) { cover.spans(value, field) }
+}
+
 // An entry for each of some consecutive destination cells. Between regular grids, many cells have
 // the same patches, and those are stored once.
 data Section { entries: List<Entry>, patches: List<Patch> }
 
 data Entry { first_source: u32 = 0, start: u32 = 0, end: u32 = 0 }
 
-fn Section.cover_of(self, entry: Entry) -> Cover {
-  Cover { first: entry.first_source, patches: @patches[entry.start..entry.end] }
-}
-
 // Finds the areas that the two meshes' cells share, on all cores.
 pub fn MeanWeights.new(source: Mesh, destination: Mesh) -> MeanWeights fails DifferentWidths {
+  claim fails == (source.width != destination.width)
+  claim if succeeds {
+    result.source_size == source.size() and result.destination_size == destination.size()
+  }
+
+  // A masked cell of either mesh overlaps nothing.
+  claim if succeeds {
+    every cell in 0..destination.size() {
+      is_well_covered(cell, result.cover(cell), source, destination)
+    }
+  }
+
   if source.width != destination.width {
     fail DifferentWidths { source: source.width, destination: destination.width }
   }
@@ -63,18 +105,28 @@ fn find_section(
   source: Mesh,
   index: Index,
 ) -> Section {
+  claim result.is_found(first, source, destination)
+
   var section = Section { entries: List.filled(count, Entry {}), patches: [] }
   var repeats = Repeats.new(), neighborhood = Neighborhood.new()
   var cells = List<Cell>(), neighbors = List<Neighbor>(), pieces = List<Piece>()
   for page in first / page_size..(first + count).ceil_div(page_size) {
+    invariant section.is_found(first, source, destination)
+
     list_cells(destination, page, edit cells)
     var start = 0
     while start < cells.size {
+      invariant section.is_found(first, source, destination)
+
       (bounds, end) = cluster_at(cells, start)
       neighborhood.move_to(bounds, source, index)
       for cell in cells[start..end] {
+        invariant section.is_found(first, source, destination)
+
         neighborhood.find(cell.bounds, edit neighbors)
         scale = measure_cell(destination, cell.shape, source, neighbors, edit pieces)
+        prove destination.is_open(cell.number)
+        prove every piece in pieces { source.is_open(piece.cell) }
         section.store(cell.number - first, pieces, scale, edit repeats)
       }
 
@@ -87,10 +139,19 @@ fn find_section(
 
 // Gives a cell a patch for each of its pieces, which are in the order of their source cells.
 fn Section.store(edit self, cell: Int, pieces: [Piece], scale: Scale, edit repeats: Repeats) {
+  proved require @is_whole(), every piece in pieces { piece.area.high > 0 }
+  claim @is_whole()
+  claim every other: Int {
+    @cover(other) == (old self).cover(other) or (other == cell and is_made_of(@cover(cell), pieces))
+  }
+
   first_source = pieces.first()?.cell else return
   appended = u32(@patches.size)
   var hash: u64 = 0
-  for piece in pieces {
+  for i, piece in pieces {
+    invariant (old @patches).is_prefix_of(@patches)
+    invariant is_made_of(Cover { first: first_source, patches: @patches[appended..] }, pieces[..i])
+
     patch = Patch(piece.cell - first_source, piece.area.high, scale.places, scale.own_area)
     hash = mix(hash, Int.wrap(patch.low) +% Int(patch.step))
     @patches.push(patch)
@@ -124,16 +185,46 @@ pub fn MeanWeights.means(
   missing: [Bool]? = none,
   least_coverage: Int = 0,
 ) -> List<Mean> fails MeanError {
+  spec field = Field { values, missing }
+  spec has_wrong_size =
+    values.size != @source_size or (missing is some(given) and given.size != @source_size)
+
+  claim if succeeds { result.size == @destination_size }
+
+  // Each cell gets the rounded mean of its own source cells, by their stored weights.
+  claim if succeeds {
+    every cell, mean in result { @cover(cell).gives(mean, field, least_coverage) }
+  }
+
+  claim if succeeds {
+    every cell, mean in result { @allows(cell, mean, field, least_coverage) }
+  }
+
+  // No value is ever refused.
+  claim fails == (has_wrong_size or not 0 <= least_coverage <= 1_000_000)
+  claim has_wrong_size == (fails :wrong_size(size) and size == @source_size)
+
   if values.size != @source_size or (missing is some(marks) and marks.size != @source_size) {
     fail :wrong_size(@source_size)
   }
 
   least = Coverage.of(least_coverage) else fail :least_coverage_out_of_range
-  field = Field { values, missing }
-  parallel.filled_by(@destination_size, cell => @cover_of(cell).mean(field, least))
+  means = parallel.filled_by(@destination_size, cell => {
+    @cover_of(cell).mean(Field { values, missing }, least)
+  })
+
+  prove every cell, mean in means { @allows(cell, mean, field, least_coverage) } by {
+    every_overlap_weighs(@cover(cell), field)
+    if mean.value is some(value) { means_stay_in_range(@cover(cell), field, value) }
+  }
+
+  means
 }
 
 fn MeanWeights.cover_of(self, cell: Size) -> Cover {
-  section = @sections[cell >> @section_bits]
-  section.cover_of(section.entries[cell & ((1 << @section_bits) - 1)])
+  claim result == @cover(cell)
+
+  number = cell >> @section_bits
+  entry = @sections[number].entries[cell - (number << @section_bits)]
+  Cover { first: entry.first_source, patches: @sections[number].patches[entry.start..entry.end] }
 }

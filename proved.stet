@@ -1,5 +1,7 @@
 // Rules that span several calls. Nothing imports this: it's here for `stet prove`.
+import ./cover { Field, Mean, only_its_own_values_matter }
 import ./ledger { amount_at }
+import ./means { MeanError, MeanWeights }
 import ./mesh { Mesh }
 import ./weights {
   DifferentWidths, Transfer, TransferError, Weights, leftovers_add_up, only_spread_amounts_matter,
@@ -66,4 +68,68 @@ pub fn share_with_land(weights: Weights, amounts: [Int]) -> (Transfer, List<Int>
 
   proof leftovers_add_up(weights, amounts)
   (transfer, parts)
+}
+
+pub fn means_between(
+  source: Mesh,
+  destination: Mesh,
+  field: Field,
+  least_coverage: Int,
+) -> List<Mean> fails DifferentWidths | MeanError {
+  // A masked cell has no mean, and no coverage.
+  claim if succeeds {
+    result.size == destination.size() and every cell, mean in result {
+      not destination.is_masked(cell) or (mean.value is none and mean.coverage == 0)
+    }
+  }
+
+  // An even sea arrives even, whatever is on the land or under the ice.
+  claim if succeeds {
+    every even: Int {
+      if every cell in 0..source.size() {
+        not source.is_open(cell) or (field.at(cell) else even) == even
+      } {
+        every mean in result { mean.value is none or mean.value == even }
+      }
+    }
+  }
+
+  MeanWeights.new(source, destination).means(field.values, field.missing, least_coverage)
+}
+
+pub fn means_of_both(
+  source: Mesh,
+  destination: Mesh,
+  field: Field,
+  other: Field,
+  least_coverage: Int,
+) -> (List<Mean>, List<Mean>) fails DifferentWidths | MeanError {
+  // What's in a masked or missing source cell makes no difference to any mean or coverage.
+  claim if succeeds and every cell in 0..source.size() {
+    not source.is_open(cell) or field.at(cell) == other.at(cell)
+  } {
+    result.0 == result.1
+  }
+
+  weights = MeanWeights.new(source, destination)
+  first = weights.means(field.values, field.missing, least_coverage)
+  second = weights.means(other.values, other.missing, least_coverage)
+  prove if every cell in 0..source.size() {
+    not source.is_open(cell) or field.at(cell) == other.at(cell)
+  } {
+    every cell in 0..first.size { first[cell] == second[cell] }
+  } by {
+    prove every cell in 0..first.size { first[cell] == second[cell] } by {
+      only_its_own_values_matter(
+        weights.cover(cell),
+        field,
+        other,
+        first[cell],
+        second[cell],
+        least_coverage,
+      )
+    }
+  }
+
+  (first, second)
 }
