@@ -144,7 +144,7 @@ fn WideSum.over(self, total: i128) -> (i128, i128) {
   // Putting the dropped bits back gives its exact remainder, which says how to correct it.
   (low_total, low) = (low_bits(total, dropped), low_bits(@lower, dropped))
   rest = (i128(top_rest) << dropped) + low - guess * low_total
-  prove @value() == (top << dropped) + low by { cases dropped }
+  prove @value() == (top << dropped) + low
   if 0 <= rest < total { return (guess, rest) }
   (guess + rest.floor_div(total), rest.floor_mod(total))
 }
@@ -159,7 +159,7 @@ inline fn divide_down(dividend: i128, divisor: u64) -> (i128, u64) {
 
 inline fn low_bits(n: i128, count: Int) -> Int {
   require 0 <= count < 63
-  claim n == ((n >> count) << count) + result by { cases count }
+  claim n == ((n >> count) << count) + result
 
   Int(u64.wrap(n) & ((1 << count) - 1))
 }

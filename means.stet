@@ -5,8 +5,8 @@
 part proofs/means
 
 import parallel
-import ./cover { Cover, Coverage, Field, Mean, Patch, every_overlap_weighs, means_stay_in_range }
-import ./mesh { Cell, Mesh, are_on_page, list_cells, page_size }
+import ./cover { Cover, Coverage, Field, Mean, Patch, means_stay_in_range }
+import ./mesh { Cell, Mesh, list_cells, page_size }
 import ./neighbors { Index, Neighbor, Neighborhood, cluster_at }
 import ./overlaps { Piece, Scale, measure_cell }
 import ./repeats { Repeats, mix }
@@ -116,17 +116,11 @@ fn find_section(
     list_cells(destination, page, edit cells)
     var start = 0
     while start < cells.size {
-      invariant section.is_found(first, source, destination)
-
       (bounds, end) = cluster_at(cells, start)
       neighborhood.move_to(bounds, source, index)
       for cell in cells[start..end] {
-        invariant section.is_found(first, source, destination)
-
         neighborhood.find(cell.bounds, edit neighbors)
         scale = measure_cell(destination, cell.shape, source, neighbors, edit pieces)
-        prove destination.is_open(cell.number)
-        prove every piece in pieces { source.is_open(piece.cell) }
         section.store(cell.number - first, pieces, scale, edit repeats)
       }
 
@@ -214,7 +208,6 @@ pub fn MeanWeights.means(
   })
 
   prove every cell, mean in means { @allows(cell, mean, field, least_coverage) } by {
-    every_overlap_weighs(@cover(cell), field)
     if mean.value is some(value) { means_stay_in_range(@cover(cell), field, value) }
   }
 

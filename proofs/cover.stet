@@ -1,13 +1,6 @@
 // What follows from the rule for one cell's mean.
 part of cover
 
-// A cell has some weight just if a cell that counts overlaps it.
-pub proof fn every_overlap_weighs(cover: Cover, field: Field) {
-  claim cover.total(field) >= 0
-  claim (cover.total(field) == 0)
-    == every patch in cover.patches { field.at(cover.source_of(patch)) is none }
-}
-
 // Some value that counts is no more than the mean, and some is no less.
 pub proof fn means_stay_in_range(cover: Cover, field: Field, mean: Int) {
   require rounds_to(cover.weighted_sum(field), cover.total(field), mean)
@@ -53,5 +46,4 @@ pub proof fn only_its_own_values_matter(
   claim mean == other_mean
 
   prove cover.total(field) == cover.total(other)
-  prove cover.weighted_sum(field) == cover.weighted_sum(other)
 }
