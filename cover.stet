@@ -136,7 +136,7 @@ fn WideSum.over(self, total: i128) -> (i128, i128) {
   require total > 0
   claim result.0 * total + result.1 == @value(), 0 <= result.1 < total
 
-  // The total's top 63 bits give a guess that's at most 2 off, and nearly always right.
+  // The total's top 63 bits give a guess that's at most 2 off, and usually right.
   dropped = u64(total >> 63).bit_width()
   top = (@upper << (64 - dropped)) + (@lower >> dropped)
   (guess, top_rest) = divide_down(top, u64(total >> dropped))
@@ -146,6 +146,9 @@ fn WideSum.over(self, total: i128) -> (i128, i128) {
   rest = (i128(top_rest) << dropped) + low - guess * low_total
   prove @value() == (top << dropped) + low
   if 0 <= rest < total { return (guess, rest) }
+
+  // An even field below zero comes here for every cell, so it's spared the slow division.
+  if rest == total { return (guess + 1, 0) }
   (guess + rest.floor_div(total), rest.floor_mod(total))
 }
 
