@@ -3,7 +3,8 @@
 Moves rain, or any other amount, from one climate grid to another without losing any. Give it two
 meshes of convex cells on a map that wraps east to west. It finds their overlaps once, on all cores,
 and each transfer then takes a millisecond or two for a million cells. What's delivered plus what's
-reported as unmapped is exactly the source total.
+reported as unmapped is exactly the source total. It also carries means, for fields such as
+temperatures that aren't totals.
 
 Add it to a program with `stet add PATH/TO/THIS/FOLDER climate/regrid`.
 
@@ -38,12 +39,15 @@ For a larger example, which draws a storm on an ocean of hexagons, run
 |-|-|
 | `Mesh.new(width)` | Starts a mesh on a map where x and x + width are the same place. |
 | `mesh.add_cell(corners)` | Adds a convex cell, or fails with a `CellError`. Cells are numbered from 0. |
-| `mesh.add_masked_cell()` | Adds a cell that has a number, and takes no part in transfers. |
+| `mesh.add_masked_cell()` | Adds a cell that has a number, and takes no part in transfers or means. |
 | `mesh.size()`, `mesh.is_masked(cell)` | Say how many cells there are, and whether one is masked. |
+| `mesh.twice_area(cell)` | Returns twice a cell's exact area on the flat map, so 81 for 40.5, or none if it's masked. |
 | `Weights.new(source, destination)` | Finds the shared areas. It fails if the maps' widths differ. |
 | `weights.transfer(amounts)` | Returns each destination cell's total, and the unmapped total. It fails if there isn't one amount for each source cell, or if a total doesn't fit in 64 bits. |
 | `weights.unmapped_part(cell, amount)` | Says how much of one source cell's amount is unmapped, so that you can give it to a land model. |
 | `weights.list()` | Lists each overlapping pair, with its fraction of the source cell. |
+| `MeanWeights.new(source, destination)` | Finds the shared areas for means. It fails if the maps' widths differ. |
+| `mean_weights.means(values, missing, least_coverage)` | Returns each destination cell's mean and coverage. The last two arguments are optional. It fails if there isn't one value, and one mark if any are given, for each source cell, or if the least coverage is outside 0 to 1,000,000. |
 
 A call panics if it's given the number of a cell that doesn't exist, or a width outside 1 to 10^9.
 
@@ -57,7 +61,9 @@ A call panics if it's given the number of a cell that doesn't exist, or a width 
   direction, and may repeat.
 - **Amounts are totals,** such as grams in a cell, and not depths or rates per area. They may be
   negative. Each share is rounded by less than one unit, and the same way at every step, so choose a
-  unit that's small beside a typical amount.
+  unit that's small beside a typical amount. To turn a depth into a total without overflowing on the
+  way, use `depth.mul_div(twice_area, 2 * unit, :half_even)`, where `unit` is your unit of area as
+  measured on the map.
 - **An amount is unmapped** if it's in a masked source cell, or falls where there's no unmasked
   destination cell.
 - **Cells of one mesh shouldn't overlap.** If they do, nothing is lost or made up, but the area
@@ -76,6 +82,63 @@ A transfer gives exactly those numbers, within two limits:
 - **The amount is at most 10^12** either side of zero. Larger ones are accepted, and nothing is lost,
   but the rounding of the weights begins to show. At the largest amounts, near 2^63, a cut can be
   about 3 units from its exact value.
+
+## Bringing a temperature back
+```stet
+import climate/regrid { MeanWeights, Mesh, Point }
+
+fn band(west: Int, east: Int) -> List<Point> {
+  [(west, 0), (east, 0), (east, 10), (west, 10)].map(((x, y)) => Point { x, y })
+}
+
+fn main() {
+  var sea = Mesh.new(360), air = Mesh.new(360)
+  sea.add_cell(band(350, 20))
+  sea.add_cell(band(20, 50))
+  sea.add_masked_cell()  // Land.
+  air.add_cell(band(340, 360))  // Half of this one is over land.
+  air.add_cell(band(0, 40))
+
+  weights = MeanWeights.new(sea, air)  // Keep these, and use them at every step.
+  millikelvin = [280_000, 290_000, -999]
+  summer = weights.means(millikelvin)
+  winter = weights.means(millikelvin, missing: [true, false, false])  // The first cell is iced over.
+  for mean in summer + winter {
+    temperature = if mean.value is some(value) { "{value} mK" } else { "no mean" }
+    Console.print("{temperature}, coverage {mean.coverage}")
+  }
+}
+```
+```text
+280000 mK, coverage 500000
+285000 mK, coverage 1000000
+no mean, coverage 0
+290000 mK, coverage 500000
+```
+
+- **A source cell counts** unless it's masked, or its mark in `missing` is true for that call.
+- **A cell's `value`** is the mean of the counting cells that overlap it, weighted by their true
+  shared areas. Its uncovered part is left out. It's none if the cell is masked, or shares no area
+  with a counting cell.
+- **Its `coverage`** is how much of it the counting cells cover, in millionths. A cell whose reported
+  coverage is below `least_coverage` has no mean, and still reports its coverage. By default that's
+  0, and the thinnest overlap gives a mean.
+- **If cells of one mesh overlap,** each source cell counts with all the area that it shares, and
+  coverage stops at 1,000,000. Destination cells don't affect each other.
+- **Every 64-bit value is accepted.** A mean is always from the least to the greatest of the values
+  behind it, so an even field arrives exactly even.
+
+Means and coverages are rounded to the nearest whole number, and a half away from zero. One that's
+within a hundredth of a half, but not on it, may go either way. For a mean, that holds for values up
+to 10^9 either side of zero, where the coverage is at least 10,000. Beyond that, a mean is off from
+its exact value by less than
+
+    0.51 + spread × corners / (coverage × 10^21)
+
+Here *spread* is the greatest of the values behind it minus the least, *corners* adds up the corners
+of both cells for each of their overlaps, and *coverage* isn't rounded. So a rectangle over ten
+hexagons, with any 64-bit values, is within 0.52 at a coverage of 10,000, and within 2.4 at a
+coverage of 1.
 
 ## Speed
 From 1,036,800 rectangles (a quarter of a degree) to 1,520,640 hexagons, on a Xeon with AVX-512:
@@ -102,12 +165,28 @@ meshes, three sets of weights and 800 transfers, spends about 2 s in the package
   of the other, so two cells with 8,000 corners each take a second too. Corners along a straight edge
   don't count.
 
+Means have weights of their own, so a program that takes none pays nothing for them. These figures
+are from the coupled run's 1,520,640 hexagons, three tenths of which are land:
+
+| To | 1,036,800 rectangles | 16,200 rectangles (two degrees) |
+|-|-:|-:|
+| `MeanWeights.new`, on 1 and 4 cores | 0.7 s and 0.18 s | 0.25 s and 0.07 s |
+| `means`, on 1 and 4 cores | 55 ms and 14 ms | 8 ms and 2 ms |
+| The weights' memory | 19 MB | 6 MB |
+| The same, if the grids' pattern never repeats | 77 MB | 24 MB |
+| Each result's memory | 18 MB | 0.3 MB |
+
+Missing cells and large values make little difference. Threads share out the destination cells, so
+a mesh of only a few cells can't use them all. The cells that make `Weights.new` slow do the same to
+`MeanWeights.new`.
+
 `STET_CORES` limits the threads. To time your own machine, run
-`stet build bench/main.stet -o tmp/bench && tmp/bench`, or the same with bench/coupled.stet.
+`stet build bench/main.stet -o tmp/bench && tmp/bench`, or the same with bench/coupled.stet or
+bench/means.stet.
 
 ## What's proved
-These hold for all meshes and amounts, and are about the tuned code that really runs. They're the
-claims on the calls of `Mesh` and `Weights`, and in proved.stet.
+These hold for all meshes, amounts and values, and are about the tuned code that really runs. They're
+the claims on the calls of `Mesh`, `Weights` and `MeanWeights`, and in proved.stet.
 
 - **Nothing is lost or made up.** What's delivered plus what's unmapped is exactly the source total.
 - **A masked cell receives nothing,** and a masked source cell's amount changes no cell's result.
@@ -123,6 +202,20 @@ claims on the calls of `Mesh` and `Weights`, and in proved.stet.
   don't, it names the first. So a field with no negative amounts is never refused if its own total
   fits. `Weights.new` fails only if the widths differ.
 
+These are about means:
+
+- **A mean is never below the least, or above the greatest,** value of the counting cells that were
+  found to overlap its cell. If all the counting cells have one value, every mean is that value.
+- **A masked cell has no mean, coverage or area,** and a masked or missing source cell's value
+  changes no mean or coverage.
+- **A cell has a mean just when** a counting cell was found to overlap it, and its reported coverage
+  is no less than the least coverage.
+- **Each mean and coverage is worked out exactly from the stored weights,** and then rounded to the
+  nearest whole number. A mean within 1/256 of a half goes away from zero, and coverage stops at
+  1,000,000.
+- **`means` fails only for a wrong size, or a least coverage that's out of range,** and
+  `MeanWeights.new` only if the widths differ.
+
 These are about rounding one cut, in shares.stet and overlaps.stet:
 
 - A share is less than one unit from the amount times its stored weight, and opposite amounts have
@@ -133,7 +226,8 @@ These are about rounding one cut, in shares.stet and overlaps.stet:
 
 ### Where the proofs stop
 - **They start from the overlaps that were found.** Finding the right cells and areas is only tested.
-  Weights that missed an overlap would keep every rule above, and report its rain as unmapped.
+  Weights that missed an overlap would keep every rule above, and report its rain as unmapped or
+  leave it out of a mean.
 - **They're about calls that end without a panic.** Indexes and arithmetic that aren't proved safe are
   checked at run time, and that none of those checks fails is only tested. The sums that may wrap in
   a transfer are proved not to, or to be noticed and done again in 128 bits.
@@ -152,9 +246,12 @@ These are about rounding one cut, in shares.stet and overlaps.stet:
   last bit, whichever clipper measured a cell. test/coupled.sh checks a whole coupled run against
   digests from before any tuning.
 - That `list` agrees with transfers.
+- That `twice_area` is right, and that means and coverages follow the true areas within the limits
+  above. Random meshes are compared with the slow clipper, and one mean has 300,000 pieces.
 - That results don't depend on the threads. test/threads.sh sets `STET_CORES` to 1, 2, 3 and 8. It
   runs million-cell grids, shuffled meshes, totals that overflow along the way or in many places at
-  once, and a mesh of 34 million cells.
+  once, and a mesh of 34 million cells. It also takes means on the coupled run's grids, where just
+  the cells that overlap the sea have to get one.
 - That results are the same without AVX-512. test/no_avx512.sh repeats both scripts with such builds.
 - That cells which aren't convex are refused, and that `add_cell` stores the shape that it's given,
   with just the corners where it turns.
