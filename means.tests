@@ -110,3 +110,11 @@ test "either mesh may be empty, for means too" {
   expect between([band(0, 9)], []).means([5]) == []
   expect between([], [band(0, 9)]).means([]) == [mean(none, 0)]
 }
+
+test "a coverage on a half goes up, though the areas or the weights behind it were rounded" {
+  sixths = [points([(-2, 0), (1, 0), (1, 1)]), points([(-2, 0), (1, 1), (-2, 1)])]
+  expect between(sixths, [rectangle(0, 0, 2000, 1000)], 36_000).means([0, 3]) == [mean(1, 1)]
+
+  thirds = [0, 1, 2].map(x => rectangle(x, 0, x + 1, 1))
+  expect between(thirds, [rectangle(0, 0, 6000, 1000)], 36_000).means([4, 5, 6]) == [mean(5, 1)]
+}
