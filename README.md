@@ -250,8 +250,9 @@ These are about rounding one cut, in shares.stet and overlaps.stet:
   above. Random meshes are compared with the slow clipper, and one mean has 300,000 pieces.
 - That results don't depend on the threads. test/threads.sh sets `STET_CORES` to 1, 2, 3 and 8. It
   runs million-cell grids, shuffled meshes, totals that overflow along the way or in many places at
-  once, and a mesh of 34 million cells. It also takes means on the coupled run's grids, where just
-  the cells that overlap the sea have to get one.
-- That results are the same without AVX-512. test/no_avx512.sh repeats both scripts with such builds.
+  once, and a mesh of 34 million cells. test/means.sh does the same for means on the coupled run's
+  grids, with and without AVX-512. There, just the cells that overlap the sea have to get a mean.
+- That results are the same without AVX-512. test/no_avx512.sh repeats test/coupled.sh and
+  test/threads.sh with such builds.
 - That cells which aren't convex are refused, and that `add_cell` stores the shape that it's given,
   with just the corners where it turns.

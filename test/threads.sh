@@ -2,19 +2,16 @@
 # Tests run parallel loops in order, so only a built program can show that threads change nothing.
 # The benchmark runs million-cell grids, and checks each transfer against the other rules. The
 # awkward transfers have shuffled meshes and totals that overflow, and check their exact answers.
-# The means run on the coupled run's grids, and check that an even sea arrives even.
 set -e
 
 work=$(mktemp -d)
 trap 'rm -rf "$work"' EXIT
 stet build $BUILD_FLAGS bench/main.stet -o "$work/bench"
 stet build $BUILD_FLAGS bench/awkward.stet -o "$work/awkward"
-stet build $BUILD_FLAGS bench/means.stet -o "$work/means"
 
 for threads in 1 2 3 8; do
   STET_CORES=$threads "$work/bench" > "$work/$threads"
   STET_CORES=$threads "$work/awkward" >> "$work/$threads"
-  STET_CORES=$threads "$work/means" >> "$work/$threads"
   diff "$work/1" "$work/$threads"
 done
 
@@ -26,11 +23,5 @@ hexagons to rectangles: 1520640 to 1036800 cells, digest c94e52dd8fef81fb
 rectangles to rectangles: 1036800 to 1520640 cells, digest 99a51d5c19e3319f
 fine to coarse: 1036800 to 648 cells, digest 1ba75a6aa3951675
 coarse to fine: 648 to 1520640 cells, digest 26830ee35d7cc616
-a quarter of a degree, open_sea: digest 058e625b870336dd
-a quarter of a degree, sea_ice: digest 7702ebfdbe596ec2
-a quarter of a degree, any_values: digest f3da25b1e30354ef
-two degrees, open_sea: digest 79c9596f92cbd2e9
-two degrees, sea_ice: digest 99745ed700d6f05a
-two degrees, any_values: digest 208a90f716e5e08a
 END
 test "$(grep -c -e succeeds -e overflows "$work/1")" -eq 46
