@@ -112,8 +112,12 @@ test "either mesh may be empty, for means too" {
 }
 
 test "a coverage on a half goes up, though the areas or the weights behind it were rounded" {
-  sixths = [points([(-2, 0), (1, 0), (1, 1)]), points([(-2, 0), (1, 1), (-2, 1)])]
-  expect between(sixths, [rectangle(0, 0, 2000, 1000)], 36_000).means([0, 3]) == [mean(1, 1)]
+  // A fan of slivers covers a square that's half a millionth of the cell.
+  n = each(1..30)
+  var fan = List.filled_by(n, y => points([(-2 * n, 0), (n, y), (n, y + 1)]))
+  fan.push(points([(-2 * n, 0), (n, n), (-2 * n, n)]))
+  weights = between(fan, [rectangle(0, 0, 2000 * n, 1000 * n)], 360_000)
+  expect weights.means(fan.map(_ => 7)) == [mean(7, 1)]
 
   thirds = [0, 1, 2].map(x => rectangle(x, 0, x + 1, 1))
   expect between(thirds, [rectangle(0, 0, 6000, 1000)], 36_000).means([4, 5, 6]) == [mean(5, 1)]
