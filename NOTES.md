@@ -1,23 +1,27 @@
 # Notes
 
 ## Open questions
-None.
+- **What should an outlet that's a masked cell do?** The ticket for outlets sends an unmapped part to
+  any destination cell's number, but rule 2 says that a masked cell receives nothing. Rule 2 is kept:
+  the part stays unmapped, as if it had no outlet, and the transfer doesn't fail. So a river's mouth
+  that the ocean's grid has as land shows up in the unmapped total. Should it be refused instead?
 
 ## Rules that must always hold
 1. No rain is lost or made up: what's delivered plus what's reported as unmapped is exactly the
-   source total.
-2. A masked cell receives nothing.
+   source total, with any outlets.
+2. A masked cell receives nothing, even if it's an outlet.
 3. If no source amount is negative, no cell's result is, and nor is the unmapped amount.
-4. Every cell gets the same total, mean and coverage at any thread count.
+4. Every cell gets the same total, mean and coverage at any thread count, with any outlets.
 5. Rain lands where it fell: a source cell's amount is split by shared area, across the map's seam
-   too, and a cell that only touches it gets none.
+   too, and a cell that only touches it gets none. Only its unmapped part can go elsewhere: whole,
+   to the unmasked cell that the call gives as its outlet. That part is then not reported as unmapped.
 6. Nothing is reported as unmapped from an unmasked source cell that unmasked cells cover completely,
    whatever the amounts.
-7. Each cell gets the number that's worked out by hand from the true areas. A cut's exact value is
-   the amount times the fraction of the source cell's true area that has been shared out so far. It's
-   rounded to the nearest unit, and a half away from zero. This holds for amounts up to 10^12 either
-   side of zero, except that a cut within a hundredth of a unit of a half, but not on it, may go
-   either way.
+7. Each cell gets the number that's worked out by hand from the true areas, plus what it gets as an
+   outlet. A cut's exact value is the amount times the fraction of the source cell's true area that
+   has been shared out so far. It's rounded to the nearest unit, and a half away from zero. This
+   holds for amounts up to 10^12 either side of zero, except that a cut within a hundredth of a unit
+   of a half, but not on it, may go either way.
 8. A mean is never below the least, or above the greatest, value of the counting cells that overlap
    its cell, for any 64-bit values. So an even field arrives exactly even. A source cell *counts*
    unless it's masked, or marked as missing in that call.
@@ -36,7 +40,9 @@ None.
 - A cell is refused if it has no area, is wider than the map, circles the map as a polar cap would,
   or has an edge exactly half as wide as the map. A mesh holds at most 2^32 cells.
 - Only a transfer's final totals have to fit in 64 bits. If several cells' don't, the failure names
-  the first.
+  the first. A total that wouldn't fit without outlets is no failure if it fits with them.
+- A transfer reports a wrong number of amounts or outlets first, then an outlet that no destination
+  cell has, and then a total that doesn't fit.
 - If a call for means gives marks, it needs one for each source cell, masked or not. An empty list
   doesn't stand for "nothing is missing".
 - If a call for means has both a wrong size and a bad least coverage, it fails for the size.
