@@ -364,6 +364,9 @@ pub spec fn Batch.has_leftovers(self, divisions: [Division], start: Size) -> Boo
     }
 }
 
+// The source cell after the batch's last strip, which may be past the end of the mesh.
+pub fn Batch.end_cell(self) -> Int { @first_cell + @strips.size * lanes }
+
 // The part of a source cell's amount that goes nowhere.
 pub fn Batch.leftover(self, source: Int) -> Span {
   require source >= @first_cell

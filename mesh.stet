@@ -3,6 +3,7 @@
 //
 // Most grids repeat a few shapes along each row. So a cell is stored as one byte that names a
 // recent shape, and only a new shape has to be checked and stored in full.
+import bitset { BitSet }
 import ./boxes { Bounds }
 import ./geometry { Corner, Point, Width, max_extent, twice_area }
 import ./repeats { mix }
@@ -112,6 +113,15 @@ pub fn Mesh.is_masked(self, cell: Int) -> Bool {
   claim result == not @is_open(cell)
 
   @pages[cell / page_size].ages[cell % page_size] == 0
+}
+
+pub fn masked_cells(mesh: Mesh) -> BitSet {
+  var masked = BitSet.new()
+  for cell in reverse 0..mesh.size() {  // From the last, so that the set only grows once.
+    if mesh.is_masked(cell) { masked.add(cell) }
+  }
+
+  masked
 }
 
 // Returns twice a cell's exact area on the flat map, or none if it's masked. An area may end in a

@@ -5,6 +5,7 @@
 // All sums are of integers, so their order doesn't matter.
 part proofs/weights
 
+import bitset { BitSet }
 import parallel
 import ./batches { Batch, Route, routed, stays_in_its_block }
 import ./gathers { BlockBits, max_block_size }
@@ -12,8 +13,9 @@ import ./ledger {
   Division, Query, amount_at, are_consecutive, due, is_nonnegative, last_cut, no_cell,
   nothing_is_lost, rain_stays_nonnegative, reaches, total_due, unreached_cells_get_nothing,
 }
-import ./mesh { Mesh, page_size }
+import ./mesh { Mesh, masked_cells, page_size }
 import ./neighbors { Index }
+import ./outlets { Drainage, add_inflows, add_inflows_wide, drain }
 import ./overlaps { Finder, is_well_found }
 import ./packing { Packer }
 import ./shares { rounded, whole }
@@ -37,6 +39,8 @@ pub type Weights {
   batches: List<Batch>,
   // The routes to each block. Even an empty mesh has a block, to count what's unmapped.
   blocks: List<List<Route>>,
+  // The destination cells that can't receive anything as outlets.
+  masked: BitSet,
   // How each source cell was cut, before its cuts were packed.
   divisions: ProofOnly<List<Division>>,
 }
@@ -134,6 +138,7 @@ pub fn Weights.new(source: Mesh, destination: Mesh) -> Weights fails DifferentWi
     block_bits,
     batches,
     blocks,
+    masked: masked_cells(destination),
     divisions: proof_only(divisions),
   }
 }
@@ -229,23 +234,30 @@ fn add_routes(
 pub data Transfer { received: List<Int>, unmapped: Int }
 
 pub type TransferError =
-  | wrong_size(Int)     // The number of amounts that there should have been.
+  | wrong_size(Int)     // The number of amounts, and of any outlets, that there should have been.
   | cell_overflow(Int)  // The first destination cell whose total doesn't fit in an Int.
   | unmapped_overflow
+  | unknown_outlet(Int)  // The first source cell whose outlet isn't a destination cell's number.
 
 TransferError is Shown {
   fn text(self) -> Text {
     match self {
-      :wrong_size(size) => "there has to be one amount for each of the {size} source cells"
+      :wrong_size(size) =>
+        "there has to be one amount for each of the {size} source cells, and as many outlets if any"
       :cell_overflow(cell) => "destination cell {cell}'s total doesn't fit in 64 bits"
       :unmapped_overflow => "the unmapped total doesn't fit in 64 bits"
+      :unknown_outlet(source) => "source cell {source}'s outlet isn't a destination cell's number"
     }
   }
 }
 
 // Splits each source cell's amount among the destination cells, on all cores. An amount is a cell's
 // whole quantity, such as grams of rain, and not a depth or a rate per area.
-pub fn Weights.transfer(self, amounts: [Int]) -> Transfer fails TransferError {
+//
+// `outlets` has an entry for each source cell: the destination cell that gets its unmapped part, or
+// none. The part stays unmapped if there's none, or if that cell is masked.
+pub fn Weights.transfer(self, amounts: [Int], outlets: [Int?]? = none) -> Transfer
+    fails TransferError {
   claim if succeeds { result.received.size == @destination_size }
 
   // No rain is lost or made up.
@@ -278,9 +290,10 @@ pub fn Weights.transfer(self, amounts: [Int]) -> Transfer fails TransferError {
   }
 
   if amounts.size != @source_size { fail :wrong_size(@source_size) }
+  drainages = if outlets is some(entries) { @drain_all(amounts, entries) } else { [] }
 
   var received = List.filled(@destination_size.round_up(lanes), 0)
-  outcomes = @gather_all(amounts, edit received)
+  outcomes = @gather_all(amounts, drainages, edit received)
 
   // What's unmapped is added up from its own shares. Taking it to be whatever wasn't delivered
   // would hide a share that was lost.
@@ -302,6 +315,7 @@ pub fn Weights.transfer(self, amounts: [Int]) -> Transfer fails TransferError {
     unmapped += outcome.unmapped
   }
 
+  unmapped -= drainages.sum(drainage => drainage.total)
   received.truncate(@destination_size)
   proof rules_follow(self, amounts, received)
   Transfer { received, unmapped: Int.of(unmapped) else fail :unmapped_overflow }
@@ -314,11 +328,30 @@ pub spec fn Weights.cells_fit(self, amounts: [Int], count: Int) -> Bool {
   every cell in 0..count { fits(@due_to(cell, amounts)) }
 }
 
+// Checks the outlets, and finds what each batch sends to them, on all cores.
+fn Weights.drain_all(self, amounts: [Int], outlets: [Int?]) -> List<Drainage> fails TransferError {
+  if outlets.size != @source_size { fail :wrong_size(@source_size) }
+  unknown = parallel.find_where(outlets, outlet => {
+    outlet is some(cell) and not 0 <= cell < @destination_size
+  })
+
+  if unknown is some(source) { fail :unknown_outlet(source) }
+  parallel.map(
+    @batches,
+    batch => drain(batch, amounts, outlets, @masked, @block_bits, @blocks.size),
+  )
+}
+
 // A block's part of the unmapped total, and the first of its cells whose total doesn't fit.
 data Outcome { unmapped: i128 = 0, first_overflow: Int? = none }
 
 // Gathers each block on a thread of its own.
-fn Weights.gather_all(self, amounts: [Int], edit received: [Int]) -> List<Outcome> {
+fn Weights.gather_all(
+  self,
+  amounts: [Int],
+  drainages: [Drainage],
+  edit received: [Int],
+) -> List<Outcome> {
   proved require every total in received { total == 0 }
   claim result.size == @blocks.size
   claim every block, outcome in result { @has_block(block, amounts, received, outcome) }
@@ -330,14 +363,21 @@ fn Weights.gather_all(self, amounts: [Int], edit received: [Int]) -> List<Outcom
     invariant every done in 0..block { @has_block(done, amounts, received, outcomes[done]) }
     invariant every cell in block * block_size..received.size { received[cell] == 0 }
 
-    outcomes[block] = @gather(block, amounts, edit received.chunk_up_to(block, block_size))
+    outcomes[block] =
+      @gather(block, amounts, drainages, edit received.chunk_up_to(block, block_size))
   })
 
   outcomes
 }
 
-// Sets a block's cells, which start at 0, to the totals of their shares.
-fn Weights.gather(self, block: Int, amounts: [Int], edit cells: [Int]) -> Outcome {
+// Sets a block's cells, which start at 0, to the totals of their shares and inflows.
+fn Weights.gather(
+  self,
+  block: Int,
+  amounts: [Int],
+  drainages: [Drainage],
+  edit cells: [Int],
+) -> Outcome {
   claim if cells.size <= 1 << @block_bits and every total in old cells { total == 0 } {
     @is_gathered(block, amounts, cells, result)
   }
@@ -358,9 +398,13 @@ fn Weights.gather(self, block: Int, amounts: [Int], edit cells: [Int]) -> Outcom
       proof_only(1 << @block_bits),
       edit table,
       edit cells,
-    ) else return @gather_wide(block, amounts, edit cells)
+    ) else return @gather_wide(block, amounts, drainages, edit cells)
 
     unmapped += part
+  }
+
+  if not add_inflows(drainages, block, start, edit cells) {
+    return @gather_wide(block, amounts, drainages, edit cells)
   }
 
   proof block_has_all(self, block, amounts)
@@ -368,7 +412,13 @@ fn Weights.gather(self, block: Int, amounts: [Int], edit cells: [Int]) -> Outcom
 }
 
 // With amounts of both signs, a total that fits in an Int may not fit along the way.
-fn Weights.gather_wide(self, block: Int, amounts: [Int], edit cells: [Int]) -> Outcome {
+fn Weights.gather_wide(
+  self,
+  block: Int,
+  amounts: [Int],
+  drainages: [Drainage],
+  edit cells: [Int],
+) -> Outcome {
   claim if cells.size <= 1 << @block_bits { @is_gathered(block, amounts, cells, result) }
 
   start = block << @block_bits
@@ -390,6 +440,7 @@ fn Weights.gather_wide(self, block: Int, amounts: [Int], edit cells: [Int]) -> O
     )
   }
 
+  add_inflows_wide(drainages, block, start, edit totals)
   proof block_has_all(self, block, amounts)
   for i, edit cell in cells {
     cell = Int.of(totals[i]) else return Outcome { unmapped, first_overflow: start + i }

@@ -123,6 +123,7 @@ fn Outcome.summary(self) -> Str {
   match self {
     :done(_) => "succeeds"
     :failed(:wrong_size(_)) => "has the wrong size"
+    :failed(:unknown_outlet(_)) => "has an unknown outlet"
     :failed(:cell_overflow(_)) => "overflows a cell"
     :failed(:unmapped_overflow) => "overflows the unmapped total"
   }
