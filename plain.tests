@@ -56,7 +56,7 @@ fn is_clockwise(outline: [Point]) -> Bool fails CellError {
 // A part of a source cell's amount. It's unmapped if it has no destination.
 data Part { source: Int, destination: Int?, span: Span }
 
-pub type PlainWeights { destination_size: Int, parts: List<Part> }
+pub type PlainWeights { is_masked: List<Bool>, parts: List<Part> }
 
 // A cell with no corners is masked.
 pub fn PlainWeights.new(width: Int, from: [List<Point>], to: [List<Point>]) -> PlainWeights {
@@ -75,7 +75,7 @@ pub fn PlainWeights.new(width: Int, from: [List<Point>], to: [List<Point>]) -> P
     parts.push(Part { source, destination: none, span: Span { from: last_cut, to: whole } })
   }
 
-  PlainWeights { destination_size: to.size, parts }
+  PlainWeights { is_masked: to.map(cell => cell.is_empty()), parts }
 }
 
 // Returns the cut after each cell that overlaps this one, in the order of their numbers.
@@ -100,11 +100,20 @@ fn cuts_of(corners: [Corner], others: [List<Corner>], tree: BoxTree, width: Int)
   cuts
 }
 
-pub fn PlainWeights.transfer(self, amounts: [Int]) -> Transfer fails TransferError {
-  var totals = List.filled(@destination_size, i128(0)), unmapped: i128 = 0
+pub fn PlainWeights.transfer(self, amounts: [Int], outlets: [Int?]? = none) -> Transfer
+    fails TransferError {
+  var mouths = List<Int?>.filled(amounts.size, none)
+  for source, outlet in outlets else [] {
+    cell = outlet else continue
+    is_masked = @is_masked.get(cell) else fail :unknown_outlet(source)
+    if not is_masked { mouths[source] = cell }
+  }
+
+  var totals = List.filled(@is_masked.size, i128(0)), unmapped: i128 = 0
   for part in @parts {
     share = part.span.share_of(amounts[part.source])
-    if part.destination is some(cell) { totals[cell] += share } else { unmapped += share }
+    destination = part.destination else mouths[part.source]
+    if destination is some(cell) { totals[cell] += share } else { unmapped += share }
   }
 
   var received = List<Int>()

@@ -56,6 +56,37 @@ test "nothing is lost, masked cells get nothing, and no rain turns negative" (
   expect opposite.received == transfer.received.map(amount => -amount)
 }
 
+// Returns outlets that may be masked, and are shared by many source cells or by few. Some have
+// none.
+fn random_outlets(edit rng: Rng, source_size: Int, destination_size: Int) -> List<Int?> {
+  mouths =
+    List.filled_by(1 + (rng.below(source_size) >> rng.below(8)), _ => rng.below(destination_size))
+  List.filled_by(source_size, _ => if rng.chance(0.2) { none } else { rng.choice(mouths) })
+}
+
+test "with any outlets, nothing is lost, masked cells get nothing, and no cell loses rain" (
+  seed: u64,
+  has_negatives: Bool,
+) {
+  var rng = random.new(seed)
+  width = random_width(edit rng)
+  (from, to) = (scattered_cells(edit rng, width), scattered_cells(edit rng, width))
+  weights = Weights.new(mesh_of(width, from), mesh_of(width, to))
+  amounts = random_amounts(edit rng, from.size, has_negatives)
+  outlets = random_outlets(edit rng, from.size, to.size)
+  (before, after) = (weights.transfer(amounts), weights.transfer(amounts, outlets))
+
+  expect after.received.sum() + after.unmapped == amounts.sum()
+  expect has_negatives or 0 <= after.unmapped <= before.unmapped
+  for cell, corners in to {
+    expect not corners.is_empty() or after.received[cell] == 0
+    expect outlets.has(cell) or after.received[cell] == before.received[cell]
+    expect has_negatives or after.received[cell] >= before.received[cell]
+  }
+
+  expect weights.transfer(amounts, List<Int?>.filled(from.size, none)) == before
+}
+
 // Returns twice the exact area that a cell shares with each of some others.
 fn exact_areas(cell: [Point], others: Cells, width: Int) -> List<Ratio> {
   others.map(other => {
@@ -283,6 +314,11 @@ fn expect_like_plain(edit rng: Rng, width: Int, from: Cells, to: Cells) {
   for bits in [4, 40, rng.between(41, 57), 60, 63] {
     amounts = patchy_amounts(edit rng, from.size, bits)
     expect outcome(() => weights.transfer(amounts)) == outcome(() => plain.transfer(amounts))
+
+    var outlets = random_outlets(edit rng, from.size, to.size)
+    while rng.chance(0.1) { outlets[rng.below(from.size)] = rng.choice([-1, to.size]) }
+    expect outcome(() => weights.transfer(amounts, outlets))
+      == outcome(() => plain.transfer(amounts, outlets))
   }
 }
 
