@@ -116,8 +116,14 @@ pub fn Mesh.is_masked(self, cell: Int) -> Bool {
 }
 
 pub fn masked_cells(mesh: Mesh) -> BitSet {
+  claim every cell in 0..mesh.size() { result.has(cell) == not mesh.is_open(cell) }
+
   var masked = BitSet.new()
   for cell in reverse 0..mesh.size() {  // From the last, so that the set only grows once.
+    invariant every other in 0..mesh.size() {
+      masked.has(other) == (other >= cell and not mesh.is_open(other))
+    }
+
     if mesh.is_masked(cell) { masked.add(cell) }
   }
 

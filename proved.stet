@@ -3,14 +3,24 @@ import ./cover { Field, Mean, only_its_own_values_matter }
 import ./ledger { amount_at }
 import ./means { MeanError, MeanWeights }
 import ./mesh { Mesh }
+import ./outlets { are_known }
 import ./weights {
   DifferentWidths, Transfer, TransferError, Weights, leftovers_add_up, only_spread_amounts_matter,
-  rain_fits,
+  rain_fits, what_stays_unmapped,
 }
 
-pub fn transfer_between(source: Mesh, destination: Mesh, amounts: [Int]) -> Transfer
-    fails DifferentWidths | TransferError {
-  // A masked cell receives nothing.
+pub fn transfer_between(
+  source: Mesh,
+  destination: Mesh,
+  amounts: [Int],
+  outlets: [Int?]?,
+) -> Transfer fails DifferentWidths | TransferError {
+  spec given = outlets else []
+  spec is_valid = amounts.size == source.size()
+    and (outlets is none or given.size == source.size())
+    and are_known(given, destination.size())
+
+  // A masked cell receives nothing, even if it's an outlet.
   claim if succeeds {
     result.received.size == destination.size()
       and every cell, total in result.received { not destination.is_masked(cell) or total == 0 }
@@ -18,15 +28,23 @@ pub fn transfer_between(source: Mesh, destination: Mesh, amounts: [Int]) -> Tran
 
   // Rain is never refused if its total fits in an Int.
   claim if source.width == destination.width
-      and amounts.size == source.size()
+      and is_valid
       and (every amount in amounts { amount >= 0 })
       and amounts.sum() <= Int.max_value() {
     succeeds
   }
 
+  // Nothing is unmapped if every source cell has an unmasked outlet.
+  claim if succeeds
+      and outlets is not none
+      and every outlet in given { outlet is some(cell) and destination.is_open(cell) } {
+    result.unmapped == 0
+  }
+
   weights = Weights.new(source, destination)
-  proof if amounts.size == source.size() { rain_fits(weights, amounts) }
-  weights.transfer(amounts)
+  proof if is_valid { rain_fits(weights, amounts, given) }
+  proof if is_valid and outlets is not none { what_stays_unmapped(weights, amounts, given) }
+  weights.transfer(amounts, outlets)
 }
 
 pub fn transfer_both(
@@ -38,7 +56,7 @@ pub fn transfer_both(
   require amounts.size == source.size(), others.size == source.size()
   require every cell in 0..source.size() { source.is_masked(cell) or amounts[cell] == others[cell] }
 
-  // What's in a masked source cell makes no difference to what any cell receives.
+  // What's in a masked source cell makes no difference to what any cell receives, without outlets.
   claim if succeeds { result.0.received == result.1.received }
 
   weights = Weights.new(source, destination)

@@ -15,7 +15,10 @@ import ./ledger {
 }
 import ./mesh { Mesh, masked_cells, page_size }
 import ./neighbors { Index }
-import ./outlets { Drainage, add_inflows, add_inflows_wide, drain }
+import ./outlets {
+  Drainage, Rivers, add_inflows, add_inflows_wide, are_drained, are_known, drain, drained_to, is_in,
+  only_parts_are_taken, other_cells_get_nothing, rivers_lose_nothing, rivers_only_add,
+}
 import ./overlaps { Finder, is_well_found }
 import ./packing { Packer }
 import ./shares { rounded, whole }
@@ -51,6 +54,8 @@ pub type Weights {
   claim @destination_size <= @blocks.size << @block_bits
   claim can_be_followed(@blocks, @batches, @block_bits)
   claim every batch in @batches { batch.has_leftovers(@divisions, batch.first_cell) }
+  claim are_end_to_end(@batches, @divisions.size),
+    every batch in @batches { batch.first_cell <= @source_size }
 
   // Packing has lost nothing, and added nothing.
   claim every query: Query { all_routed(@blocks, query) == due(@divisions, query) }
@@ -63,6 +68,18 @@ pub spec fn Weights.due_to(self, cell: Int, amounts: [Int]) -> Int {
 pub spec fn Weights.due_unmapped(self, amounts: [Int]) -> Int {
   due(@divisions, Query { amounts, cell: no_cell })
 }
+
+spec fn Weights.rivers(self, amounts: [Int], outlets: [Int?]) -> Rivers {
+  Rivers { divisions: @divisions, masked: @masked, amounts, outlets }
+}
+
+// A cell's total once these outlets have had their parts, or with `no_cell`, the unmapped total. An
+// empty list stands for no outlets, and changes nothing.
+pub spec fn Weights.final_total(self, cell: Int, amounts: [Int], outlets: [Int?]) -> Int {
+  @due_to(cell, amounts) + @rivers(amounts, outlets).change(outlets.size, cell)
+}
+
+pub spec fn Weights.is_masked(self, destination: Int) -> Bool { is_in(@masked, destination) }
 
 // What the rule leaves of an amount in this source cell, after its last cut.
 pub spec fn Weights.left_of(self, source: Int, amount: Int) -> Int {
@@ -77,6 +94,10 @@ pub spec fn Weights.spreads(self, source: Int) -> Bool {
 
 // Whether any source cell overlaps this destination cell.
 pub spec fn Weights.reaches(self, cell: Int) -> Bool { reaches(@divisions, cell) }
+
+pub spec fn Weights.can_receive(self, cell: Int, outlets: [Int?]) -> Bool {
+  @reaches(cell) or (outlets.has(cell) and not @is_masked(cell))
+}
 
 pub data DifferentWidths { source: Int, destination: Int }
 
@@ -102,6 +123,10 @@ pub fn Weights.new(source: Mesh, destination: Mesh) -> Weights fails DifferentWi
     every cell in 0..source.size() { source.is_open(cell) or not result.spreads(cell) }
   }
 
+  claim if succeeds {
+    every cell in 0..destination.size() { result.is_masked(cell) == not destination.is_open(cell) }
+  }
+
   if source.width != destination.width {
     fail DifferentWidths { source: source.width, destination: destination.width }
   }
@@ -122,6 +147,8 @@ pub fn Weights.new(source: Mesh, destination: Mesh) -> Weights fails DifferentWi
       can_be_followed(blocks, batches, block_bits)
     invariant divisions.size == min(number * batch_size, source.size().round_up(lanes))
     invariant are_found(divisions, 0, source, destination)
+    invariant are_end_to_end(batches, divisions.size),
+      every batch in batches { batch.first_cell <= source.size() }
     invariant every batch in batches { batch.has_leftovers(divisions, batch.first_cell) }
     invariant every query: Query { all_routed(blocks, query) == due(divisions, query) }
 
@@ -258,6 +285,11 @@ TransferError is Shown {
 // none. The part stays unmapped if there's none, or if that cell is masked.
 pub fn Weights.transfer(self, amounts: [Int], outlets: [Int?]? = none) -> Transfer
     fails TransferError {
+  spec given = outlets else []
+  spec has_right_size =
+    amounts.size == @source_size and (outlets is none or given.size == @source_size)
+  spec is_valid = has_right_size and are_known(given, @destination_size)
+
   claim if succeeds { result.received.size == @destination_size }
 
   // No rain is lost or made up.
@@ -267,30 +299,44 @@ pub fn Weights.transfer(self, amounts: [Int], outlets: [Int?]? = none) -> Transf
     is_nonnegative(result.received) and result.unmapped >= 0
   }
 
-  // Each cell gets what the rule gives it, which is nothing if no source cell overlaps it.
+  // Each cell gets what the rule gives it. That's nothing if no source cell overlaps it, unless
+  // it's an unmasked outlet.
   claim if succeeds {
-    result.unmapped == @due_unmapped(amounts) and every cell, total in result.received {
-      total == @due_to(cell, amounts) and (@reaches(cell) or total == 0)
-    }
+    result.unmapped == @final_total(no_cell, amounts, given)
+      and every cell, total in result.received {
+        total == @final_total(cell, amounts, given) and (@can_receive(cell, given) or total == 0)
+      }
   }
 
-  // It fails only for a wrong size, or for a final total that doesn't fit.
+  // It fails only for a wrong size, an unknown outlet, or a final total that doesn't fit.
   claim succeeds
-    == (amounts.size == @source_size
-      and @cells_fit(amounts, @destination_size)
-      and fits(@due_unmapped(amounts)))
-  claim if amounts.size != @source_size { fails :wrong_size(size) and size == @source_size }
-  claim if fails :wrong_size(_) { amounts.size != @source_size }
+    == (is_valid
+      and @cells_fit(amounts, given, @destination_size)
+      and fits(@final_total(no_cell, amounts, given)))
+  claim if not has_right_size { fails :wrong_size(size) and size == @source_size }
+  claim if fails :wrong_size(_) { not has_right_size }
+  claim (fails :unknown_outlet(_)) == (has_right_size and not is_valid)
+  claim if fails :unknown_outlet(source) {
+    0 <= source < given.size
+      and are_known(given[..source], @destination_size)
+      and given[source] is some(cell)
+      and not 0 <= cell < @destination_size
+  }
+
   claim if fails :cell_overflow(cell) {
-    0 <= cell < @destination_size and not fits(@due_to(cell, amounts)) and @cells_fit(amounts, cell)
+    0 <= cell < @destination_size
+      and not fits(@final_total(cell, amounts, given))
+      and @cells_fit(amounts, given, cell)
   }
 
   claim if fails :unmapped_overflow {
-    @cells_fit(amounts, @destination_size) and not fits(@due_unmapped(amounts))
+    @cells_fit(amounts, given, @destination_size)
+      and not fits(@final_total(no_cell, amounts, given))
   }
 
   if amounts.size != @source_size { fail :wrong_size(@source_size) }
   drainages = if outlets is some(entries) { @drain_all(amounts, entries) } else { [] }
+  prove are_drained(drainages, @rivers(amounts, given), given.size, @block_bits)
 
   var received = List.filled(@destination_size.round_up(lanes), 0)
   outcomes = @gather_all(amounts, drainages, edit received)
@@ -301,12 +347,13 @@ pub fn Weights.transfer(self, amounts: [Int], outlets: [Int?]? = none) -> Transf
   for block, outcome in outcomes {
     invariant unmapped == all_routed(@blocks[..block], Query { amounts, cell: no_cell })
     invariant every cell in 0..min(block << @block_bits, received.size) {
-      received[cell] == @due_to(cell, amounts)
+      received[cell] == @final_total(cell, amounts, given)
     }
 
     if outcome.first_overflow is some(cell) {
       proof if cell >= @destination_size {
         unreached_cells_get_nothing(@divisions, Query { amounts, cell })
+        other_cells_get_nothing(@rivers(amounts, given), given.size, cell)
       }
 
       fail :cell_overflow(cell)
@@ -317,29 +364,35 @@ pub fn Weights.transfer(self, amounts: [Int], outlets: [Int?]? = none) -> Transf
 
   unmapped -= drainages.sum(drainage => drainage.total)
   received.truncate(@destination_size)
-  proof rules_follow(self, amounts, received)
+  proof rules_follow_with_outlets(self, amounts, given, received)
   Transfer { received, unmapped: Int.of(unmapped) else fail :unmapped_overflow }
 }
 
 pub spec fn fits(total: Int) -> Bool { Int.min_value() <= total <= Int.max_value() }
 
 // Whether each of the first `count` destination cells has a total that fits in an Int.
-pub spec fn Weights.cells_fit(self, amounts: [Int], count: Int) -> Bool {
-  every cell in 0..count { fits(@due_to(cell, amounts)) }
+pub spec fn Weights.cells_fit(self, amounts: [Int], outlets: [Int?], count: Int) -> Bool {
+  every cell in 0..count { fits(@final_total(cell, amounts, outlets)) }
 }
 
 // Checks the outlets, and finds what each batch sends to them, on all cores.
 fn Weights.drain_all(self, amounts: [Int], outlets: [Int?]) -> List<Drainage> fails TransferError {
+  claim if succeeds {
+    are_drained(result, @rivers(amounts, outlets), outlets.size, @block_bits)
+  }
+
   if outlets.size != @source_size { fail :wrong_size(@source_size) }
   unknown = parallel.find_where(outlets, outlet => {
     outlet is some(cell) and not 0 <= cell < @destination_size
   })
 
   if unknown is some(source) { fail :unknown_outlet(source) }
-  parallel.map(
-    @batches,
-    batch => drain(batch, amounts, outlets, @masked, @block_bits, @blocks.size),
-  )
+  drainages = parallel.map(@batches, batch => {
+    drain(batch, amounts, outlets, @masked, @block_bits, @blocks.size, @divisions)
+  })
+
+  proof drainages_add_up(self, drainages, @rivers(amounts, outlets), drainages.size)
+  drainages
 }
 
 // A block's part of the unmapped total, and the first of its cells whose total doesn't fit.
@@ -354,13 +407,16 @@ fn Weights.gather_all(
 ) -> List<Outcome> {
   proved require every total in received { total == 0 }
   claim result.size == @blocks.size
-  claim every block, outcome in result { @has_block(block, amounts, received, outcome) }
+  claim every block, outcome in result { @has_block(block, amounts, drainages, received, outcome) }
 
   var outcomes = List.filled(@blocks.size, Outcome {})
   block_size = 1 << @block_bits
   parallel.each_index(outcomes.size, block => {
     // A pass leaves the earlier blocks finished, and the later ones untouched.
-    invariant every done in 0..block { @has_block(done, amounts, received, outcomes[done]) }
+    invariant every done in 0..block {
+      @has_block(done, amounts, drainages, received, outcomes[done])
+    }
+
     invariant every cell in block * block_size..received.size { received[cell] == 0 }
 
     outcomes[block] =
@@ -379,7 +435,7 @@ fn Weights.gather(
   edit cells: [Int],
 ) -> Outcome {
   claim if cells.size <= 1 << @block_bits and every total in old cells { total == 0 } {
-    @is_gathered(block, amounts, cells, result)
+    @is_gathered(block, amounts, drainages, cells, result)
   }
 
   start = block << @block_bits
@@ -419,7 +475,7 @@ fn Weights.gather_wide(
   drainages: [Drainage],
   edit cells: [Int],
 ) -> Outcome {
-  claim if cells.size <= 1 << @block_bits { @is_gathered(block, amounts, cells, result) }
+  claim if cells.size <= 1 << @block_bits { @is_gathered(block, amounts, drainages, cells, result) }
 
   start = block << @block_bits
   var table = [0; table_size], totals = List.filled(cells.size, i128(0)), unmapped: i128 = 0

@@ -19,6 +19,17 @@ spec fn are_found(divisions: [Division], first: Int, source: Mesh, destination: 
   }
 }
 
+// Where a batch begins, if each begins where the one before ends.
+spec fn start_of(batches: [Batch], number: Int) -> Int {
+  if not 0 < number <= batches.size { return 0 }
+  batches[number - 1].first_cell + batches[number - 1].strips.size * lanes
+}
+
+spec fn are_end_to_end(batches: [Batch], size: Int) -> Bool {
+  start_of(batches, batches.size) == size
+    and every number, batch in batches { batch.first_cell == start_of(batches, number) }
+}
+
 spec fn Packed.is_batch(
   self,
   number: Int,
@@ -30,6 +41,7 @@ spec fn Packed.is_batch(
   @divisions.size == min(layout.batch_size, source.size().round_up(lanes) - start)
     and are_found(@divisions, start, source, destination)
     and @batch.first_cell == start
+    and @batch.strips.size * lanes == @divisions.size
     and @batch.has_leftovers(@divisions, 0)
     and @routes.size == layout.block_count
     and (every block, route in @routes {
@@ -38,11 +50,17 @@ spec fn Packed.is_batch(
     and every query: Query { routed(@routes, query) == due(@divisions, query) }
 }
 
+// A cell's shares and inflows.
+spec fn Weights.owed(self, cell: Int, amounts: [Int], drainages: [Drainage]) -> Int {
+  @due_to(cell, amounts) + drained_to(drainages, cell >> @block_bits, cell)
+}
+
 // Whether a block's cells have their totals, up to the first that doesn't fit.
 spec fn Weights.is_gathered(
   self,
   block: Int,
   amounts: [Int],
+  drainages: [Drainage],
   cells: [Int],
   outcome: Outcome,
 ) -> Bool {
@@ -51,9 +69,9 @@ spec fn Weights.is_gathered(
   0 <= block < @blocks.size
     and 0 <= count <= cells.size
     and outcome.unmapped == routed(@blocks[block], Query { amounts, cell: no_cell })
-    and (every i in 0..count { cells[i] == @due_to(start + i, amounts) })
+    and (every i in 0..count { cells[i] == @owed(start + i, amounts, drainages) })
     and (outcome.first_overflow is none
-      or (count < cells.size and not fits(@due_to(start + count, amounts))))
+      or (count < cells.size and not fits(@owed(start + count, amounts, drainages))))
 }
 
 // The same, given all the cells.
@@ -61,6 +79,7 @@ spec fn Weights.has_block(
   self,
   block: Int,
   amounts: [Int],
+  drainages: [Drainage],
   received: [Int],
   outcome: Outcome,
 ) -> Bool {
@@ -70,8 +89,9 @@ spec fn Weights.has_block(
   0 <= block < @blocks.size
     and start <= stop <= end
     and outcome.unmapped == routed(@blocks[block], Query { amounts, cell: no_cell })
-    and (every cell in start..stop { received[cell] == @due_to(cell, amounts) })
-    and (outcome.first_overflow is none or (stop < end and not fits(@due_to(stop, amounts))))
+    and (every cell in start..stop { received[cell] == @owed(cell, amounts, drainages) })
+    and (outcome.first_overflow is none
+      or (stop < end and not fits(@owed(stop, amounts, drainages))))
 }
 
 // Only its own block's routes reach a cell.
@@ -128,15 +148,108 @@ proof fn rules_follow(weights: Weights, amounts: [Int], received: [Int]) {
   }
 }
 
-// If no amount is negative, no total is more than the source total.
-pub proof fn rain_fits(weights: Weights, amounts: [Int]) {
-  require amounts.size == weights.source_size
-  claim if is_nonnegative(amounts) and fits(amounts.sum()) {
-    weights.cells_fit(amounts, weights.destination_size) and fits(weights.due_unmapped(amounts))
+// Each source cell is in just one batch, so each part is sent once.
+proof fn drainages_add_up(weights: Weights, drainages: [Drainage], rivers: Rivers, count: Int) {
+  spec size = weights.source_size
+
+  require 0 <= count <= drainages.size, drainages.size == weights.batches.size
+  require every i, batch in weights.batches {
+    drainages[i].is_of(
+      rivers,
+      batch.first_cell,
+      min(start_of(weights.batches, i + 1), size),
+      weights.block_bits,
+    )
   }
 
-  totals = range_list(0, weights.destination_size).map(cell => weights.due_to(cell, amounts))
-  rules_follow(weights, amounts, totals)
+  decreases count
+
+  claim are_drained(
+    drainages[..count],
+    rivers,
+    min(start_of(weights.batches, count), size),
+    weights.block_bits,
+  )
+
+  if count > 0 { drainages_add_up(weights, drainages, rivers, count - 1) }
+}
+
+// Outlets keep those rules too.
+proof fn rules_follow_with_outlets(
+  weights: Weights,
+  amounts: [Int],
+  outlets: [Int?],
+  received: [Int],
+) {
+  spec unmapped = weights.final_total(no_cell, amounts, outlets)
+
+  require amounts.size == weights.source_size, received.size == weights.destination_size
+  require outlets.is_empty() or outlets.size == amounts.size, are_known(outlets, received.size)
+  require every cell, total in received { total == weights.final_total(cell, amounts, outlets) }
+
+  claim received.sum() + unmapped == amounts.sum()
+  claim if is_nonnegative(amounts) { is_nonnegative(received) and unmapped >= 0 }
+  claim every cell, total in received { weights.can_receive(cell, outlets) or total == 0 }
+
+  rivers = weights.rivers(amounts, outlets)
+  shares = range_list(0, received.size).map(cell => weights.due_to(cell, amounts))
+  rules_follow(weights, amounts, shares)
+  rivers_lose_nothing(rivers, outlets.size, weights.destination_size)
+  prove every count in 0..received.size + 1 {
+    received[..count].sum() == shares[..count].sum() + rivers.brought(outlets.size, count)
+  }
+
+  if is_nonnegative(amounts) {
+    if not outlets.is_empty() { what_stays_unmapped(weights, amounts, outlets) }
+    prove every cell in 0..received.size { received[cell] >= shares[cell] } by {
+      rivers_only_add(rivers, outlets.size, cell)
+    }
+  }
+
+  prove every cell in 0..received.size {
+    weights.can_receive(cell, outlets) or received[cell] == shares[cell]
+  } by {
+    if not weights.can_receive(cell, outlets) {
+      other_cells_get_nothing(rivers, outlets.size, cell)
+    }
+  }
+}
+
+pub proof fn what_stays_unmapped(weights: Weights, amounts: [Int], outlets: [Int?]) {
+  spec unmapped = weights.final_total(no_cell, amounts, outlets)
+
+  require amounts.size == weights.source_size, outlets.size == amounts.size
+
+  claim if is_nonnegative(amounts) { unmapped >= 0 }
+  claim if every outlet in outlets {
+    outlet is some(cell) and cell >= 0 and not weights.is_masked(cell)
+  } {
+    unmapped == 0
+  }
+
+  rivers = weights.rivers(amounts, outlets)
+  leftovers_add_up(weights, amounts)
+  only_parts_are_taken(rivers, outlets.size)
+  sum_same(
+    range_list(0, amounts.size),
+    cell => weights.left_of(cell, amount_at(amounts, cell)),
+    cell => rivers.part(cell),
+  )
+}
+
+// If no amount is negative, no total is more than the source total.
+pub proof fn rain_fits(weights: Weights, amounts: [Int], outlets: [Int?]) {
+  require amounts.size == weights.source_size
+  require outlets.is_empty() or outlets.size == amounts.size,
+    are_known(outlets, weights.destination_size)
+  claim if is_nonnegative(amounts) and fits(amounts.sum()) {
+    weights.cells_fit(amounts, outlets, weights.destination_size)
+      and fits(weights.final_total(no_cell, amounts, outlets))
+  }
+
+  totals =
+    range_list(0, weights.destination_size).map(cell => weights.final_total(cell, amounts, outlets))
+  rules_follow_with_outlets(weights, amounts, outlets, totals)
   if is_nonnegative(amounts) {
     prove every cell in 0..totals.size { 0 <= totals[cell] <= totals.sum() }
   }
