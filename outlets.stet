@@ -8,7 +8,7 @@ import bitset { BitSet }
 import ./batches { Batch }
 import ./gathers { BlockBits }
 import ./ledger { Division, amount_at, is_nonnegative, last_cut, no_cell }
-import ./shares { rounded, rounding_keeps_order, whole }
+import ./shares { rounded }
 
 // The rule for one call's outlets, worked out a source cell at a time. Only claims use it.
 pub spec data Rivers {
@@ -101,11 +101,7 @@ pub fn add_inflows(drainages: [Drainage], block: Int, start: Size, edit cells: [
     }
   }
 
-  for done, drainage in drainages {
-    invariant every at, total in cells {
-      total == (old cells)[at] + drained_to(drainages[..done], block, start + at)
-    }
-
+  for drainage in drainages {
     spec before = cells
     for i, inflow in drainage.inflows[block] {
       invariant every at, total in cells {
@@ -125,11 +121,7 @@ pub fn add_inflows_wide(drainages: [Drainage], block: Int, start: Size, edit tot
     total == (old totals)[at] + drained_to(drainages, block, start + at)
   }
 
-  for done, drainage in drainages {
-    invariant every at, total in totals {
-      total == (old totals)[at] + drained_to(drainages[..done], block, start + at)
-    }
-
+  for drainage in drainages {
     spec before = totals
     for i, inflow in drainage.inflows[block] {
       invariant every at, total in totals {

@@ -72,14 +72,6 @@ pub proof fn other_cells_get_nothing(rivers: Rivers, count: Int, cell: Int) {
 
 proof fn parts_are_nonnegative(rivers: Rivers, source: Int) {
   claim if is_nonnegative(rivers.amounts) { rivers.part(source) >= 0 }
-
-  if 0 <= source < rivers.divisions.size {
-    rounding_keeps_order(
-      amount_at(rivers.amounts, source),
-      last_cut(rivers.divisions[source]),
-      whole,
-    )
-  }
 }
 
 pub proof fn rivers_only_add(rivers: Rivers, count: Int, cell: Int) {
@@ -87,7 +79,6 @@ pub proof fn rivers_only_add(rivers: Rivers, count: Int, cell: Int) {
   decreases count
   claim rivers.change(count, cell) >= 0
 
-  parts_are_nonnegative(rivers, count - 1)
   if count > 0 { rivers_only_add(rivers, count - 1, cell) }
 }
 
