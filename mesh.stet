@@ -115,19 +115,29 @@ pub fn Mesh.is_masked(self, cell: Int) -> Bool {
   @pages[cell / page_size].ages[cell % page_size] == 0
 }
 
+// Returns the masked cells' numbers. The set may also have some that are past the mesh's end.
 pub fn masked_cells(mesh: Mesh) -> BitSet {
   claim every cell in 0..mesh.size() { result.has(cell) == not mesh.is_open(cell) }
 
-  var masked = BitSet.new()
-  for cell in reverse 0..mesh.size() {  // From the last, so that the set only grows once.
-    invariant every other in 0..mesh.size() {
-      masked.has(other) == (other >= cell and not mesh.is_open(other))
+  var words = List.filled(mesh.size().ceil_div(64), u64(0))
+  for number, page in mesh.pages {
+    invariant every cell in 0..words.size * 64 {
+      has_bit(words[cell / 64], cell % 64) == (cell < number * page_size and not mesh.is_open(cell))
     }
 
-    if mesh.is_masked(cell) { masked.add(cell) }
+    first = number * page_size
+    words[first / 64] |= u64(page.masked_bits()) << (first % 64)
   }
 
-  masked
+  BitSet.of_words(words)
+}
+
+inline fn Page.masked_bits(self) -> u16 {
+  claim every k in 0..page_size { has_bit(result, k) == (@ages[k] == 0) }
+
+  var bits: u16 = 0
+  for k in 0..page_size { bits |= u16(@ages[k] == 0) << k }
+  bits
 }
 
 // Returns twice a cell's exact area on the flat map, or none if it's masked. An area may end in a
