@@ -43,13 +43,13 @@ For a larger example, which draws a storm on an ocean of hexagons, run
 | `mesh.size()`, `mesh.is_masked(cell)` | Say how many cells there are, and whether one is masked. |
 | `mesh.twice_area(cell)` | Returns twice a cell's exact area on the flat map, so 81 for 40.5, or none if it's masked. |
 | `Weights.new(source, destination)` | Finds the shared areas. It fails if the maps' widths differ. |
-| `weights.transfer(amounts)` | Returns each destination cell's total, and the unmapped total. It fails if there isn't one amount for each source cell, or if a total doesn't fit in 64 bits. |
-| `weights.unmapped_part(cell, amount)` | Says how much of one source cell's amount is unmapped, so that you can give it to a land model. |
+| `weights.transfer(amounts, outlets)` | Returns each destination cell's total, and the unmapped total. The outlets are optional. It fails if there isn't one amount, and one entry if outlets are given, for each source cell, if an outlet isn't a destination cell's number, or if a final total doesn't fit in 64 bits. |
+| `weights.unmapped_part(cell, amount)` | Says how much of one source cell's amount is unmapped without outlets, so that you can give it to a land model. |
 | `weights.list()` | Lists each overlapping pair, with its fraction of the source cell. |
 | `MeanWeights.new(source, destination)` | Finds the shared areas for means. It fails if the maps' widths differ. |
 | `mean_weights.means(values, missing, least_coverage)` | Returns each destination cell's mean and coverage. The last two arguments are optional. It fails if there isn't one value, and one mark if any are given, for each source cell, or if the least coverage is outside 0 to 1,000,000. |
 
-A call panics if it's given the number of a cell that doesn't exist, or a width outside 1 to 10^9.
+A call panics if it's asked about a cell that doesn't exist, or given a width outside 1 to 10^9.
 
 ## Describing your data
 - **Coordinates are integers,** such as millionths of a degree. The width can be up to 10^9, y can
@@ -65,7 +65,7 @@ A call panics if it's given the number of a cell that doesn't exist, or a width 
   way, use `depth.mul_div(twice_area, 2 * unit, :half_even)`, where `unit` is your unit of area as
   measured on the map.
 - **An amount is unmapped** if it's in a masked source cell, or falls where there's no unmasked
-  destination cell.
+  destination cell. An outlet can take it instead.
 - **Cells of one mesh shouldn't overlap.** If they do, nothing is lost or made up, but the area
   counts for each of them. To find such pairs, look in `Weights.new(mesh, mesh).list()` for a source
   that differs from its destination.
@@ -82,6 +82,28 @@ A transfer gives exactly those numbers, within two limits:
 - **The amount is at most 10^12** either side of zero. Larger ones are accepted, and nothing is lost,
   but the rounding of the weights begins to show. At the largest amounts, near 2^63, a cut can be
   about 3 units from its exact value.
+
+## Sending rain to a river's mouth
+A transfer may be given *outlets*, with an entry for each source cell: the number of a destination
+cell, or none. With the weights from the first example:
+
+```stet
+outlets: List<Int?> = [none, 1]  // The second cell's land drains to sea cell 1.
+drained = weights.transfer([100, 900], outlets)
+Console.print("{drained.received} and {drained.unmapped} unmapped")
+```
+```text
+[33, 967, 0] and 0 unmapped
+```
+
+- **Each amount is split as usual.** Then its unmapped part, of either sign and whatever made it
+  unmapped, goes whole to its outlet, on top of what that cell receives anyway.
+- **Outlets are for that call alone.** They can be anywhere, and many source cells may share one.
+- **A part stays unmapped if it has no outlet, or if its outlet is masked,** since a masked cell never
+  receives anything. To find such mouths in your table, use `mesh.is_masked`.
+- **A number that no destination cell has fails** with `unknown_outlet`, even if there's no rain to
+  send. The failure names the first source cell that has one. A wrong number of entries fails with
+  `wrong_size`, and an empty list doesn't stand for "no outlets".
 
 ## Bringing a temperature back
 ```stet
@@ -147,6 +169,7 @@ From 1,036,800 rectangles (a quarter of a degree) to 1,520,640 hexagons, on a Xe
 |-|-:|-:|
 | `Weights.new` | 0.18 s | 0.07 s |
 | `transfer` | 5 ms | 2 ms |
+| `transfer` with outlets, if three tenths is land | 16 ms | 5 ms |
 
 With 16 times the cells, 4 cores take 1.2 s and 43 ms. A coupled run on those grids, with three
 meshes, three sets of weights and 800 transfers, spends about 2 s in the package. Its meshes take
@@ -159,6 +182,8 @@ meshes, three sets of weights and 800 transfers, spends about 2 s in the package
   bytes for each overlap above. If two grids never meet in the same way twice, it's about 9 bytes,
   weights take two to three times as long, and transfers take half as long again.
 - **Stretches of zeros cost less,** since they're read but not split.
+- **Outlets take memory only during their call,** from 16 to 32 bytes for each part that's sent. Weights
+  keep a bit for each destination cell, to know which outlets are masked.
 - **Two kinds of cell make `Weights.new` slow,** in a time that grows as the square of their number
   or their corners. It clips every pair of cells whose upright bounding boxes overlap, so two meshes
   of 8,000 long, slanted slivers take over a second. And it tries each edge of one against each edge
@@ -181,26 +206,32 @@ a mesh of only a few cells can't use them all. The cells that make `Weights.new`
 `MeanWeights.new`.
 
 `STET_CORES` limits the threads. To time your own machine, run
-`stet build bench/main.stet -o tmp/bench && tmp/bench`, or the same with bench/coupled.stet or
-bench/means.stet.
+`stet build bench/main.stet -o tmp/bench && tmp/bench`, or the same with bench/coupled.stet,
+bench/rivers.stet or bench/means.stet.
 
 ## What's proved
-These hold for all meshes, amounts and values, and are about the tuned code that really runs. They're
-the claims on the calls of `Mesh`, `Weights` and `MeanWeights`, and in proved.stet.
+These hold for all meshes, amounts, outlets and values, and are about the tuned code that really runs.
+They're the claims on the calls of `Mesh`, `Weights` and `MeanWeights`, and in proved.stet.
 
 - **Nothing is lost or made up.** What's delivered plus what's unmapped is exactly the source total.
-- **A masked cell receives nothing,** and a masked source cell's amount changes no cell's result.
+- **A masked cell receives nothing,** even if it's an outlet. Without outlets, a masked source cell's
+  amount changes no cell's result.
 - **A cell is masked only if it was added as masked.** A cell that `add_cell` refuses leaves the mesh
   as it was.
-- **The source cells' unmapped parts add up** to the unmapped total that a transfer reports.
+- **The source cells' unmapped parts add up** to the unmapped total that a transfer without outlets
+  reports.
 - **If no amount is negative,** no cell's result is, and nor is the unmapped total.
 - **Each cell gets just its shares.** Each source cell's cuts are in order. A transfer rounds them
   to the nearest unit, with a half away from zero, and adds each share to its cell once. That's so
   however the weights are packed, and even if a total overflows along the way. ledger.stet states
   the rule.
-- **A transfer fails only for a wrong size, or for a final total that doesn't fit.** If several cells'
-  don't, it names the first. So a field with no negative amounts is never refused if its own total
-  fits. `Weights.new` fails only if the widths differ.
+- **Outlets move just the unmapped parts.** Each part that has an unmasked outlet is added to that
+  cell once, and taken off the unmapped total. outlets.stet states the rule. If every source cell has
+  an unmasked outlet, nothing is unmapped.
+- **A transfer fails just for a wrong size, an outlet that doesn't exist, or a final total that doesn't
+  fit.** It names the first source cell with such an outlet, or the first destination cell with such
+  a total. So with the right sizes and outlets that exist, a field with no negative amounts is never
+  refused if its own total fits. `Weights.new` fails only if the widths differ.
 
 These are about means:
 
@@ -252,6 +283,7 @@ These are about rounding one cut, in shares.stet and overlaps.stet:
   runs million-cell grids, shuffled meshes, totals that overflow along the way or in many places at
   once, and a mesh of 34 million cells. test/means.sh does the same for means on the coupled run's
   grids, with and without AVX-512. There, just the cells that overlap the sea have to get a mean.
+  test/rivers.sh does the same for outlets, including masked ones, unknown ones and ones that overflow.
 - That results are the same without AVX-512. test/no_avx512.sh repeats test/coupled.sh and
   test/threads.sh with such builds.
 - That cells which aren't convex are refused, and that `add_cell` stores the shape that it's given,
