@@ -221,10 +221,10 @@ They're the claims on the calls of `Mesh`, `Weights` and `MeanWeights`, and in p
 - **The source cells' unmapped parts add up** to the unmapped total that a transfer without outlets
   reports.
 - **If no amount is negative,** no cell's result is, and nor is the unmapped total.
-- **Each cell gets just its shares.** Each source cell's cuts are in order. A transfer rounds them
-  to the nearest unit, with a half away from zero, and adds each share to its cell once. That's so
-  however the weights are packed, and even if a total overflows along the way. ledger.stet states
-  the rule.
+- **Each cell gets just its shares, and what it gets as an outlet.** Each source cell's cuts are in
+  order. A transfer rounds them to the nearest unit, with a half away from zero, and adds each share
+  to its cell once. That's so however the weights are packed, and even if a total overflows along the
+  way. ledger.stet states the rule.
 - **Outlets move just the unmapped parts.** Each part that has an unmasked outlet is added to that
   cell once, and taken off the unmapped total. outlets.stet states the rule. If every source cell has
   an unmasked outlet, nothing is unmapped.
