@@ -211,59 +211,55 @@ bench/rivers.stet or bench/means.stet.
 
 ## What's proved
 These hold for all meshes, amounts, outlets and values, and are about the tuned code that really runs.
-They're the claims on the calls of `Mesh`, `Weights` and `MeanWeights`, and in proved.stet.
+They take the weights as given, so they don't show that rain lands in the right place. That and two
+other limits are under [Where the proofs stop](#where-the-proofs-stop). The claims are on the calls
+of `Mesh`, `Weights` and `MeanWeights`, and in proved.stet, shares.stet and overlaps.stet.
 
 - **Nothing is lost or made up.** What's delivered plus what's unmapped is exactly the source total.
 - **A masked cell receives nothing,** even if it's an outlet. Without outlets, a masked source cell's
-  amount changes no cell's result.
+  amount changes nothing that any cell receives.
 - **A cell is masked only if it was added as masked.** A cell that `add_cell` refuses leaves the mesh
   as it was.
-- **The source cells' unmapped parts add up** to the unmapped total that a transfer without outlets
-  reports.
+- **The answers of `unmapped_part` add up** to the unmapped total of a transfer without outlets.
 - **If no amount is negative,** no cell's result is, and nor is the unmapped total.
-- **Each cell gets just its shares, and what it gets as an outlet.** Each source cell's cuts are in
-  order. A transfer rounds them to the nearest unit, with a half away from zero, and adds each share
-  to its cell once. That's so however the weights are packed, and even if a total overflows along the
-  way. ledger.stet states the rule.
+- **Each cell gets just its shares, and what it gets as an outlet.** Each amount is cut where its
+  weights say, and each cut is rounded to the nearest unit, with a half away from zero. Each share is
+  added to its cell once, even if a total overflows along the way. ledger.stet states the rule.
+- **A share is less than one unit from the amount times its stored weight,** which is more precise
+  than the fraction that `list` shows. Opposite amounts have opposite shares, and working one out
+  never overflows.
 - **Outlets move just the unmapped parts.** Each part that has an unmasked outlet is added to that
   cell once, and taken off the unmapped total. outlets.stet states the rule. If every source cell has
   an unmasked outlet, nothing is unmapped.
 - **A transfer fails just for a wrong size, an outlet that doesn't exist, or a final total that doesn't
   fit.** It names the first source cell with such an outlet, or the first destination cell with such
-  a total. So with the right sizes and outlets that exist, a field with no negative amounts is never
-  refused if its own total fits. `Weights.new` fails only if the widths differ.
+  a total. If no amount is negative and the source total fits, so does every final total.
+- **`Weights.new` fails only if the widths differ.**
 
 These are about means:
 
-- **A mean is never below the least, or above the greatest,** value of the counting cells that were
-  found to overlap its cell. If all the counting cells have one value, every mean is that value.
+- **A mean is never below the least, or above the greatest,** value of the counting cells that have
+  a weight for its cell. If all the counting cells have one value, every mean is that value.
 - **A masked cell has no mean, coverage or area,** and a masked or missing source cell's value
   changes no mean or coverage.
-- **A cell has a mean just when** a counting cell was found to overlap it, and its reported coverage
-  is no less than the least coverage.
-- **Each mean and coverage is worked out exactly from the stored weights,** and then rounded to the
-  nearest whole number. A mean within 1/256 of a half goes away from zero, and coverage stops at
-  1,000,000.
+- **A cell has a mean just when** a counting cell has a weight for it, and its reported coverage is
+  no less than the least coverage.
+- **Each mean and coverage is worked out exactly from the weights,** and then rounded to the nearest
+  whole number. A mean within 1/256 of a half goes away from zero, and coverage stops at 1,000,000.
 - **`means` fails only for a wrong size, or a least coverage that's out of range,** and
   `MeanWeights.new` only if the widths differ.
 
-These are about rounding one cut, in shares.stet and overlaps.stet:
-
-- A share is less than one unit from the amount times its stored weight, and opposite amounts have
-  opposite shares. Working one out never overflows.
-- For amounts up to 10^12, a cut is rounded as described above, provided that its stored fraction is
-  no less than the true one and at most 10^-14 more. The division that makes that fraction rounds
-  up, by less than 2^-62.
-
 ### Where the proofs stop
-- **They start from the overlaps that were found.** Finding the right cells and areas is only tested.
-  Weights that missed an overlap would keep every rule above, and report its rain as unmapped or
-  leave it out of a mean.
-- **They're about calls that end without a panic.** Indexes and arithmetic that aren't proved safe are
-  checked at run time, and that none of those checks fails is only tested. The sums that may wrap in
-  a transfer are proved not to, or to be noticed and done again in 128 bits.
-- **They take a parallel loop to give the same result as a plain one,** and vector instructions the
-  same as plain arithmetic. Stet promises both, and the scripts below try them.
+- **That the weights match the true areas is only tested.** Weights that missed an overlap, or had
+  the wrong size for one, would keep every rule above. Its rain would then be unmapped or go to
+  another cell, and a mean would be off or missing. So getting the numbers that you'd work out by
+  hand is proved only in part: for amounts up to 10^12, a cut is rounded as it is by hand *if* its
+  stored fraction is no less than the true one, and at most 10^-14 more. That "if" is only tested.
+- **That a valid call never panics is only tested.** The rules above are about calls that end without
+  a panic. Indexes and arithmetic that aren't proved safe are checked at run time. The sums that may
+  wrap in a transfer are proved not to, or to be noticed and done again in 128 bits.
+- **That threads and vector instructions change no result is assumed.** Stet promises both, and the
+  scripts below try them.
 
 ## What's only tested
 - That the weights match the shared areas, that a source cell is cut in the order of the destination
@@ -286,5 +282,5 @@ These are about rounding one cut, in shares.stet and overlaps.stet:
   test/rivers.sh does the same for outlets, including masked ones, unknown ones and ones that overflow.
 - That results are the same without AVX-512. test/no_avx512.sh repeats test/coupled.sh and
   test/threads.sh with such builds.
-- That cells which aren't convex are refused, and that `add_cell` stores the shape that it's given,
-  with just the corners where it turns.
+- That `add_cell` accepts valid cells and refuses the rest, such as those that aren't convex, and that
+  it stores the shape that it's given, with just the corners where it turns.
