@@ -16,7 +16,7 @@ ship() (
   cp -Rp "$work/new" "$work/project"
   cd "$work/project/app"
   cat > src/main.stet
-  stet prove --thorough
+  stet prove --thorough > "$work/proof" 2>&1 || { cat "$work/proof"; exit 1; }
   stet release
   out/main > "$work/printed"
 )
