@@ -31,6 +31,9 @@
 11. A mean is weighted by the true areas shared with counting cells. A coverage is their sum, in
     millionths of the cell, and stops at 1,000,000. Both are rounded as a cut is. For a mean, that
     holds for values up to 10^9 either side of zero, where the coverage is at least 10,000.
+12. A program that imports the package can be proved and released, whichever of its calls it makes.
+    So a function with a `proved require` is `internal`, never `pub`: for a `pub` one, even in a
+    private module, every importer that reaches it has to prove it again, with all that it rests on.
 
 ## Other rules
 - A source cell is cut in the order of the destination cells' numbers, with the unmapped part last.

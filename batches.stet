@@ -115,7 +115,7 @@ pub spec fn Batch.has_route(self, route: Route, start: Int, size: Int) -> Bool {
 
 // Adds a route's shares to its block's cells, the first of which is number `start`. It returns
 // what's unmapped, or none if a total didn't fit in an Int along the way.
-pub fn Batch.deliver(
+internal fn Batch.deliver(
   self,
   route: Route,
   amounts: [Int],
@@ -175,7 +175,7 @@ fn add_links(links: [Link], amounts: [Int], start: Size, edit cells: [Int]) -> B
 }
 
 // Like `deliver`, but slower, and with totals that are too wide to overflow.
-pub fn Batch.deliver_wide(
+internal fn Batch.deliver_wide(
   self,
   route: Route,
   amounts: [Int],
@@ -368,7 +368,7 @@ pub spec fn Batch.has_leftovers(self, divisions: [Division], start: Size) -> Boo
 pub fn Batch.end_cell(self) -> Int { @first_cell + @strips.size * lanes }
 
 // The part of a source cell's amount that goes nowhere.
-pub fn Batch.leftover(self, source: Int) -> Span {
+internal fn Batch.leftover(self, source: Int) -> Span {
   require source >= @first_cell
   proved require @is_complete()
   claim result.from == unmapped_start(@strips, source - @first_cell), result.to == whole

@@ -34,7 +34,7 @@ pub fn Patch.weight(self) -> i128 { (i128(@high) << 64) + @low }
 
 // Weighs an area that's in units of 2^-places, against the destination cell's own. It rounds up, so
 // the thinnest overlap has a weight, and a coverage that should be on a half reaches that half.
-pub fn Patch.new(step: u32, area: i128, places: Places, own_area: u64) -> Patch {
+internal fn Patch.new(step: u32, area: i128, places: Places, own_area: u64) -> Patch {
   proved require area > 0
   claim result.step == step
 

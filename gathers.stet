@@ -84,7 +84,7 @@ const gathers_ahead = 256
 
 // Adds shares to a block's cells, for those of the first `count` gathers that begin at a `chosen`
 // strip. It returns false if a total wrapped, and then the cells mean nothing.
-pub simd fn add_shares(
+internal simd fn add_shares(
   gathers: [Gather],
   count: Size,
   layers: [Layer],
@@ -191,7 +191,7 @@ inline fn marked_sum(a: Int, b: Int, mark: Int) -> (Int, Int) {
 }
 
 // Like `add_shares`, but slower, and with totals that are too wide to overflow.
-pub fn add_shares_wide(
+internal fn add_shares_wide(
   gathers: [Gather],
   layers: [Layer],
   strips: [Strip],
@@ -318,7 +318,7 @@ pub inline fn Planner.begin_strip(edit self, strip: Strip) {
 }
 
 // Plans for a cell to receive the share in this row and lane of the latest strip.
-pub inline fn Planner.add(
+internal inline fn Planner.add(
   edit self,
   cell: u32,
   number: StripNumber,

@@ -61,7 +61,7 @@ pub data Drainage { inflows: List<List<Inflow>>, total: i128 }
 
 // Finds the parts that a batch's source cells send to their outlets. A masked cell receives
 // nothing, so a part whose outlet is `masked` stays unmapped.
-pub fn drain(
+internal fn drain(
   batch: Batch,
   amounts: [Int],
   outlets: [Int?],

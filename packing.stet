@@ -60,7 +60,7 @@ pub fn Packer.new(
 }
 
 // Adds the next strip, which begins with source cell `first`.
-pub fn Packer.add_strip(edit self, overlaps: Overlaps, first: Size) {
+internal fn Packer.add_strip(edit self, overlaps: Overlaps, first: Size) {
   spec cells = overlaps.divisions(first, lanes)
 
   proved require first == @next_cell(), are_consecutive(cells, first)

@@ -111,7 +111,7 @@ pub simd fn nonzero_strips(amounts: [Int]) -> StripSet {
 const rows_ahead = 64
 
 // Writes the shares of some of a run's strips in the table.
-pub simd fn split(
+internal simd fn split(
   strips: [Strip],
   chosen: StripSet,
   cuts: [Cuts],
