@@ -333,5 +333,7 @@ proof fn guess_is_close(
 
   spec low_total = total - top_total * unit
   prove 0 <= guess <= whole
-  prove 0 <= guess * low_total <= whole * low_total
+
+  // This project's proof can do without the lemma, but an importer's can't.
+  product_grows(guess, low_total, whole, low_total)
 }

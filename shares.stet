@@ -45,6 +45,12 @@ pub fn portion(amount: Int, fraction: Fraction) -> Int {
 
   half = whole / 2 - Int(amount < 0)
 
+  // The shift rounds as the rule does. An importer's proof needs this step and the next.
+  prove (amount * fraction + half) >> fraction_bits == rounded(amount, fraction)
+
+  // The result is between 0 and the amount, so it fits in an Int.
+  proof rounding_keeps_order(amount, 0, fraction)
+
   // The claim above proves that this never wraps. A checked conversion slows a transfer by a fifth.
   Int.wrap((i128(amount) * fraction + half) >> fraction_bits)
 }

@@ -387,8 +387,10 @@ fn Weights.drain_all(self, amounts: [Int], outlets: [Int?]) -> List<Drainage> fa
   })
 
   if unknown is some(source) { fail :unknown_outlet(source) }
-  drainages = parallel.map(@batches, batch => {
-    drain(batch, amounts, outlets, @masked, @block_bits, @blocks.size, @divisions)
+
+  // With `parallel.map`, an importer would have to prove what `drain` requires of any batch at all.
+  drainages = parallel.filled_by(@batches.size, batch => {
+    drain(@batches[batch], amounts, outlets, @masked, @block_bits, @blocks.size, @divisions)
   })
 
   proof drainages_add_up(self, drainages, @rivers(amounts, outlets), drainages.size)
