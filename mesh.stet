@@ -202,9 +202,9 @@ inline fn step_to(mesh: Mesh, page_number: Int, k: Int, edit anchor: Corner) -> 
   page = mesh.pages[page_number]
   age = page.ages[k]
   if age == 0 { return none }
-
-  // The cells past the mesh's end have age 0, so this isn't one. An importer's proof needs telling.
   spec number = page_number * page_size + k
+
+  // Cells past the mesh's end have age 0, so this isn't one. An importer's proof needs this step.
   prove mesh.pages[number / page_size].ages[number % page_size] == age
 
   shape = mesh.shapes[page.horizon - age]

@@ -332,6 +332,8 @@ proof fn guess_is_close(
   claim -total < part * whole - total * guess < 2 * total
 
   spec low_total = total - top_total * unit
+
+  // The part is less than the total, so the guess is at most a whole.
   prove 0 <= guess <= whole
 
   // This project's proof can do without the lemma, but an importer's can't.

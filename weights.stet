@@ -209,6 +209,8 @@ fn pack(source: Mesh, number: Size, destination: Mesh, index: Index, layout: Lay
         destination,
       )
     invariant every query: Query { packer.answer(query) == due(divisions, query) }
+
+    // Each cell's unmapped part begins at its last cut.
     invariant every i, cell in divisions { unmapped_start(packer.strips, i) == last_cut(cell) }
 
     first = start + strip * lanes
