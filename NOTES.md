@@ -49,4 +49,4 @@
 - If a call for means gives marks, it needs one for each source cell, masked or not. An empty list
   doesn't stand for "nothing is missing".
 - If a call for means has both a wrong size and a bad least coverage, it fails for the size.
-- Weights needn't be quick for slanted slivers, or for cells with thousands of corners.
+- Weights needn't be quick for slanted slivers, or for cells with many corners.

@@ -184,11 +184,26 @@ meshes, three sets of weights and 800 transfers, spends about 2 s in the package
 - **Stretches of zeros cost less,** since they're read but not split.
 - **Outlets take memory only during their call,** from 16 to 32 bytes for each part that's sent. Weights
   keep a bit for each destination cell, to know which outlets are masked.
-- **Two kinds of cell make `Weights.new` slow,** in a time that grows as the square of their number
-  or their corners. It clips every pair of cells whose upright bounding boxes overlap, so two meshes
-  of 8,000 long, slanted slivers take over a second. And it tries each edge of one against each edge
-  of the other, so two cells with 8,000 corners each take a second too. Corners along a straight edge
-  don't count.
+- **Slanted slivers make `Weights.new` slow,** in a time that grows as the square of their number. It
+  clips every pair of cells whose upright bounding boxes overlap, so two meshes of 8,000 long, slanted
+  slivers take over a second.
+- **A cell with many corners can take far longer,** since for each such pair, it tries each edge of one
+  against each edge of the other. So the time grows as the cell's corners, times the number of the
+  other mesh's cells in its bounding box, times the corners that each of those has. Corners along a
+  straight edge don't count. Two cells with 8,000 corners each take a second, but just one against a
+  fine grid can take minutes. One thread does all of a source cell, so more cores don't help.
+
+These times are on 4 cores, between 1,440 by 720 equal rectangles (a quarter of a degree) and one
+round region that's 160 degrees across, and so has 409,600 of them in its bounding box:
+
+| The region's corners | 8 | 360 | 2,000 |
+|-|-:|-:|-:|
+| `Weights.new`, from the region to the grid | 0.1 to 0.2 s | 3.5 to 5.5 s | 20 to 30 s |
+| `Weights.new`, from the grid to the region | 0.02 s | 0.15 s | 0.7 s |
+| `MeanWeights.new`, from the region to the grid | 0.01 s | 0.15 s | 0.7 s |
+| `MeanWeights.new`, from the grid to the region | 0.05 s | 0.4 s | 2.5 s |
+
+The corners make no difference to a transfer's time, which is a millisecond from that region.
 
 Means have weights of their own, so a program that takes none pays nothing for them. These figures
 are from the coupled run's 1,520,640 hexagons, three tenths of which are land:
