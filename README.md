@@ -69,6 +69,16 @@ A call panics if it's asked about a cell that doesn't exist, or given a width ou
 - **Cells of one mesh shouldn't overlap.** If they do, nothing is lost or made up, but the area
   counts for each of them. To find such pairs, look in `Weights.new(mesh, mesh).list()` for a source
   that differs from its destination.
+- **Add a repeated cell as a masked cell,** such as the column that many ocean grids repeat at the
+  seam. Otherwise the copy takes a share of its own, and nothing warns you:
+  - **The unmapped part shrinks first,** so the copy takes rain that should go to a river's mouth or
+    a land model. Say that a source cell from x = 0 to 20 has 1,000, and only 0 to 10 is sea. That sea
+    cell and the outlet should get 500 each. With a copy at 360 to 370, the sea cell and its copy get
+    500 each, and the outlet gets nothing.
+  - **Then the other cells get less.** Once the shared areas add up to more than the source cell,
+    they're scaled down together. If 10 to 20 is a sea cell too, it gets a third, and not a half.
+  - **Once the copy is masked,** outlets have to name the cell that you kept. In a source mesh, give
+    the copy an amount of 0, or that amount is reported as unmapped.
 
 ## Working out a transfer by hand
 Take the destination cells that overlap a source cell, in the order of their numbers. After each

@@ -48,6 +48,16 @@ test "a part whose outlet is masked stays unmapped" {
   expect coast().transfer([100, 900], outlets: [2, 2]) == without_outlets
 }
 
+test "a repeated sea cell takes rain from the outlet or the cell next door, unless it's masked" {
+  (air, sea, repeat, mouth) = (band(0, 20), band(0, 10), band(360, 370), band(100, 110))
+  expect between([air], [sea, mouth, repeat]).transfer([1000], [1]) == delivered([500, 0, 500])
+  expect between([air], [sea, mouth, []]).transfer([1000], [1]) == delivered([500, 500, 0])
+
+  next_door = band(10, 20)
+  expect between([air], [sea, next_door, repeat]).transfer([1000]) == delivered([333, 334, 333])
+  expect between([air], [sea, next_door, []]).transfer([1000]) == delivered([500, 500, 0])
+}
+
 test "outlets need one entry for each source cell" {
   outlets: List<Int?> = List.filled(each(0, 1, 3), each(none, 0, 4))
   expect coast().transfer([100, 900], outlets) fails :wrong_size(2)
