@@ -1,15 +1,13 @@
 # Notes
 
 ## Open questions
-- **What should an outlet that's a masked cell do?** The ticket for outlets sends an unmapped part to
-  any destination cell's number, but rule 2 says that a masked cell receives nothing. Rule 2 is kept:
-  the part stays unmapped, as if it had no outlet, and the transfer doesn't fail. So a river's mouth
-  that the ocean's grid has as land shows up in the unmapped total. Should it be refused instead?
+None.
 
 ## Rules that must always hold
 1. No rain is lost or made up: what's delivered plus what's reported as unmapped is exactly the
    source total, with any outlets.
-2. A masked cell receives nothing, even if it's an outlet.
+2. A masked cell receives nothing, even if it's an outlet. That part stays unmapped, and the call
+   isn't refused, since a river table made for another coastline shouldn't stop a run.
 3. If no source amount is negative, no cell's result is, and nor is the unmapped amount.
 4. Every cell gets the same total, mean and coverage at any thread count, with any outlets.
 5. Rain lands where it fell: a source cell's amount is split by shared area, across the map's seam
