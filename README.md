@@ -309,3 +309,7 @@ These are about means:
   test/threads.sh with such builds.
 - That `add_cell` accepts valid cells and refuses the rest, such as those that aren't convex, and that
   it stores the shape that it's given, with just the corners where it turns.
+- That a program which adds the package can be proved and released. test/released.sh releases the
+  examples above, and programs that make other calls, each in a new project with no saved proofs.
+  test/every_call.sh does the same for one that makes every call. Such a program has none of the
+  package's claims to prove, unless its own rest on them, and the script tries it both ways.
