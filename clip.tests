@@ -1,11 +1,7 @@
 import random
 import ./geometry { max_extent, twice_area }
 import ./model { Ratio, twice_overlap }
-import ./shapes { moved_east, points, random_polygon, rectangle }
-
-fn corners(polygon: [Point]) -> List<Corner> {
-  polygon.map(point => Corner { x: i32(point.x), y: i32(point.y) })
-}
+import ./shapes { corners, moved_east, points, random_polygon, rectangle }
 
 fn shared(first: [Point], second: [Point], shift: Int = 0, places: Places = 62) -> Estimate {
   shared_area(corners(first), corners(second), Point { x: shift, y: 0 }, places)

@@ -1,8 +1,7 @@
 import ./geometry { Point, max_extent }
 import ./shapes { mesh_of, points, rectangle }
+import ./test/support/helpers { band }
 import ./weights { Transfer, Weights }
-
-fn band(west: Int, east: Int) -> List<Point> { rectangle(west, 0, east, 10) }
 
 fn between(from: [List<Point>], to: [List<Point>], width: Int = 360) -> MeanWeights {
   MeanWeights(mesh_of(width, from), mesh_of(width, to))

@@ -2,7 +2,9 @@ import random
 import ./geometry { twice_area }
 import ./model { Ratio, twice_overlap }
 import ./plain { laid_out }
-import ./shapes { hexagon_grid, mesh_of, moved_east, points, random_polygon, rectangle, subdivided }
+import ./shapes {
+  hexagon_grid, mesh_of, moved_east, pick, points, random_polygon, rectangle, subdivided,
+}
 
 // Returns a cell's corners as they lie on the map, or none of them if it's masked.
 fn corners_of(mesh: Mesh, number: Int) -> List<Corner> {
@@ -131,7 +133,7 @@ fn has_only_turns(corners: [Corner]) -> Bool {
 // Clipping two cells takes a step for each pair of their stored corners.
 test "however a cell is written, it's stored with just the corners that it needs" (seed: u64) {
   var rng = random.new(seed)
-  var mesh = Mesh.new(rng.choice([16, 360, max_extent]) else panic("there are choices"))
+  var mesh = Mesh.new(pick(edit rng, [16, 360, max_extent]))
   zoom = rng.between(3, 8)
   polygon = random_polygon(edit rng, mesh.width / zoom, mesh.width / zoom)
   area = zoom * zoom * twice_area(polygon.map(p => Corner { x: i32(p.x), y: i32(p.y) }))
@@ -178,9 +180,9 @@ test "any cells are stored or refused as in the plain version" (
 
 test "cells that repeat a shape, or nearly do, are treated as in the plain version" (seed: u64) {
   var rng = random.new(seed), x = 0
-  var mesh = Mesh.new(rng.choice([8, 9, 360, max_extent]) else panic("there are choices"))
+  var mesh = Mesh.new(pick(edit rng, [8, 9, 360, max_extent]))
   shapes = List.filled_by(rng.between(1, 4), _ => random_polygon(edit rng, 4, 2))
-  y = rng.choice([0, max_extent - 2, 2 - max_extent]) else panic("there are choices")
+  y = pick(edit rng, [0, max_extent - 2, 2 - max_extent])
   for _ in 0..500 {
     if rng.chance(0.1) { mesh.add_masked_cell() }
     x += rng.between(3, 4)

@@ -1,9 +1,8 @@
 import ./geometry { Point }
 import ./mesh { Mesh }
-import ./shapes { mesh_of, rectangle }
+import ./shapes { mesh_of }
+import ./test/support/helpers { band, delivered }
 import ./weights { Transfer, TransferError, Weights }
-
-fn band(west: Int, east: Int) -> List<Point> { rectangle(west, 0, east, 10) }
 
 fn between(from: [List<Point>], to: [List<Point>]) -> Weights {
   Weights(mesh_of(360, from), mesh_of(360, to))
@@ -13,8 +12,6 @@ fn between(from: [List<Point>], to: [List<Point>]) -> Weights {
 fn coast() -> Weights {
   between([band(350, 20), band(20, 50)], [band(340, 360), band(0, 40), [], band(50, 60)])
 }
-
-fn delivered(received: [Int]) -> Transfer { Transfer { received, unmapped: 0 } }
 
 const without_outlets = Transfer { received: [33, 667, 0, 0], unmapped: 300 }
 

@@ -1,6 +1,6 @@
 import random
 import ./geometry { Point, max_extent }
-import ./shapes { mesh_of, points, random_tiling, rectangle }
+import ./shapes { mesh_of, pick, points, random_tiling, rectangle }
 
 fn cuts(width: Int, cell: List<Point>, others: [List<Point>]) -> List<(Int, Int)> {
   mesh = mesh_of(width, others)
@@ -41,7 +41,7 @@ test "cells that lie on top of each other share equally" {
 
 test "a cell that's covered is cut right to its end" (seed: u64) {
   var rng = random.new(seed)
-  step = rng.choice([1, 7, 12_500_000]) else panic("there are choices")
+  step = pick(edit rng, [1, 7, 12_500_000])
   tiles = random_tiling(edit rng, 5, 4 * step)
   for cell in random_tiling(edit rng, 4, 5 * step) {
     expect cuts(80 * step, cell, tiles).last()?.1 == whole

@@ -2,11 +2,7 @@ import random
 import ./clip { shared_area }
 import ./geometry { max_extent, twice_area }
 import ./model { Ratio, twice_overlap }
-import ./shapes { points, random_polygon, rectangle }
-
-fn corners(polygon: [Point]) -> List<Corner> {
-  polygon.map(point => Corner { x: i32(point.x), y: i32(point.y) })
-}
+import ./shapes { corners, points, random_polygon, rectangle }
 
 // Checks the promises of shared_area, with few places and with the most that a finder asks for.
 fn expect_like_model(box: [Point], cell: [Point]) {

@@ -4,9 +4,10 @@ import random { Rng }
 import ./model { Ratio, twice_overlap }
 import ./plain { PlainWeights }
 import ./shapes {
-  hexagon_grid, mesh_of, moved_east, points, random_polygon, random_tiling, rectangle,
+  hexagon_grid, mesh_of, moved_east, pick, points, random_polygon, random_tiling, rectangle,
   rectangle_grid, subdivided,
 }
+import ./test/support/helpers { outcome_of }
 
 type Cells = List<List<Point>>
 
@@ -19,9 +20,7 @@ fn scattered_cells(edit rng: Rng, width: Int) -> Cells {
   })
 }
 
-fn random_width(edit rng: Rng) -> Int {
-  rng.choice([3, 5, 8, 360, 1_000_000_000]) else panic("there are choices")
-}
+fn random_width(edit rng: Rng) -> Int { pick(edit rng, [3, 5, 8, 360, 1_000_000_000]) }
 
 // Returns amounts of all sizes whose total fits in an Int.
 fn random_amounts(edit rng: Rng, count: Int, has_negatives: Bool) -> List<Int> {
@@ -225,7 +224,7 @@ fn wide_cell(edit rng: Rng, width: Int) -> List<Point> {
 
 test "cuts follow the true areas among wide cells, which may overlap at both ends" (seed: u64) {
   var rng = random.new(seed)
-  width = rng.choice([12, 360, 1_000_000_000]) else panic("there are choices")
+  width = pick(edit rng, [12, 360, 1_000_000_000])
   cell = wide_cell(edit rng, width)
   destination = List.filled_by(3, _ => wide_cell(edit rng, width))
   expect_cuts_like_model(edit rng, cell, destination, width)
@@ -268,7 +267,7 @@ test "cuts follow the true areas when the smallest cell has very many pieces" {
 
 test "nothing is unmapped between two meshes that cover the same map" (seed: u64) {
   var rng = random.new(seed)
-  step = rng.choice([1, 7, 12_500_000]) else panic("there are choices")
+  step = pick(edit rng, [1, 7, 12_500_000])
   coarse = mesh_of(80 * step, random_tiling(edit rng, 4, 5 * step))
   fine = mesh_of(80 * step, random_tiling(edit rng, 5, 4 * step))
   for weights in [Weights.new(coarse, fine), Weights.new(fine, coarse)] {
@@ -284,11 +283,6 @@ test "a transfer from a mesh to itself changes nothing" (seed: u64) {
   cells = mesh_of(16 * step, random_tiling(edit rng, 4, step))
   amounts = random_amounts(edit rng, cells.size(), true)
   expect Weights.new(cells, cells).transfer(amounts) == Transfer { received: amounts, unmapped: 0 }
-}
-
-// Returns a transfer's result, or else the reason that it failed.
-fn outcome(transfer: fn() -> Transfer fails TransferError) -> (Transfer?, TransferError?) {
-  (transfer() catch e { return (none, e) }, none)
 }
 
 // Returns amounts of either sign with up to this many bits, and stretches of zeros among them.
@@ -313,12 +307,12 @@ fn expect_like_plain(edit rng: Rng, width: Int, from: Cells, to: Cells) {
   // Small amounts land on halves, and the largest show a cut's last bit or overflow a total.
   for bits in [4, 40, rng.between(41, 57), 60, 63] {
     amounts = patchy_amounts(edit rng, from.size, bits)
-    expect outcome(() => weights.transfer(amounts)) == outcome(() => plain.transfer(amounts))
+    expect outcome_of(() => weights.transfer(amounts)) == outcome_of(() => plain.transfer(amounts))
 
     var outlets = random_outlets(edit rng, from.size, to.size)
     while rng.chance(0.1) { outlets[rng.below(from.size)] = rng.choice([-1, to.size]) }
-    expect outcome(() => weights.transfer(amounts, outlets))
-      == outcome(() => plain.transfer(amounts, outlets))
+    expect outcome_of(() => weights.transfer(amounts, outlets))
+      == outcome_of(() => plain.transfer(amounts, outlets))
   }
 }
 
@@ -349,7 +343,7 @@ fn random_grid(edit rng: Rng, width: Int) -> Cells {
 
 test "random grids get the plain version's answers" (seed: u64) {
   var rng = random.new(seed)
-  width = rng.choice([120, 768, 360_000_000, 999_999_937]) else panic("there are choices")
+  width = pick(edit rng, [120, 768, 360_000_000, 999_999_937])
   (from, to) = (random_grid(edit rng, width), random_grid(edit rng, width))
   expect_like_plain(edit rng, width, from, to)
 }
@@ -488,7 +482,7 @@ test "means follow the true areas among scattered cells" (seed: u64) {
 
 test "means follow the true areas among wide cells, which may overlap at both ends" (seed: u64) {
   var rng = random.new(seed)
-  width = rng.choice([12, 360, 1_000_000_000]) else panic("there are choices")
+  width = pick(edit rng, [12, 360, 1_000_000_000])
   from = List.filled_by(3, _ => wide_cell(edit rng, width))
   to: Cells = [wide_cell(edit rng, width)]
   expect_means_like_model(edit rng, width, from, to)
@@ -505,7 +499,7 @@ test "means keep their limits where specks lie along the edge of a vast cell" (s
 // cells, so it has to be what the cell gets alone, where nothing is shared or split among threads.
 test "each cell of a grid gets the mean that it would get alone" (seed: u64) {
   var rng = random.new(seed)
-  width = rng.choice([120, 768, 360_000_000, 999_999_937]) else panic("there are choices")
+  width = pick(edit rng, [120, 768, 360_000_000, 999_999_937])
   (from, to) = (mesh_of(width, random_grid(edit rng, width)), random_grid(edit rng, width))
   values = List.filled_by(from.size(), _ => Int.wrap(rng.next()))
   missing = values.map(_ => rng.chance(0.1))

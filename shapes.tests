@@ -1,9 +1,14 @@
 // Shapes and meshes that several modules' tests use.
 import random { Rng }
-import ./geometry { Point }
+import ./geometry { Corner, Point }
 import ./mesh { Mesh }
 
 pub fn points(pairs: [(Int, Int)]) -> List<Point> { pairs.map(((x, y)) => Point { x, y }) }
+
+// Returns a polygon as a mesh would store it.
+pub fn corners(polygon: [Point]) -> List<Corner> {
+  polygon.map(point => Corner { x: i32(point.x), y: i32(point.y) })
+}
 
 pub fn rectangle(west: Int, south: Int, east: Int, north: Int) -> List<Point> {
   points([(west, south), (east, south), (east, north), (west, north)])
@@ -20,6 +25,10 @@ pub fn subdivided(polygon: [Point], zoom: Int) -> List<Point> {
     (done, left) = (i % zoom, zoom - i % zoom)
     Point { x: from.x * left + to.x * done, y: from.y * left + to.y * done }
   })
+}
+
+pub fn pick(edit rng: Rng, choices: [Int]) -> Int {
+  rng.choice(choices) else panic("there are choices")
 }
 
 // Returns a counterclockwise convex polygon with x from 0 to `width` and y within `height` of 0.

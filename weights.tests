@@ -1,6 +1,7 @@
 import random
 import ./geometry { Point, max_extent }
 import ./shapes { mesh_of, points, rectangle }
+import ./test/support/helpers { band, delivered }
 
 test "the weights are the fractions of each source cell that the destination cells cover" {
   source = mesh_of(360, [rectangle(0, 0, 8, 8), [], rectangle(358, 0, 0, 8)])
@@ -81,14 +82,10 @@ test "a transfer fails only if a final total is too large" {
   expect Weights(source, source).transfer([most, most, most]).received == [most, most, most]
 }
 
-fn band(west: Int, east: Int) -> List<Point> { rectangle(west, 0, east, 10) }
-
 // Transfers an amount from a mesh of one cell.
 fn split(amount: Int, cell: List<Point>, destination: [List<Point>], width: Int = 360) -> Transfer {
   Weights(mesh_of(width, [cell]), mesh_of(width, destination)).transfer([amount])
 }
-
-fn delivered(received: [Int]) -> Transfer { Transfer { received, unmapped: 0 } }
 
 test "a cut on a half goes away from zero" {
   (cell, parts) = (band(0, 6), [band(0, 1), band(1, 6)])

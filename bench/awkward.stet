@@ -4,7 +4,8 @@
 // The meshes are rings of bands. A source band is 4 wide, so its fractions are exact in binary, and
 // each cut can be worked out here for any amount.
 import random { Rng }
-import regrid { Mesh, Point, Transfer, TransferError, Weights }
+import regrid { Mesh, Transfer, Weights }
+import ../test/support/helpers { Outcome, band, outcome_of }
 
 const source_width = 4
 const destination_width = 13
@@ -40,10 +41,6 @@ fn Ring.is_masked(self, position: Int) -> Bool {
   @masked_from <= position * @band_width < @masked_to
 }
 
-fn band(west: Int, east: Int) -> List<Point> {
-  [(west, 0), (east, 0), (east, 1), (west, 1)].map(((x, y)) => Point { x, y })
-}
-
 fn Ring.mesh(self) -> Mesh {
   var mesh = Mesh.new(map_width)
   for position in @positions {
@@ -56,8 +53,6 @@ fn Ring.mesh(self) -> Mesh {
 
   mesh
 }
-
-type Outcome = done(Transfer) | failed(TransferError)
 
 // Works out a transfer as README.md does by hand.
 fn by_hand(from: Ring, to: Ring, amounts: [Int]) -> Outcome {
@@ -119,18 +114,14 @@ fn Field.amount_at(self, position: Int, edit rng: Rng) -> Int {
   }
 }
 
-fn Outcome.summary(self) -> Str {
-  match self {
+fn summary(outcome: Outcome) -> Str {
+  match outcome {
     :done(_) => "succeeds"
     :failed(:wrong_size(_)) => "has the wrong size"
     :failed(:unknown_outlet(_)) => "has an unknown outlet"
     :failed(:cell_overflow(_)) => "overflows a cell"
     :failed(:unmapped_overflow) => "overflows the unmapped total"
   }
-}
-
-fn outcome_of(weights: Weights, amounts: [Int]) -> Outcome {
-  :done(weights.transfer(amounts) catch e { return :failed(e) })
 }
 
 // Each transfer is repeated, since threads may finish in another order.
@@ -151,12 +142,11 @@ fn check_rings(source_order: Order, destination_order: Order) {
     name = "{source_order} to {destination_order}, {field}"
     amounts = from.positions.map(position => field.amount_at(position, edit rng))
     expected = by_hand(from, to, amounts)
-    if expected.summary() != field.outcome {
-      panic("{name}: the field doesn't test what it should")
-    }
+    if summary(expected) != field.outcome { panic("{name}: the field doesn't test what it should") }
 
     for _ in 0..repeats {
-      if outcome_of(weights, amounts) != expected { panic("{name}: the answer is wrong") }
+      outcome = outcome_of(() => weights.transfer(amounts))
+      if outcome != expected { panic("{name}: the answer is wrong") }
     }
 
     Console.print("{name}: {field.outcome}")

@@ -1,7 +1,8 @@
 // Times transfers with outlets on the coupled run's grids, and checks every answer. Tests run
 // parallel loops in order, so test/rivers.sh runs this on several thread counts.
-import regrid { Mesh, Transfer, TransferError, Weights }
+import regrid { Mesh, Transfer, Weights }
 import ../demo/grids
+import ../test/support/helpers { Outcome, outcome_of }
 import ./planet { air_columns, air_rows, land_mask, noise, sea_rows }
 
 const sea_columns = 1584
@@ -9,17 +10,11 @@ const sea_columns = 1584
 // Each transfer is repeated, since threads may finish in another order.
 const repeats = 10
 
-type Outcome = done(Transfer) | failed(TransferError)
-
-fn outcome_of(weights: Weights, amounts: [Int], outlets: [Int?]?) -> Outcome {
-  :done(weights.transfer(amounts, outlets) catch e { return :failed(e) })
-}
-
 fn check(name: Str, weights: Weights, amounts: [Int], outlets: [Int?]?, expected: Outcome) {
   var times = List<Duration>()
   for _ in 0..repeats {
     start = Clock.monotonic()
-    outcome = outcome_of(weights, amounts, outlets)
+    outcome = outcome_of(() => weights.transfer(amounts, outlets))
     times.push(Clock.monotonic() - start)
     if outcome != expected { panic("{name}: the answer is wrong") }
   }
