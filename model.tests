@@ -2,6 +2,7 @@
 // side of the other in turn, and shares no code with the package.
 import big { Integer }
 import ./geometry { Point }
+import ./shapes { Cells, moved_east }
 
 // The denominator is positive.
 pub data Ratio { top: Integer, bottom: Integer }
@@ -74,6 +75,30 @@ pub fn twice_overlap(first: [Point], second: [Point]) -> Ratio {
   }
 
   total
+}
+
+// Returns twice the exact area that a cell shares with each of some others.
+pub fn exact_areas(cell: [Point], others: Cells, width: Int) -> List<Ratio> {
+  others.map(other => {
+    if cell.is_empty() or other.is_empty() { return Ratio(0) }
+    total_of(
+      [-3, -2, -1, 0, 1, 2, 3].map(laps => twice_overlap(cell, moved_east(other, laps * width)))
+    )
+  })
+}
+
+pub fn total_of(ratios: [Ratio]) -> Ratio {
+  var total = Ratio(0)
+  for ratio in ratios { total = total.plus(ratio) }
+  total
+}
+
+// Returns the exact fraction of a source cell that each destination cell should get.
+pub fn exact_fractions(cell: [Point], destination: Cells, width: Int) -> List<Ratio> {
+  areas = exact_areas(cell, destination, width)
+  if cell.is_empty() { return areas }
+  (own, covered) = (twice_overlap(cell, cell), total_of(areas))
+  areas.map(area => area.over(if own.is_less(covered) { covered } else { own }))
 }
 
 // Whether the rule lets a cut with this exact value be rounded to this number. It goes to the

@@ -1,5 +1,7 @@
+import random
 import ./geometry { Point }
 import ./mesh { Mesh }
+import ./samples { random_amounts, random_outlets, random_width, scattered_cells }
 import ./shapes { mesh_of }
 import ./test/support/helpers { band, delivered }
 import ./weights { Transfer, TransferError, Weights }
@@ -97,4 +99,27 @@ test "an outlet can bring a cell's total back in range, or take the unmapped tot
 
   expect weights.transfer([0, 0, -1, most, 1]).unmapped == most
   expect weights.transfer([0, 0, -1, most, 1], outlets) fails :unmapped_overflow
+}
+
+test "with any outlets, nothing is lost, masked cells get nothing, and no cell loses rain" (
+  seed: u64,
+  has_negatives: Bool,
+) {
+  var rng = random.new(seed)
+  width = random_width(edit rng)
+  (from, to) = (scattered_cells(edit rng, width), scattered_cells(edit rng, width))
+  weights = Weights.new(mesh_of(width, from), mesh_of(width, to))
+  amounts = random_amounts(edit rng, from.size, has_negatives)
+  outlets = random_outlets(edit rng, from.size, to.size)
+  (before, after) = (weights.transfer(amounts), weights.transfer(amounts, outlets))
+
+  expect after.received.sum() + after.unmapped == amounts.sum()
+  expect has_negatives or 0 <= after.unmapped <= before.unmapped
+  for cell, corners in to {
+    expect not corners.is_empty() or after.received[cell] == 0
+    expect outlets.has(cell) or after.received[cell] == before.received[cell]
+    expect has_negatives or after.received[cell] >= before.received[cell]
+  }
+
+  expect weights.transfer(amounts, List<Int?>.filled(from.size, none)) == before
 }

@@ -3,6 +3,9 @@ import random { Rng }
 import ./geometry { Corner, Point }
 import ./mesh { Mesh }
 
+// The corners of each cell of a mesh. A masked cell has none.
+pub type Cells = List<List<Point>>
+
 pub fn points(pairs: [(Int, Int)]) -> List<Point> { pairs.map(((x, y)) => Point { x, y }) }
 
 // Returns a polygon as a mesh would store it.
@@ -77,7 +80,7 @@ pub fn mesh_of(width: Int, cells: [List<Point>]) -> Mesh {
 
 // Returns triangles that exactly tile a map that's `4 * step * count` wide, from y = 0 to
 // y = `4 * step * count`. Their corners are moved at random, so their edges have all slopes.
-pub fn random_tiling(edit rng: Rng, count: Int, step: Int) -> List<List<Point>> {
+pub fn random_tiling(edit rng: Rng, count: Int, step: Int) -> Cells {
   require count >= 4
 
   origin = rng.below(4 * step * count)
@@ -106,7 +109,7 @@ pub fn random_tiling(edit rng: Rng, count: Int, step: Int) -> List<List<Point>> 
 }
 
 // Returns rows of rectangles that tile a map from y = 0 to y = `width`.
-pub fn rectangle_grid(width: Int, columns: Int, rows: Int) -> List<List<Point>> {
+pub fn rectangle_grid(width: Int, columns: Int, rows: Int) -> Cells {
   List.filled_by(columns * rows, cell => {
     (column, row) = (cell % columns, cell / columns)
     (west, east) = (width * column / columns, width * (column + 1) / columns)
@@ -115,7 +118,7 @@ pub fn rectangle_grid(width: Int, columns: Int, rows: Int) -> List<List<Point>> 
 }
 
 // Returns rows of hexagons that tile a map from y = 0 to y = `width`.
-pub fn hexagon_grid(width: Int, columns: Int, rows: Int) -> List<List<Point>> {
+pub fn hexagon_grid(width: Int, columns: Int, rows: Int) -> Cells {
   List.filled_by(columns * rows, cell => {
     (column, row) = (cell % columns, cell / columns)
     [(0, 0), (1, 0), (2, 0), (2, 1), (1, 1), (0, 1)].map(((east, north)) => {
