@@ -112,6 +112,16 @@ test "a cut on a half goes away from zero among cells that overlap" {
   expect split(3, band(0, 6), [band(0, 6), band(0, 4), band(0, 2)]) == delivered([2, 1, 0])
 }
 
+test "renumbering the destination cells can move a unit" {
+  expect split(3, band(0, 6), [band(0, 1), band(1, 6)]) == delivered([1, 2])
+  expect split(3, band(0, 6), [band(1, 6), band(0, 1)]) == delivered([3, 0])
+}
+
+test "a small amount goes to the same cell in every call" {
+  weights = Weights(mesh_of(360, [band(0, 40)]), mesh_of(360, bands(4, 10)))
+  for _ in 0..2 { expect weights.transfer([1]) == delivered([0, 1, 0, 0]) }
+}
+
 test "a cut that's only near a half goes to the nearest unit" {
   (cell, parts) = (band(0, 1001), [band(0, 500), band(500, 1001)])
   expect split(900, cell, parts, width: 3600) == delivered([450, 450])
