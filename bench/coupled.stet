@@ -6,7 +6,8 @@
 // error, and leave out the model's own work. Standard output has a digest of every result.
 import regrid { Transfer, Weights }
 import ../demo/grids
-import ./planet { air_columns, air_rows, land_mask, noise, sea_rows }
+import ./harness { digest, read_columns }
+import ./planet { air_columns, air_rows, land_mask, noise, sea_around, usual_sea_columns }
 
 const steps = 200
 
@@ -31,26 +32,16 @@ fn Tally.transfer(edit self, weights: Weights, amounts: [Int]) -> Transfer {
 
 fn Tally.check(edit self, amounts: [Int], transfer: Transfer) {
   if transfer.received.sum() + transfer.unmapped != amounts.sum() { panic("some was lost") }
-  for amount in transfer.received {
-    @digest = (@digest.rotate_left(29) ^ u64.wrap(amount)) *% 0x1_0000_01b3
-  }
+  @digest = digest(@digest, transfer.received)
 }
 
 fn main() -> u8 {
-  sea_columns = match Env.args() {
-    [] => 1584
-    [word] if word.to_int() is some(n) and 8 <= n <= 20_000 => n
-    else => {
-      Log.line("usage: coupled [COLUMNS], with from 8 to 20000 columns")
-      return 2
-    }
-  }
-
+  sea_columns = read_columns("coupled", usual_sea_columns) else return 2
   land = land_mask(sea_columns)
 
   start = Clock.monotonic()
   air = grids.latitude_longitude(air_columns, air_rows)
-  sea = grids.hexagons(sea_columns, sea_rows, (column, row) => land[row * sea_columns + column])
+  sea = sea_around(land)
   output = grids.latitude_longitude(180, 90)
   meshes_done = Clock.monotonic()
   air_to_sea = Weights.new(air, sea)

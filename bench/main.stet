@@ -5,17 +5,9 @@
 import random
 import regrid { Mesh, Transfer, Weights }
 import ../demo/grids
+import ./harness { digest, read_columns }
 
 const steps = 20
-
-fn digest(transfer: Transfer, seed: u64) -> u64 {
-  var hash = seed ^ u64.wrap(transfer.unmapped)
-  for amount in transfer.received {
-    hash = (hash.rotate_left(29) ^ u64.wrap(amount)) *% 0x1_0000_01b3
-  }
-
-  hash
-}
 
 fn check(amounts: [Int], destination: Mesh, transfer: Transfer) {
   if transfer.received.sum() + transfer.unmapped != amounts.sum() { panic("rain was lost") }
@@ -40,7 +32,7 @@ fn measure(name: Str, source: Mesh, destination: Mesh) -> Int {
     times.push(Clock.monotonic() - step_start)
 
     check(amounts, destination, transfer)
-    hash = digest(transfer, hash)
+    hash = digest(hash ^ u64.wrap(transfer.unmapped), transfer.received)
     unmapped += transfer.unmapped
   }
 
@@ -50,15 +42,7 @@ fn measure(name: Str, source: Mesh, destination: Mesh) -> Int {
 }
 
 fn main() -> u8 {
-  columns = match Env.args() {
-    [] => 1440
-    [word] if word.to_int() is some(n) and 8 <= n <= 20_000 => n
-    else => {
-      Log.line("usage: bench [COLUMNS], with from 8 to 20000 columns")
-      return 2
-    }
-  }
-
+  columns = read_columns("bench", 1440) else return 2
   start = Clock.monotonic()
   air = grids.latitude_longitude(columns, columns / 2)
   (sea_columns, sea_rows) = (columns * 11 / 10, columns * 2 / 3)

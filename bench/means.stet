@@ -4,7 +4,8 @@
 // error. Standard output has digests of the results, which mustn't depend on the threads.
 import regrid { Mean, MeanWeights, Mesh, Weights }
 import ../demo/grids
-import ./planet { air_columns, air_rows, land_mask, noise, sea_rows }
+import ./harness { digest, read_columns }
+import ./planet { air_columns, air_rows, land_mask, noise, sea_around, usual_sea_columns }
 
 const steps = 20
 
@@ -20,17 +21,6 @@ fn check_even_field(weights: MeanWeights, sea: Mesh, air: Mesh) {
       panic("cell {cell} is inland, and has a mean or some coverage")
     }
   }
-}
-
-fn digest(means: [Mean], seed: u64) -> u64 {
-  var hash = seed
-  for mean in means {
-    for n in [Int(mean.value is none), mean.value else 0, mean.coverage] {
-      hash = (hash.rotate_left(29) ^ u64.wrap(n)) *% 0x1_0000_01b3
-    }
-  }
-
-  hash
 }
 
 table Field  | least_coverage: Int {
@@ -66,7 +56,9 @@ fn measure(name: Str, sea: Mesh, air: Mesh) {
       step_start = Clock.monotonic()
       means = weights.means(values, missing, field.least_coverage)
       times.push(Clock.monotonic() - step_start)
-      hash = digest(means, hash)
+      for mean in means {
+        hash = digest(hash, [Int(mean.value is none), mean.value else 0, mean.coverage])
+      }
     }
 
     Console.print("{name}, {field}: digest {hash.hex(16)}")
@@ -75,17 +67,9 @@ fn measure(name: Str, sea: Mesh, air: Mesh) {
 }
 
 fn main() -> u8 {
-  sea_columns = match Env.args() {
-    [] => 1584
-    [word] if word.to_int() is some(n) and 8 <= n <= 20_000 => n
-    else => {
-      Log.line("usage: means [COLUMNS], with from 8 to 20000 columns")
-      return 2
-    }
-  }
-
+  sea_columns = read_columns("means", usual_sea_columns) else return 2
   land = land_mask(sea_columns)
-  sea = grids.hexagons(sea_columns, sea_rows, (column, row) => land[row * sea_columns + column])
+  sea = sea_around(land)
   measure("a quarter of a degree", sea, grids.latitude_longitude(air_columns, air_rows))
   measure("two degrees", sea, grids.latitude_longitude(180, 90))
   0

@@ -1,8 +1,11 @@
 // The made-up planet of the coupled run.
+import regrid { Mesh }
+import ../demo/grids
 
 pub const air_columns = 1440
 pub const air_rows = 720
-pub const sea_rows = 960
+pub const usual_sea_columns = 1584
+const sea_rows = 960
 
 // Made-up continents and islands, on three tenths of the map.
 fn is_land(across: F64, down: F64) -> Bool {
@@ -16,6 +19,12 @@ pub fn land_mask(sea_columns: Int) -> List<Bool> {
   List.filled_by(sea_columns * sea_rows, cell => {
     is_land(F64(cell % sea_columns) / F64(sea_columns), F64(cell / sea_columns) / F64(sea_rows))
   })
+}
+
+// Returns the ocean's hexagons, with the cells that `land_mask` gave as land masked.
+pub fn sea_around(land: [Bool]) -> Mesh {
+  columns = land.size / sea_rows
+  grids.hexagons(columns, sea_rows, (column, row) => land[row * columns + column])
 }
 
 // Returns a number from 0 to about 10^12, which differs from one cell or seed to the next.

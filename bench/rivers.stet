@@ -3,9 +3,7 @@
 import regrid { Mesh, Transfer, Weights }
 import ../demo/grids
 import ../test/support/helpers { Outcome, outcome_of }
-import ./planet { air_columns, air_rows, land_mask, noise, sea_rows }
-
-const sea_columns = 1584
+import ./planet { air_columns, air_rows, land_mask, noise, sea_around, usual_sea_columns }
 
 // Each transfer is repeated, since threads may finish in another order.
 const repeats = 10
@@ -81,8 +79,8 @@ fn check_floods(weights: Weights, sea_cells: [Int]) {
 }
 
 fn main() {
-  land = land_mask(sea_columns)
-  sea = grids.hexagons(sea_columns, sea_rows, (column, row) => land[row * sea_columns + column])
+  land = land_mask(usual_sea_columns)
+  sea = sea_around(land)
   weights = Weights.new(grids.latitude_longitude(air_columns, air_rows), sea)
   sea_cells = List.filled_by(sea.size(), cell => cell).filter(cell => not land[cell])
 
