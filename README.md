@@ -300,13 +300,12 @@ These are about means:
 - That `list` agrees with transfers.
 - That `twice_area` is right, and that means and coverages follow the true areas within the limits
   above. Random meshes are compared with the slow clipper, and one mean has 300,000 pieces.
-- That results don't depend on the threads. test/threads.sh sets `STET_CORES` to 1, 2, 3 and 8. It
-  runs million-cell grids, shuffled meshes, totals that overflow along the way or in many places at
-  once, and a mesh of 34 million cells. test/means.sh does the same for means on the coupled run's
-  grids, with and without AVX-512. There, just the cells that overlap the sea have to get a mean.
-  test/rivers.sh does the same for outlets, including masked ones, unknown ones and ones that overflow.
-- That results are the same without AVX-512. test/no_avx512.sh repeats test/coupled.sh and
-  test/threads.sh with such builds.
+- That results don't depend on the threads, or on AVX-512. Each of these scripts builds its program
+  with and without AVX-512, and sets `STET_CORES` to 1, 2, 3 and 8. test/grids.sh runs million-cell
+  grids. test/awkward.sh runs shuffled meshes, totals that overflow along the way or in many places at
+  once, and a mesh of 34 million cells. test/means.sh takes means on the coupled run's grids, where
+  just the cells that overlap the sea have to get one. test/rivers.sh tries outlets, including masked
+  ones, unknown ones and ones that overflow.
 - That `add_cell` accepts valid cells and refuses the rest, such as those that aren't convex, and that
   it stores the shape that it's given, with just the corners where it turns.
 - That a program which adds the package can be proved and released. test/released.sh releases the

@@ -1,11 +1,11 @@
 // Runs the transfers that are awkward for threads, and checks every answer. Tests run parallel
-// loops in order, so test/threads.sh runs this instead.
+// loops in order, so test/awkward.sh runs this instead.
 //
 // The meshes are rings of bands. A source band is 4 wide, so its fractions are exact in binary, and
 // each cut can be worked out here for any amount.
 import random { Rng }
 import regrid { Mesh, Transfer, Weights }
-import ../test/support/helpers { Outcome, band, outcome_of }
+import ./helpers { Outcome, band, outcome_of }
 
 const source_width = 4
 const destination_width = 13
