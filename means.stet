@@ -6,11 +6,10 @@ part proofs/means
 
 import parallel
 import ./cover { Cover, Coverage, Field, Mean, Patch, means_stay_in_range }
-import ./mesh { Cell, Mesh, list_cells, page_size }
+import ./mesh { Cell, DifferentWidths, Mesh, check_widths, list_cells, page_size }
 import ./neighbors { Index, Neighbor, Neighborhood, cluster_at }
 import ./overlaps { Piece, Scale, measure_cell }
 import ./repeats { Repeats, mix }
-import ./weights { DifferentWidths }
 
 // Destination cells are grouped in about this many sections, and one thread finds each one's
 // weights. A section is a power of two of cells, from one page up to `max_section_size`, which
@@ -77,10 +76,7 @@ pub fn MeanWeights.new(source: Mesh, destination: Mesh) -> MeanWeights fails Dif
     }
   }
 
-  if source.width != destination.width {
-    fail DifferentWidths { source: source.width, destination: destination.width }
-  }
-
+  check_widths(source, destination)
   size = destination.size()
   bits = u64(size.ceil_div(section_count).clamp(page_size, max_section_size) - 1).bit_width()
   index = Index.new(source)

@@ -151,6 +151,23 @@ pub fn Mesh.twice_area(self, cell: Int) -> Int? {
   twice_area(outline_of(self, page.horizon - page.ages[cell % page_size]))
 }
 
+pub data DifferentWidths { source: Int, destination: Int }
+
+DifferentWidths is Shown {
+  fn text(self) -> Text {
+    "the source map is {@source} wide, but the destination map is {@destination} wide"
+  }
+}
+
+// Two meshes can only have weights if they're on the same map.
+pub fn check_widths(source: Mesh, destination: Mesh) fails DifferentWidths {
+  claim fails == (source.width != destination.width)
+
+  if source.width != destination.width {
+    fail DifferentWidths { source: source.width, destination: destination.width }
+  }
+}
+
 // An unmasked cell. It has 0 <= bounds.west < width, so one that crosses the seam reaches past the
 // width. Cells with the same shape number have the same outline.
 pub data Cell { number: u32, bounds: Bounds, shape: Size }

@@ -2,11 +2,11 @@
 import ./cover { Field, Mean, only_its_own_values_matter }
 import ./ledger { amount_at }
 import ./means { MeanError, MeanWeights }
-import ./mesh { Mesh }
+import ./mesh { DifferentWidths, Mesh }
 import ./outlets { are_known }
 import ./weights {
-  DifferentWidths, Transfer, TransferError, Weights, leftovers_add_up, only_spread_amounts_matter,
-  rain_fits, what_stays_unmapped,
+  Transfer, TransferError, Weights, leftovers_add_up, only_spread_amounts_matter, rain_fits,
+  what_stays_unmapped,
 }
 
 pub fn transfer_between(

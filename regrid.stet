@@ -13,9 +13,9 @@ pub type Point = geometry.Point
 pub type Width = geometry.Width
 pub type Mesh = mesh.Mesh
 pub type CellError = mesh.CellError
+pub type DifferentWidths = mesh.DifferentWidths
 pub type Weights = weights.Weights
 pub type Weight = weights.Weight
-pub type DifferentWidths = weights.DifferentWidths
 pub type Transfer = weights.Transfer
 pub type TransferError = weights.TransferError
 pub type MeanWeights = means.MeanWeights

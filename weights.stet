@@ -13,7 +13,7 @@ import ./ledger {
   Division, Query, amount_at, are_consecutive, due, is_nonnegative, last_cut, no_cell,
   nothing_is_lost, rain_stays_nonnegative, reaches, total_due, unreached_cells_get_nothing,
 }
-import ./mesh { Mesh, masked_cells, page_size }
+import ./mesh { DifferentWidths, Mesh, check_widths, masked_cells, page_size }
 import ./neighbors { Index }
 import ./outlets {
   Drainage, Rivers, add_inflows, add_inflows_wide, are_drained, are_known, drain, drained_to, is_in,
@@ -99,14 +99,6 @@ pub spec fn Weights.can_receive(self, cell: Int, outlets: [Int?]) -> Bool {
   @reaches(cell) or (outlets.has(cell) and not @is_masked(cell))
 }
 
-pub data DifferentWidths { source: Int, destination: Int }
-
-DifferentWidths is Shown {
-  fn text(self) -> Text {
-    "the source map is {@source} wide, but the destination map is {@destination} wide"
-  }
-}
-
 // Finds the areas that the two meshes' cells share, on all cores.
 pub fn Weights.new(source: Mesh, destination: Mesh) -> Weights fails DifferentWidths {
   claim fails == (source.width != destination.width)
@@ -127,10 +119,7 @@ pub fn Weights.new(source: Mesh, destination: Mesh) -> Weights fails DifferentWi
     every cell in 0..destination.size() { result.is_masked(cell) == not destination.is_open(cell) }
   }
 
-  if source.width != destination.width {
-    fail DifferentWidths { source: source.width, destination: destination.width }
-  }
-
+  check_widths(source, destination)
   batch_size = source.size().ceil_div(batch_count).clamp(1, max_batch_size).round_up(page_size)
   (block_bits, block_count) = choose_blocks(source.size(), destination.size())
   layout = Layout { batch_size, block_bits, block_count }
