@@ -1,16 +1,13 @@
-// Sends source cells' unmapped parts to their outlets.
+// What outlets have to do to a transfer's totals, as ledger.stet says what its shares have to be.
 //
-// An outlet may be anywhere, so one thread sorts each batch's parts by their outlets' blocks. Each
-// block's own thread then adds them in along with its shares.
+// None of this runs. The code that it checks is in drainage.stet.
 part proofs/outlets
 
 import bitset { BitSet }
-import ./batches { Batch }
-import ./gathers { BlockBits }
 import ./ledger { Division, amount_at, is_nonnegative, last_cut, no_cell }
 import ./shares { rounded }
 
-// The rule for one call's outlets, worked out a source cell at a time. Only claims use it.
+// The rule for one call's outlets, worked out a source cell at a time.
 pub spec data Rivers {
   divisions: List<Division>,
   masked: BitSet,
@@ -50,85 +47,5 @@ pub spec fn Rivers.change(self, count: Int, cell: Int) -> Int {
 pub spec fn are_known(outlets: [Int?], size: Int) -> Bool {
   every outlet in outlets {
     if outlet is some(cell) { 0 <= cell < size }
-  }
-}
-
-// A source cell's unmapped part, and the destination cell that it goes to.
-pub data Inflow { cell: u32, amount: Int }
-
-// What one batch sends to each block, and the total of it all.
-pub data Drainage { inflows: List<List<Inflow>>, total: i128 }
-
-// Finds the parts that a batch's source cells send to their outlets. A masked cell receives
-// nothing, so a part whose outlet is `masked` stays unmapped.
-internal fn drain(
-  batch: Batch,
-  amounts: [Int],
-  outlets: [Int?],
-  masked: BitSet,
-  block_bits: BlockBits,
-  block_count: Size,
-  divisions: ProofOnly<List<Division>>,
-) -> Drainage {
-  spec rivers = Rivers { divisions, masked, amounts, outlets }
-  spec first = batch.first_cell
-
-  proved require batch.has_leftovers(divisions, first), first <= outlets.size
-  claim result.is_of(rivers, first, min(batch.end_cell(), outlets.size), block_bits)
-
-  var inflows = List.filled(block_count, List<Inflow>()), total: i128 = 0
-  for source in batch.first_cell..min(batch.end_cell(), outlets.size) {
-    invariant Drainage { inflows, total }.is_of(rivers, first, source, block_bits)
-
-    span = batch.leftover(source)
-    if span.from == span.to { continue }
-    cell = outlets[source] else continue
-    amount = span.share_of(amounts[source])
-    if amount == 0 or masked.has(cell) { continue }
-    inflows[cell >> block_bits].push(Inflow { cell: u32(cell), amount })
-    total += amount
-  }
-
-  Drainage { inflows, total }
-}
-
-// Adds a block's inflows to its cells, the first of which is number `start`. It returns false if a
-// total doesn't fit in an Int along the way.
-pub fn add_inflows(drainages: [Drainage], block: Int, start: Size, edit cells: [Int]) -> Bool {
-  claim if result {
-    every at, total in cells {
-      total == (old cells)[at] + drained_to(drainages, block, start + at)
-    }
-  }
-
-  for drainage in drainages {
-    spec before = cells
-    for i, inflow in drainage.inflows[block] {
-      invariant every at, total in cells {
-        total == before[at] + inflow_to(drainage.inflows[block][..i], start + at)
-      }
-
-      edit cell = cells[inflow.cell - start]
-      cell = cell.checked_add(inflow.amount) else return false
-    }
-  }
-
-  true
-}
-
-pub fn add_inflows_wide(drainages: [Drainage], block: Int, start: Size, edit totals: [i128]) {
-  claim every at, total in totals {
-    total == (old totals)[at] + drained_to(drainages, block, start + at)
-  }
-
-  for drainage in drainages {
-    spec before = totals
-    for i, inflow in drainage.inflows[block] {
-      invariant every at, total in totals {
-        total == before[at] + inflow_to(drainage.inflows[block][..i], start + at)
-      }
-
-      totals[inflow.cell - start] += inflow.amount
-    }
   }
 }

@@ -81,7 +81,7 @@ pub fn Weights.transfer(self, amounts: [Int], outlets: [Int?]? = none) -> Transf
       and not fits(@final_total(no_cell, amounts, given))
   }
 
-  if amounts.size != @source_size { fail :wrong_size(@source_size) }
+  @check_arguments(amounts, outlets)
   drainages = if outlets is some(entries) { @drain_all(amounts, entries) } else { [] }
   prove are_drained(drainages, @rivers(amounts, given), given.size, @block_bits)
 
@@ -115,26 +115,18 @@ pub fn Weights.transfer(self, amounts: [Int], outlets: [Int?]? = none) -> Transf
   Transfer { received, unmapped: Int.of(unmapped) else fail :unmapped_overflow }
 }
 
-// Checks the outlets, and finds what each batch sends to them, on all cores.
-fn Weights.drain_all(self, amounts: [Int], outlets: [Int?]) -> List<Drainage> fails TransferError {
-  claim if succeeds {
-    are_drained(result, @rivers(amounts, outlets), outlets.size, @block_bits)
-  }
+// Makes all of a transfer's checks on what it's given, in the order that their failures are
+// reported.
+fn Weights.check_arguments(self, amounts: [Int], outlets: [Int?]?) fails TransferError {
+  if amounts.size != @source_size { fail :wrong_size(@source_size) }
+  entries = outlets else return
+  if entries.size != @source_size { fail :wrong_size(@source_size) }
 
-  if outlets.size != @source_size { fail :wrong_size(@source_size) }
-  unknown = parallel.find_where(outlets, outlet => {
+  unknown = parallel.find_where(entries, outlet => {
     outlet is some(cell) and not 0 <= cell < @destination_size
   })
 
   if unknown is some(source) { fail :unknown_outlet(source) }
-
-  // With `parallel.map`, an importer would have to prove what `drain` requires of any batch at all.
-  drainages = parallel.filled_by(@batches.size, batch => {
-    drain(@batches[batch], amounts, outlets, @masked, @block_bits, @blocks.size, @divisions)
-  })
-
-  proof drainages_add_up(self, drainages, @rivers(amounts, outlets), drainages.size)
-  drainages
 }
 
 // A block's part of the unmapped total, and the first of its cells whose total doesn't fit.

@@ -2,7 +2,7 @@
 // in batches, and one thread finds each batch's weights.
 //
 // The calls that use the weights are in this module's parts, since they need its private fields.
-part transfers, listing, proofs/weights, proofs/transfers
+part transfers, drainage, listing, proofs/weights, proofs/transfers, proofs/drainage
 
 import bitset { BitSet }
 import parallel
@@ -15,8 +15,8 @@ import ./ledger {
 import ./mesh { DifferentWidths, Mesh, check_widths, masked_cells, page_size }
 import ./neighbors { Index }
 import ./outlets {
-  Drainage, Rivers, add_inflows, add_inflows_wide, are_drained, are_known, drain, drained_to, is_in,
-  only_parts_are_taken, other_cells_get_nothing, rivers_lose_nothing, rivers_only_add,
+  Rivers, are_known, is_in, only_parts_are_taken, other_cells_get_nothing, rivers_lose_nothing,
+  rivers_only_add,
 }
 import ./overlaps { Finder, is_well_found }
 import ./packing { Packer }

@@ -1,34 +1,5 @@
-// What drainages hold, and why outlets keep the rules in NOTES.md.
+// Why outlets keep the rules in NOTES.md.
 part of outlets
-
-spec fn inflow_to(inflows: [Inflow], cell: Int) -> Int {
-  inflows.sum(inflow => if inflow.cell == cell { inflow.amount } else { 0 })
-}
-
-spec fn Drainage.sent_to(self, block: Int, cell: Int) -> Int {
-  if 0 <= block < @inflows.size { inflow_to(@inflows[block], cell) } else { 0 }
-}
-
-// What a block's inflows bring to one of its cells.
-pub spec fn drained_to(drainages: [Drainage], block: Int, cell: Int) -> Int {
-  drainages.sum(drainage => drainage.sent_to(block, cell))
-}
-
-// Whether a drainage does just what the outlets of these source cells should.
-pub spec fn Drainage.is_of(self, rivers: Rivers, first: Int, end: Int, bits: BlockBits) -> Bool {
-  @total == rivers.change(first, no_cell) - rivers.change(end, no_cell)
-    and every cell in 0..1 << 56 {
-      @sent_to(cell >> bits, cell) == rivers.change(end, cell) - rivers.change(first, cell)
-    }
-}
-
-// The same for all the source cells before `end`.
-pub spec fn are_drained(drainages: [Drainage], rivers: Rivers, end: Int, bits: BlockBits) -> Bool {
-  drainages.sum(drainage => drainage.total) == -rivers.change(end, no_cell)
-    and every cell in 0..1 << 56 {
-      drained_to(drainages, cell >> bits, cell) == rivers.change(end, cell)
-    }
-}
 
 // What the first `count` source cells' outlets bring to the first `size` destination cells.
 pub spec fn Rivers.brought(self, count: Int, size: Int) -> Int {

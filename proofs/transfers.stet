@@ -99,32 +99,6 @@ proof fn rules_follow(weights: Weights, amounts: [Int], received: [Int]) {
   }
 }
 
-// Each source cell is in just one batch, so each part is sent once.
-proof fn drainages_add_up(weights: Weights, drainages: [Drainage], rivers: Rivers, count: Int) {
-  spec size = weights.source_size
-
-  require 0 <= count <= drainages.size, drainages.size == weights.batches.size
-  require every i, batch in weights.batches {
-    drainages[i].is_of(
-      rivers,
-      batch.first_cell,
-      min(start_of(weights.batches, i + 1), size),
-      weights.block_bits,
-    )
-  }
-
-  decreases count
-
-  claim are_drained(
-    drainages[..count],
-    rivers,
-    min(start_of(weights.batches, count), size),
-    weights.block_bits,
-  )
-
-  if count > 0 { drainages_add_up(weights, drainages, rivers, count - 1) }
-}
-
 // Outlets keep those rules too.
 proof fn rules_follow_with_outlets(
   weights: Weights,
