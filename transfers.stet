@@ -141,14 +141,16 @@ fn Weights.gather_all(
 ) -> List<Outcome> {
   proved require every total in received { total == 0 }
   claim result.size == @blocks.size
-  claim every block, outcome in result { @has_block(block, amounts, drainages, received, outcome) }
+  claim every block, outcome in result {
+    @is_gathered(block, amounts, drainages, @cells_of(block, received), outcome)
+  }
 
   var outcomes = List.filled(@blocks.size, Outcome {})
   block_size = 1 << @block_bits
   parallel.each_index(outcomes.size, block => {
     // A pass leaves the earlier blocks finished, and the later ones untouched.
     invariant every done in 0..block {
-      @has_block(done, amounts, drainages, received, outcomes[done])
+      @is_gathered(done, amounts, drainages, @cells_of(done, received), outcomes[done])
     }
 
     invariant every cell in block * block_size..received.size { received[cell] == 0 }

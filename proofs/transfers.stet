@@ -6,6 +6,12 @@ spec fn Weights.owed(self, cell: Int, amounts: [Int], drainages: [Drainage]) -> 
   @due_to(cell, amounts) + drained_to(drainages, cell >> @block_bits, cell)
 }
 
+// A block's own part of all the destination cells.
+spec fn Weights.cells_of(self, block: Size, received: [Int]) -> [Int] {
+  start = min(block << @block_bits, received.size)
+  received[start..min(start + (1 << @block_bits), received.size)]
+}
+
 // Whether a block's cells have their totals, up to the first that doesn't fit.
 spec fn Weights.is_gathered(
   self,
@@ -23,26 +29,6 @@ spec fn Weights.is_gathered(
     and (every i in 0..count { cells[i] == @owed(start + i, amounts, drainages) })
     and (outcome.first_overflow is none
       or (count < cells.size and not fits(@owed(start + count, amounts, drainages))))
-}
-
-// The same, given all the cells.
-spec fn Weights.has_block(
-  self,
-  block: Int,
-  amounts: [Int],
-  drainages: [Drainage],
-  received: [Int],
-  outcome: Outcome,
-) -> Bool {
-  start = block << @block_bits
-  end = min(start + (1 << @block_bits), received.size)
-  stop = outcome.first_overflow else end
-  0 <= block < @blocks.size
-    and start <= stop <= end
-    and outcome.unmapped == routed(@blocks[block], Query { amounts, cell: no_cell })
-    and (every cell in start..stop { received[cell] == @owed(cell, amounts, drainages) })
-    and (outcome.first_overflow is none
-      or (stop < end and not fits(@owed(stop, amounts, drainages))))
 }
 
 // Only its own block's routes reach a cell.
