@@ -7,7 +7,8 @@ part proofs/batches
 import ./gathers { Gather, Layer, add_shares, add_shares_wide, gathered }
 import ./ledger { Division, Query, last_cut, no_cell, share }
 import ./plans {
-  Run, dry_plans_give_nothing, leftover, leftovers_are_counted, split_plans_are_read,
+  Run, dry_plans_give_nothing, unmapped_from_strips, unmapped_parts_are_counted,
+  split_plans_are_read,
 }
 import ./shares { Span, whole }
 import ./strips {
@@ -54,7 +55,11 @@ pub spec fn Link.answer(self, query: Query) -> Int {
 pub spec fn Delivery.answer(self, query: Query) -> Int {
   counts_unmapped = query.cell == no_cell and @unmapped_strips != 0
   @gathers.sum(gather => gather.plan.answer(query))
-    + if counts_unmapped { leftover(@run.strips, @run.first_source, query.amounts) } else { 0 }
+    + if counts_unmapped {
+      unmapped_from_strips(@run.strips, @run.first_source, query.amounts)
+    } else {
+      0
+    }
 }
 
 pub spec fn Route.answer(self, query: Query) -> Int {
@@ -295,7 +300,7 @@ fn Batch.split_whole_strips(
 
   proof gathers_are_ready(delivery, chosen, table, own, amounts, start, size)
   proof if delivery.unmapped_strips != 0 {
-    leftovers_are_counted(delivery.run, counted, table, own, amounts, max_strips)
+    unmapped_parts_are_counted(delivery.run, counted, table, own, amounts, max_strips)
   }
 
   prove if counted == 0 { unmapped_in(table, strips, counted, max_strips) == 0 }
@@ -356,7 +361,7 @@ fn Batch.span_of(self, strip: Strip, row: Int, lane: Int) -> Span {
 }
 
 // Whether each cell's unmapped part begins at its last cut. Its cells' divisions begin at `start`.
-pub spec fn Batch.has_leftovers(self, divisions: [Division], start: Size) -> Bool {
+pub spec fn Batch.has_unmapped_spans(self, divisions: [Division], start: Size) -> Bool {
   @is_complete()
     and start + @strips.size * lanes <= divisions.size
     and every i in 0..@strips.size * lanes {
@@ -367,8 +372,8 @@ pub spec fn Batch.has_leftovers(self, divisions: [Division], start: Size) -> Boo
 // The source cell after the batch's last strip, which may be past the end of the mesh.
 pub fn Batch.end_cell(self) -> Int { @first_cell + @strips.size * lanes }
 
-// The part of a source cell's amount that goes nowhere.
-internal fn Batch.leftover(self, source: Int) -> Span {
+// Where a source cell's unmapped part lies, which is from its last cut to its end.
+internal fn Batch.unmapped_span(self, source: Int) -> Span {
   require source >= @first_cell
   proved require @is_complete()
   claim result.from == unmapped_start(@strips, source - @first_cell), result.to == whole

@@ -36,7 +36,7 @@ fn Weights.drain(self, number: Size, amounts: [Int], outlets: [Int?]) -> Drainag
   for source in batch.first_cell..min(batch.end_cell(), outlets.size) {
     invariant Drainage { inflows, total }.is_of(rivers, first, source, @block_bits)
 
-    span = batch.leftover(source)
+    span = batch.unmapped_span(source)
     if span.from == span.to { continue }
     cell = outlets[source] else continue
     amount = span.share_of(amounts[source])

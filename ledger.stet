@@ -47,12 +47,13 @@ pub spec fn Division.given(self, count: Int, query: Query) -> Int {
   @given(count - 1, query) + if @overlaps[count - 1].cell == query.cell { own } else { 0 }
 }
 
-pub spec fn Division.leftover(self, amounts: [Int]) -> Int {
+pub spec fn Division.unmapped_part(self, amounts: [Int]) -> Int {
   share(amounts, @source, @cut_before(@overlaps.size), whole)
 }
 
 pub spec fn Division.answer(self, query: Query) -> Int {
-  @given(@overlaps.size, query) + if query.cell == no_cell { @leftover(query.amounts) } else { 0 }
+  @given(@overlaps.size, query)
+    + if query.cell == no_cell { @unmapped_part(query.amounts) } else { 0 }
 }
 
 pub spec fn due(divisions: [Division], query: Query) -> Int {
@@ -98,7 +99,7 @@ pub spec fn total_due(divisions: [Division], amounts: [Int], size: Int) -> Int {
 }
 
 // Adding up by destination cell gives the same as adding up by source cell, and a source cell's
-// shares and leftover come to its amount.
+// shares and unmapped part come to its amount.
 pub proof fn nothing_is_lost(divisions: [Division], amounts: [Int], size: Size) {
   require are_consecutive(divisions, 0)
   require every division in divisions {

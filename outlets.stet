@@ -19,7 +19,7 @@ pub spec data Rivers {
 pub spec fn is_in(set: BitSet, cell: Int) -> Bool { 0 <= cell <= Int.max_value() and set.has(cell) }
 
 // What's left of a source cell's amount after its last cut.
-pub spec fn Rivers.part(self, source: Int) -> Int {
+pub spec fn Rivers.unmapped_part(self, source: Int) -> Int {
   amount = amount_at(@amounts, source)
   division = @divisions.get(source) else return amount
   amount - rounded(amount, last_cut(division))
@@ -38,8 +38,8 @@ pub spec fn Rivers.change(self, count: Int, cell: Int) -> Int {
   decreases count
 
   if count <= 0 { return 0 }
-  arrives = if cell == @mouth(count - 1) { @part(count - 1) } else { 0 }
-  leaves = if cell == no_cell { @part(count - 1) } else { 0 }
+  arrives = if cell == @mouth(count - 1) { @unmapped_part(count - 1) } else { 0 }
+  leaves = if cell == no_cell { @unmapped_part(count - 1) } else { 0 }
   @change(count - 1, cell) + arrives - leaves
 }
 

@@ -5,7 +5,7 @@ import ./batches { Batch, Delivery, Link, Route, routed }
 import ./gathers { BlockBits, Gather, Planned, Planner, planned_answer }
 import ./ledger { Division, Query, are_consecutive, due, last_cut, no_cell }
 import ./overlaps { Overlap, Overlaps }
-import ./plans { Run, leftover, strip_leftover }
+import ./plans { Run, unmapped_from_strips, unmapped_from_strip }
 import ./repeats { Repeats, mix }
 import ./shares { Span, whole }
 import ./strips {
@@ -41,7 +41,7 @@ pub spec fn Packer.next_cell(self) -> Int { @first_cell + @strips.size * lanes }
 
 // What the strips so far give to the query's cell.
 pub spec fn Packer.answer(self, query: Query) -> Int {
-  routed(@routes, query) + @planner.answer(query) + unmapped_from(@planner.run, query)
+  routed(@routes, query) + @planner.answer(query) + unmapped_from_run(@planner.run, query)
 }
 
 pub fn Packer.new(
@@ -80,21 +80,21 @@ internal fn Packer.add_strip(edit self, overlaps: Overlaps, first: Size) {
     @make_room(u8(cut_count))
     add_rows(edit @cuts, overlaps, first, cut_count, unmapped_lanes)
     strip = @end_strip(u8(cut_count), unmapped_lanes)
-    proof leftovers_match(strip, cells, first)
+    proof unmapped_parts_match(strip, cells, first)
     plan_shares(edit @planner, overlaps, first, strip, u8(@strips.size - 1 - @run_start))
   } else {
     // The strip is then only there to split off what's unmapped.
     @make_room(1)
     @cuts.push(last_cuts)
     _strip = @end_strip(1, unmapped_lanes)
-    proof leftovers_match(_strip, cells, first)
+    proof unmapped_parts_match(_strip, cells, first)
     @add_links(overlaps, first)
   }
 
   prove every query: Query {
     due(cells, query)
       == given(cells, query)
-        + if query.cell == no_cell { leftovers(cells, query.amounts) } else { 0 }
+        + if query.cell == no_cell { unmapped_from_cells(cells, query.amounts) } else { 0 }
   }
 }
 
@@ -211,7 +211,7 @@ fn Packer.end_strip(edit self, cut_count: u8, unmapped_lanes: u8) -> Strip {
     result.unmapped_lanes == unmapped_lanes
   claim every query: Query {
     own = if query.cell == no_cell {
-      strip_leftover(result, (old self).next_cell(), query.amounts)
+      unmapped_from_strip(result, (old self).next_cell(), query.amounts)
     } else {
       0
     }
@@ -344,7 +344,10 @@ fn Packer.end_run(edit self) {
   }
 
   first = Delivery { ..empty, unmapped_strips: unmapped_strips(@strips[@run_start..]) }
-  proof if first.unmapped_strips == 0 { nothing_is_left(first.run.strips, first.run.first_source) }
+  proof if first.unmapped_strips == 0 {
+    nothing_is_unmapped(first.run.strips, first.run.first_source)
+  }
+
   @take_gathers()
   @add_deliveries(first, empty)
 }

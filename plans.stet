@@ -82,30 +82,31 @@ pub proof fn dry_plans_give_nothing(plan: Plan, run: Run, own: [Int], query: Que
 }
 
 // What's unmapped from one lane of a strip that begins with source cell `first`.
-pub spec fn lane_leftover(strip: Strip, first: Int, amounts: [Int], lane: Int) -> Int {
+pub spec fn unmapped_from_lane(strip: Strip, first: Int, amounts: [Int], lane: Int) -> Int {
   if not strip.is_unmapped(lane) { return 0 }
   share(amounts, first + lane, cut_before(strip.cuts, strip.cuts.size, lane), whole)
 }
 
-pub spec fn strip_leftover(strip: Strip, first: Int, amounts: [Int]) -> Int {
-  range_list(0, lanes).sum(lane => lane_leftover(strip, first, amounts, lane))
+pub spec fn unmapped_from_strip(strip: Strip, first: Int, amounts: [Int]) -> Int {
+  range_list(0, lanes).sum(lane => unmapped_from_lane(strip, first, amounts, lane))
 }
 
 // What's unmapped from some consecutive strips.
-pub spec fn leftover(strips: [Strip], first: Int, amounts: [Int]) -> Int {
+pub spec fn unmapped_from_strips(strips: [Strip], first: Int, amounts: [Int]) -> Int {
   decreases strips.size
 
   last = strips.last() else return 0
   earlier = strips[..strips.size - 1]
-  leftover(earlier, first, amounts) + strip_leftover(last, first + earlier.size * lanes, amounts)
+  unmapped_from_strips(earlier, first, amounts)
+    + unmapped_from_strip(last, first + earlier.size * lanes, amounts)
 }
 
 // Whether a strip is dry or has nothing unmapped.
-pub spec fn leaves_nothing(strip: Strip, number: Int, own: [Int]) -> Bool {
+pub spec fn has_nothing_unmapped(strip: Strip, number: Int, own: [Int]) -> Bool {
   strip.unmapped_lanes == 0 or every i in number * lanes..(number + 1) * lanes { own.get(i) == 0 }
 }
 
-pub proof fn leftovers_are_counted(
+pub proof fn unmapped_parts_are_counted(
   run: Run,
   counted: StripSet,
   table: [Int],
@@ -118,16 +119,16 @@ pub proof fn leftovers_are_counted(
     if has_bit32(counted, number) {
       has_shares(table, strip, number, own)
     } else {
-      leaves_nothing(strip, number, own)
+      has_nothing_unmapped(strip, number, own)
     }
   }
 
   decreases count
   claim unmapped_in(table, run.strips, counted, count)
-    == leftover(run.strips[..min(count, run.strips.size)], run.first_source, amounts)
+    == unmapped_from_strips(run.strips[..min(count, run.strips.size)], run.first_source, amounts)
 
   if count > 0 {
-    leftovers_are_counted(run, counted, table, own, amounts, count - 1)
+    unmapped_parts_are_counted(run, counted, table, own, amounts, count - 1)
   }
 
   if 0 < count <= run.strips.size {
@@ -136,10 +137,10 @@ pub proof fn leftovers_are_counted(
 
     if has_bit32(counted, count - 1) {
       prove every lane in 0..lanes {
-        strip.unmapped_in(table, lane) == lane_leftover(strip, first, amounts, lane)
+        strip.unmapped_in(table, lane) == unmapped_from_lane(strip, first, amounts, lane)
       }
     } else {
-      prove every lane in 0..lanes { lane_leftover(strip, first, amounts, lane) == 0 }
+      prove every lane in 0..lanes { unmapped_from_lane(strip, first, amounts, lane) == 0 }
     }
   }
 }

@@ -5,7 +5,7 @@ import ./means { MeanError, MeanWeights }
 import ./mesh { DifferentWidths, Mesh }
 import ./outlets { are_known }
 import ./weights {
-  Transfer, TransferError, Weights, leftovers_add_up, only_spread_amounts_matter, rain_fits,
+  Transfer, TransferError, Weights, unmapped_parts_add_up, only_spread_amounts_matter, rain_fits,
   what_stays_unmapped,
 }
 
@@ -84,7 +84,7 @@ pub fn share_with_land(weights: Weights, amounts: [Int]) -> (Transfer, List<Int>
     parts.push(weights.unmapped_part(source, amount))
   }
 
-  proof leftovers_add_up(weights, amounts)
+  proof unmapped_parts_add_up(weights, amounts)
   (transfer, parts)
 }
 

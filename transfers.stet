@@ -247,5 +247,5 @@ pub fn Weights.unmapped_part(self, source: Int, amount: Int) -> Int {
   require 0 <= source < @source_size
   claim result == @left_of(source, amount)
 
-  @batches[source / @batch_size].leftover(source).share_of(amount)
+  @batches[source / @batch_size].unmapped_span(source).share_of(amount)
 }

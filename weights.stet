@@ -52,7 +52,7 @@ pub type Weights {
   }
   claim @destination_size <= @blocks.size << @block_bits
   claim can_be_followed(@blocks, @batches, @block_bits)
-  claim every batch in @batches { batch.has_leftovers(@divisions, batch.first_cell) }
+  claim every batch in @batches { batch.has_unmapped_spans(@divisions, batch.first_cell) }
   claim are_end_to_end(@batches, @divisions.size),
     every batch in @batches { batch.first_cell <= @source_size }
 
@@ -80,7 +80,8 @@ pub spec fn Weights.final_total(self, cell: Int, amounts: [Int], outlets: [Int?]
 
 pub spec fn Weights.is_masked(self, destination: Int) -> Bool { is_in(@masked, destination) }
 
-// What the rule leaves of an amount in this source cell, after its last cut.
+// The unmapped part of an amount in this source cell, which is what's left after its last cut. It's
+// what `unmapped_part` has to return, and importers' claims know it by this name.
 pub spec fn Weights.left_of(self, source: Int, amount: Int) -> Int {
   division = @divisions.get(source) else return amount
   amount - rounded(amount, last_cut(division))
@@ -144,7 +145,7 @@ pub fn Weights.new(source: Mesh, destination: Mesh) -> Weights fails DifferentWi
     invariant are_found(divisions, 0, source, destination)
     invariant are_end_to_end(batches, divisions.size),
       every batch in batches { batch.first_cell <= source.size() }
-    invariant every batch in batches { batch.has_leftovers(divisions, batch.first_cell) }
+    invariant every batch in batches { batch.has_unmapped_spans(divisions, batch.first_cell) }
     invariant every query: Query { all_routed(blocks, query) == due(divisions, query) }
 
     prove each.is_batch(number, layout, source, destination)

@@ -16,7 +16,7 @@ proof fn add_division(divisions: [Division], amounts: [Int], size: Int) {
     == if divisions.last() is some(last) {
       total_due(divisions[..divisions.size - 1], amounts, size)
         + total_given(last, last.overlaps.size, amounts, size)
-        + last.leftover(amounts)
+        + last.unmapped_part(amounts)
     } else {
       0
     }

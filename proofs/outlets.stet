@@ -17,7 +17,7 @@ proof fn add_river(rivers: Rivers, count: Int, size: Int) {
       0
     } else {
       rivers.brought(count - 1, size)
-        + if 0 <= rivers.mouth(count - 1) < size { rivers.part(count - 1) } else { 0 }
+        + if 0 <= rivers.mouth(count - 1) < size { rivers.unmapped_part(count - 1) } else { 0 }
     }
 
   if size > 0 { add_river(rivers, count, size - 1) }
@@ -42,7 +42,7 @@ pub proof fn other_cells_get_nothing(rivers: Rivers, count: Int, cell: Int) {
 }
 
 proof fn parts_are_nonnegative(rivers: Rivers, source: Int) {
-  claim if is_nonnegative(rivers.amounts) { rivers.part(source) >= 0 }
+  claim if is_nonnegative(rivers.amounts) { rivers.unmapped_part(source) >= 0 }
 }
 
 pub proof fn rivers_only_add(rivers: Rivers, count: Int, cell: Int) {
@@ -56,7 +56,7 @@ pub proof fn rivers_only_add(rivers: Rivers, count: Int, cell: Int) {
 // What stays unmapped is made of the parts that have nowhere to go.
 pub proof fn only_parts_are_taken(rivers: Rivers, count: Int) {
   spec left =
-    range_list(0, count).sum(source => rivers.part(source)) + rivers.change(count, no_cell)
+    range_list(0, count).sum(source => rivers.unmapped_part(source)) + rivers.change(count, no_cell)
 
   require count >= 0
   decreases count

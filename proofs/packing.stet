@@ -17,8 +17,12 @@ spec fn are_stored(routes: [Route], first_cell: Int, strips: [Strip], gathers: [
   every route in routes { route.is_stored_in(first_cell, strips, gathers) }
 }
 
-spec fn unmapped_from(run: Run, query: Query) -> Int {
-  if query.cell == no_cell { leftover(run.strips, run.first_source, query.amounts) } else { 0 }
+spec fn unmapped_from_run(run: Run, query: Query) -> Int {
+  if query.cell == no_cell {
+    unmapped_from_strips(run.strips, run.first_source, query.amounts)
+  } else {
+    0
+  }
 }
 
 spec fn Packer.has_room(self, cut_count: Int) -> Bool {
@@ -30,8 +34,8 @@ spec fn given(cells: [Division], query: Query) -> Int {
   cells.sum(cell => cell.given(cell.overlaps.size, query))
 }
 
-spec fn leftovers(cells: [Division], amounts: [Int]) -> Int {
-  cells.sum(cell => cell.leftover(amounts))
+spec fn unmapped_from_cells(cells: [Division], amounts: [Int]) -> Int {
+  cells.sum(cell => cell.unmapped_part(amounts))
 }
 
 // If nothing is unmapped, the last overlap takes the rest, and needs no cut.
@@ -64,7 +68,7 @@ spec fn are_planned(
     and every i, each in planned { gathers[start + i] == each.gather and each.fits(run, bits) }
 }
 
-proof fn leftovers_match(strip: Strip, cells: [Division], first: Int) {
+proof fn unmapped_parts_match(strip: Strip, cells: [Division], first: Int) {
   require cells.size == lanes,
     are_consecutive(cells, first),
     marks_unmapped(strip.unmapped_lanes, cells)
@@ -73,14 +77,14 @@ proof fn leftovers_match(strip: Strip, cells: [Division], first: Int) {
   }
 
   claim every query: Query {
-    strip_leftover(strip, first, query.amounts) == leftovers(cells, query.amounts)
+    unmapped_from_strip(strip, first, query.amounts) == unmapped_from_cells(cells, query.amounts)
   }
 }
 
-proof fn nothing_is_left(strips: [Strip], first: Int) {
+proof fn nothing_is_unmapped(strips: [Strip], first: Int) {
   require every strip in strips { strip.unmapped_lanes == 0 }
   decreases strips.size
-  claim every query: Query { leftover(strips, first, query.amounts) == 0 }
+  claim every query: Query { unmapped_from_strips(strips, first, query.amounts) == 0 }
 
-  if strips.size > 0 { nothing_is_left(strips[..strips.size - 1], first) }
+  if strips.size > 0 { nothing_is_unmapped(strips[..strips.size - 1], first) }
 }

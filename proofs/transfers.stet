@@ -139,12 +139,12 @@ pub proof fn what_stays_unmapped(weights: Weights, amounts: [Int], outlets: [Int
   }
 
   rivers = weights.rivers(amounts, outlets)
-  leftovers_add_up(weights, amounts)
+  unmapped_parts_add_up(weights, amounts)
   only_parts_are_taken(rivers, outlets.size)
   sum_same(
     range_list(0, amounts.size),
     cell => weights.left_of(cell, amount_at(amounts, cell)),
-    cell => rivers.part(cell),
+    cell => rivers.unmapped_part(cell),
   )
 }
 
@@ -166,7 +166,7 @@ pub proof fn rain_fits(weights: Weights, amounts: [Int], outlets: [Int?]) {
   }
 }
 
-pub proof fn leftovers_add_up(weights: Weights, amounts: [Int]) {
+pub proof fn unmapped_parts_add_up(weights: Weights, amounts: [Int]) {
   require amounts.size == weights.source_size
   claim weights.due_unmapped(amounts)
     == range_list(0, amounts.size).sum(cell => weights.left_of(cell, amount_at(amounts, cell)))

@@ -42,7 +42,7 @@ spec fn Packed.is_batch(
     and are_found(@divisions, start, source, destination)
     and @batch.first_cell == start
     and @batch.strips.size * lanes == @divisions.size
-    and @batch.has_leftovers(@divisions, 0)
+    and @batch.has_unmapped_spans(@divisions, 0)
     and @routes.size == layout.block_count
     and (every block, route in @routes {
       route.batch == number and @batch.has_route(route, block << bits, 1 << bits)
