@@ -232,7 +232,7 @@ a mesh of only a few cells can't use them all. The cells that make `Weights.new`
 
 `STET_CORES` limits the threads. To time your own machine, run
 `stet build bench/main.stet -o tmp/bench && tmp/bench`, or the same with bench/coupled.stet,
-bench/rivers.stet or bench/means.stet.
+bench/outlets.stet or bench/means.stet.
 
 ## What's proved
 These hold for all meshes, amounts, outlets and values, and are about the tuned code that really runs.
@@ -304,7 +304,7 @@ These are about means:
   with and without AVX-512, and sets `STET_CORES` to 1, 2, 3 and 8. test/grids.sh runs million-cell
   grids. test/awkward.sh runs shuffled meshes, totals that overflow along the way or in many places at
   once, and a mesh of 34 million cells. test/means.sh takes means on the coupled run's grids, where
-  just the cells that overlap the sea have to get one. test/rivers.sh tries outlets, including masked
+  just the cells that overlap the sea have to get one. test/outlets.sh tries outlets, including masked
   ones, unknown ones and ones that overflow.
 - That `add_cell` accepts valid cells and refuses the rest, such as those that aren't convex, and that
   it stores the shape that it's given, with just the corners where it turns.

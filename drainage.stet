@@ -13,10 +13,10 @@ data Drainage { inflows: List<List<Inflow>>, total: i128 }
 // Finds what each batch sends to the outlets, on all cores.
 fn Weights.drain_all(self, amounts: [Int], outlets: [Int?]) -> List<Drainage> {
   proved require outlets.size == @source_size
-  claim are_drained(result, @rivers(amounts, outlets), outlets.size, @block_bits)
+  claim are_drained(result, @outlet_rule(amounts, outlets), outlets.size, @block_bits)
 
   drainages = parallel.filled_by(@batches.size, number => @drain(number, amounts, outlets))
-  proof drainages_add_up(self, drainages, @rivers(amounts, outlets), drainages.size)
+  proof drainages_add_up(self, drainages, @outlet_rule(amounts, outlets), drainages.size)
   drainages
 }
 
@@ -25,16 +25,16 @@ fn Weights.drain_all(self, amounts: [Int], outlets: [Int?]) -> List<Drainage> {
 fn Weights.drain(self, number: Size, amounts: [Int], outlets: [Int?]) -> Drainage {
   require number < @batches.size
 
-  spec rivers = @rivers(amounts, outlets)
+  spec rule = @outlet_rule(amounts, outlets)
   spec first = @batches[number].first_cell
 
   proved require outlets.size == @source_size
-  claim result.is_of(rivers, first, min(@batches[number].end_cell(), outlets.size), @block_bits)
+  claim result.is_of(rule, first, min(@batches[number].end_cell(), outlets.size), @block_bits)
 
   batch = @batches[number]
   var inflows = List.filled(@blocks.size, List<Inflow>()), total: i128 = 0
   for source in batch.first_cell..min(batch.end_cell(), outlets.size) {
-    invariant Drainage { inflows, total }.is_of(rivers, first, source, @block_bits)
+    invariant Drainage { inflows, total }.is_of(rule, first, source, @block_bits)
 
     span = batch.unmapped_span(source)
     if span.from == span.to { continue }

@@ -48,9 +48,9 @@ test "a part whose outlet is masked stays unmapped" {
 }
 
 test "a repeated sea cell takes rain from the outlet or the cell next door, unless it's masked" {
-  (air, sea, repeat, mouth) = (band(0, 20), band(0, 10), band(360, 370), band(100, 110))
-  expect between([air], [sea, mouth, repeat]).transfer([1000], [1]) == delivered([500, 0, 500])
-  expect between([air], [sea, mouth, []]).transfer([1000], [1]) == delivered([500, 500, 0])
+  (air, sea, repeat, outlet) = (band(0, 20), band(0, 10), band(360, 370), band(100, 110))
+  expect between([air], [sea, outlet, repeat]).transfer([1000], [1]) == delivered([500, 0, 500])
+  expect between([air], [sea, outlet, []]).transfer([1000], [1]) == delivered([500, 500, 0])
 
   next_door = band(10, 20)
   expect between([air], [sea, next_door, repeat]).transfer([1000]) == delivered([333, 334, 333])

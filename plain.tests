@@ -102,17 +102,17 @@ fn cuts_of(corners: [Corner], others: [List<Corner>], tree: BoxTree, width: Int)
 
 pub fn PlainWeights.transfer(self, amounts: [Int], outlets: [Int?]? = none) -> Transfer
     fails TransferError {
-  var mouths = List<Int?>.filled(amounts.size, none)
+  var open_outlets = List<Int?>.filled(amounts.size, none)
   for source, outlet in outlets else [] {
     cell = outlet else continue
     is_masked = @is_masked.get(cell) else fail :unknown_outlet(source)
-    if not is_masked { mouths[source] = cell }
+    if not is_masked { open_outlets[source] = cell }
   }
 
   var totals = List.filled(@is_masked.size, i128(0)), unmapped: i128 = 0
   for part in @parts {
     share = part.span.share_of(amounts[part.source])
-    destination = part.destination else mouths[part.source]
+    destination = part.destination else open_outlets[part.source]
     if destination is some(cell) { totals[cell] += share } else { unmapped += share }
   }
 

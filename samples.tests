@@ -75,7 +75,7 @@ pub fn patchy_amounts(edit rng: Rng, count: Int, bits: Int) -> List<Int> {
 // Returns outlets that may be masked, and are shared by many source cells or by few. Some have
 // none.
 pub fn random_outlets(edit rng: Rng, source_size: Int, destination_size: Int) -> List<Int?> {
-  mouths =
+  choices =
     List.filled_by(1 + (rng.below(source_size) >> rng.below(8)), _ => rng.below(destination_size))
-  List.filled_by(source_size, _ => if rng.chance(0.2) { none } else { rng.choice(mouths) })
+  List.filled_by(source_size, _ => if rng.chance(0.2) { none } else { rng.choice(choices) })
 }

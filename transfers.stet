@@ -83,7 +83,7 @@ pub fn Weights.transfer(self, amounts: [Int], outlets: [Int?]? = none) -> Transf
 
   @check_arguments(amounts, outlets)
   drainages = if outlets is some(entries) { @drain_all(amounts, entries) } else { [] }
-  prove are_drained(drainages, @rivers(amounts, given), given.size, @block_bits)
+  prove are_drained(drainages, @outlet_rule(amounts, given), given.size, @block_bits)
 
   var received = List.filled(@destination_size.round_up(lanes), 0)
   outcomes = @gather_all(amounts, drainages, edit received)
@@ -100,7 +100,7 @@ pub fn Weights.transfer(self, amounts: [Int], outlets: [Int?]? = none) -> Transf
     if outcome.first_overflow is some(cell) {
       proof if cell >= @destination_size {
         unreached_cells_get_nothing(@divisions, Query { amounts, cell })
-        other_cells_get_nothing(@rivers(amounts, given), given.size, cell)
+        other_cells_get_nothing(@outlet_rule(amounts, given), given.size, cell)
       }
 
       fail :cell_overflow(cell)

@@ -15,8 +15,8 @@ import ./ledger {
 import ./mesh { DifferentWidths, Mesh, check_widths, masked_cells, page_size }
 import ./neighbors { Index }
 import ./outlets {
-  Rivers, are_known, is_in, only_parts_are_taken, other_cells_get_nothing, rivers_lose_nothing,
-  rivers_only_add,
+  OutletRule, are_known, is_in, only_parts_are_taken, other_cells_get_nothing, outlets_lose_nothing,
+  outlets_only_add,
 }
 import ./overlaps { Finder, is_well_found }
 import ./packing { Packer }
@@ -68,14 +68,14 @@ pub spec fn Weights.due_unmapped(self, amounts: [Int]) -> Int {
   due(@divisions, Query { amounts, cell: no_cell })
 }
 
-spec fn Weights.rivers(self, amounts: [Int], outlets: [Int?]) -> Rivers {
-  Rivers { divisions: @divisions, masked: @masked, amounts, outlets }
+spec fn Weights.outlet_rule(self, amounts: [Int], outlets: [Int?]) -> OutletRule {
+  OutletRule { divisions: @divisions, masked: @masked, amounts, outlets }
 }
 
 // A cell's total once these outlets have had their parts, or with `no_cell`, the unmapped total. An
 // empty list stands for no outlets, and changes nothing.
 pub spec fn Weights.final_total(self, cell: Int, amounts: [Int], outlets: [Int?]) -> Int {
-  @due_to(cell, amounts) + @rivers(amounts, outlets).change(outlets.size, cell)
+  @due_to(cell, amounts) + @outlet_rule(amounts, outlets).change(outlets.size, cell)
 }
 
 pub spec fn Weights.is_masked(self, destination: Int) -> Bool { is_in(@masked, destination) }

@@ -15,29 +15,28 @@ spec fn drained_to(drainages: [Drainage], block: Int, cell: Int) -> Int {
 }
 
 // Whether a drainage does just what the outlets of these source cells should.
-spec fn Drainage.is_of(self, rivers: Rivers, first: Int, end: Int, bits: BlockBits) -> Bool {
-  @total == rivers.change(first, no_cell) - rivers.change(end, no_cell)
-    and every cell in 0..1 << 56 {
-      @sent_to(cell >> bits, cell) == rivers.change(end, cell) - rivers.change(first, cell)
-    }
+spec fn Drainage.is_of(self, rule: OutletRule, first: Int, end: Int, bits: BlockBits) -> Bool {
+  @total == rule.change(first, no_cell) - rule.change(end, no_cell) and every cell in 0..1 << 56 {
+    @sent_to(cell >> bits, cell) == rule.change(end, cell) - rule.change(first, cell)
+  }
 }
 
 // The same for all the source cells before `end`.
-spec fn are_drained(drainages: [Drainage], rivers: Rivers, end: Int, bits: BlockBits) -> Bool {
-  drainages.sum(drainage => drainage.total) == -rivers.change(end, no_cell)
+spec fn are_drained(drainages: [Drainage], rule: OutletRule, end: Int, bits: BlockBits) -> Bool {
+  drainages.sum(drainage => drainage.total) == -rule.change(end, no_cell)
     and every cell in 0..1 << 56 {
-      drained_to(drainages, cell >> bits, cell) == rivers.change(end, cell)
+      drained_to(drainages, cell >> bits, cell) == rule.change(end, cell)
     }
 }
 
 // Each source cell is in just one batch, so each part is sent once.
-proof fn drainages_add_up(weights: Weights, drainages: [Drainage], rivers: Rivers, count: Int) {
+proof fn drainages_add_up(weights: Weights, drainages: [Drainage], rule: OutletRule, count: Int) {
   spec size = weights.source_size
 
   require 0 <= count <= drainages.size, drainages.size == weights.batches.size
   require every i, batch in weights.batches {
     drainages[i].is_of(
-      rivers,
+      rule,
       batch.first_cell,
       min(start_of(weights.batches, i + 1), size),
       weights.block_bits,
@@ -48,10 +47,10 @@ proof fn drainages_add_up(weights: Weights, drainages: [Drainage], rivers: River
 
   claim are_drained(
     drainages[..count],
-    rivers,
+    rule,
     min(start_of(weights.batches, count), size),
     weights.block_bits,
   )
 
-  if count > 0 { drainages_add_up(weights, drainages, rivers, count - 1) }
+  if count > 0 { drainages_add_up(weights, drainages, rule, count - 1) }
 }

@@ -102,27 +102,25 @@ proof fn rules_follow_with_outlets(
   claim if is_nonnegative(amounts) { is_nonnegative(received) and unmapped >= 0 }
   claim every cell, total in received { weights.can_receive(cell, outlets) or total == 0 }
 
-  rivers = weights.rivers(amounts, outlets)
+  rule = weights.outlet_rule(amounts, outlets)
   shares = range_list(0, received.size).map(cell => weights.due_to(cell, amounts))
   rules_follow(weights, amounts, shares)
-  rivers_lose_nothing(rivers, outlets.size, weights.destination_size)
+  outlets_lose_nothing(rule, outlets.size, weights.destination_size)
   prove every count in 0..received.size + 1 {
-    received[..count].sum() == shares[..count].sum() + rivers.brought(outlets.size, count)
+    received[..count].sum() == shares[..count].sum() + rule.brought(outlets.size, count)
   }
 
   if is_nonnegative(amounts) {
     if not outlets.is_empty() { what_stays_unmapped(weights, amounts, outlets) }
     prove every cell in 0..received.size { received[cell] >= shares[cell] } by {
-      rivers_only_add(rivers, outlets.size, cell)
+      outlets_only_add(rule, outlets.size, cell)
     }
   }
 
   prove every cell in 0..received.size {
     weights.can_receive(cell, outlets) or received[cell] == shares[cell]
   } by {
-    if not weights.can_receive(cell, outlets) {
-      other_cells_get_nothing(rivers, outlets.size, cell)
-    }
+    if not weights.can_receive(cell, outlets) { other_cells_get_nothing(rule, outlets.size, cell) }
   }
 }
 
@@ -138,13 +136,13 @@ pub proof fn what_stays_unmapped(weights: Weights, amounts: [Int], outlets: [Int
     unmapped == 0
   }
 
-  rivers = weights.rivers(amounts, outlets)
+  rule = weights.outlet_rule(amounts, outlets)
   unmapped_parts_add_up(weights, amounts)
-  only_parts_are_taken(rivers, outlets.size)
+  only_parts_are_taken(rule, outlets.size)
   sum_same(
     range_list(0, amounts.size),
     cell => weights.left_of(cell, amount_at(amounts, cell)),
-    cell => rivers.unmapped_part(cell),
+    cell => rule.unmapped_part(cell),
   )
 }
 

@@ -3,6 +3,6 @@
 set -e
 . test/support/builds.sh
 
-build bench/rivers.stet
+build bench/outlets.stet
 run
 test "$(grep -c right "$work/printed")" -eq 7
