@@ -1,12 +1,12 @@
-// Stores a run of items only once if it keeps coming up, as most do between two regular grids.
+// Stores a sequence of items only once if it keeps coming up, as most do between two regular grids.
 
-// Where a recent run with each hash begins.
+// Where a recent sequence with each hash begins.
 pub type Repeats { starts: [u32; 1024] = [0; 1024] }
 
 pub fn Repeats.new() -> Repeats { Repeats {} }
 
 // Returns where to find the items that have just been appended from `start` on. If they repeat a
-// recent run, they're removed again.
+// recent sequence, they're removed again.
 pub fn Repeats.share<T: Equal + Plain>(
   edit self,
   edit items: List<T>,

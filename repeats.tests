@@ -1,4 +1,4 @@
-test "a repeated run is stored once, and one that only has the same hash is kept" {
+test "a repeated sequence is stored once, and one that only has the same hash is kept" {
   var repeats = Repeats.new(), items: List<Int> = [1, 2]
   expect repeats.share(edit items, 0, 7) == 0
   items.extend([1, 2])

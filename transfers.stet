@@ -86,7 +86,7 @@ pub fn Weights.transfer(self, amounts: [Int], outlets: [Int?]? = none) -> Transf
   prove are_drained(drainages, @outlet_rule(amounts, given), given.size, @block_bits)
 
   var received = List.filled(@destination_size.round_up(lanes), 0)
-  outcomes = @gather_all(amounts, drainages, edit received)
+  outcomes = @fill_blocks(amounts, drainages, edit received)
 
   // What's unmapped is added up from its own shares. Taking it to be whatever wasn't delivered
   // would hide a share that was lost.
@@ -130,48 +130,48 @@ fn Weights.check_arguments(self, amounts: [Int], outlets: [Int?]?) fails Transfe
 }
 
 // A block's part of the unmapped total, and the first of its cells whose total doesn't fit.
-data Outcome { unmapped: i128 = 0, first_overflow: Int? = none }
+data BlockOutcome { unmapped: i128 = 0, first_overflow: Int? = none }
 
-// Gathers each block on a thread of its own.
-fn Weights.gather_all(
+// Fills each block on a thread of its own.
+fn Weights.fill_blocks(
   self,
   amounts: [Int],
   drainages: [Drainage],
   edit received: [Int],
-) -> List<Outcome> {
+) -> List<BlockOutcome> {
   proved require every total in received { total == 0 }
   claim result.size == @blocks.size
   claim every block, outcome in result {
-    @is_gathered(block, amounts, drainages, @cells_of(block, received), outcome)
+    @is_filled(block, amounts, drainages, @cells_of(block, received), outcome)
   }
 
-  var outcomes = List.filled(@blocks.size, Outcome {})
+  var outcomes = List.filled(@blocks.size, BlockOutcome {})
   block_size = 1 << @block_bits
   parallel.each_index(outcomes.size, block => {
     // A pass leaves the earlier blocks finished, and the later ones untouched.
     invariant every done in 0..block {
-      @is_gathered(done, amounts, drainages, @cells_of(done, received), outcomes[done])
+      @is_filled(done, amounts, drainages, @cells_of(done, received), outcomes[done])
     }
 
     invariant every cell in block * block_size..received.size { received[cell] == 0 }
 
     outcomes[block] =
-      @gather(block, amounts, drainages, edit received.chunk_up_to(block, block_size))
+      @fill_block(block, amounts, drainages, edit received.chunk_up_to(block, block_size))
   })
 
   outcomes
 }
 
 // Sets a block's cells, which start at 0, to the totals of their shares and inflows.
-fn Weights.gather(
+fn Weights.fill_block(
   self,
   block: Int,
   amounts: [Int],
   drainages: [Drainage],
   edit cells: [Int],
-) -> Outcome {
+) -> BlockOutcome {
   claim if cells.size <= 1 << @block_bits and every total in old cells { total == 0 } {
-    @is_gathered(block, amounts, drainages, cells, result)
+    @is_filled(block, amounts, drainages, cells, result)
   }
 
   start = block << @block_bits
@@ -190,28 +190,28 @@ fn Weights.gather(
       proof_only(1 << @block_bits),
       edit table,
       edit cells,
-    ) else return @gather_wide(block, amounts, drainages, edit cells)
+    ) else return @fill_block_wide(block, amounts, drainages, edit cells)
 
     unmapped += part
   }
 
   if not add_inflows(drainages, block, start, edit cells) {
-    return @gather_wide(block, amounts, drainages, edit cells)
+    return @fill_block_wide(block, amounts, drainages, edit cells)
   }
 
   proof block_has_all(self, block, amounts)
-  Outcome { unmapped }
+  BlockOutcome { unmapped }
 }
 
 // With amounts of both signs, a total that fits in an Int may not fit along the way.
-fn Weights.gather_wide(
+fn Weights.fill_block_wide(
   self,
   block: Int,
   amounts: [Int],
   drainages: [Drainage],
   edit cells: [Int],
-) -> Outcome {
-  claim if cells.size <= 1 << @block_bits { @is_gathered(block, amounts, drainages, cells, result) }
+) -> BlockOutcome {
+  claim if cells.size <= 1 << @block_bits { @is_filled(block, amounts, drainages, cells, result) }
 
   start = block << @block_bits
   var table = [0; table_size], totals = List.filled(cells.size, i128(0)), unmapped: i128 = 0
@@ -235,10 +235,10 @@ fn Weights.gather_wide(
   add_inflows_wide(drainages, block, start, edit totals)
   proof block_has_all(self, block, amounts)
   for i, edit cell in cells {
-    cell = Int.of(totals[i]) else return Outcome { unmapped, first_overflow: start + i }
+    cell = Int.of(totals[i]) else return BlockOutcome { unmapped, first_overflow: start + i }
   }
 
-  Outcome { unmapped }
+  BlockOutcome { unmapped }
 }
 
 // Returns the part of this amount that a transfer would report as unmapped if it were in this

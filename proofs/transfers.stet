@@ -13,13 +13,13 @@ spec fn Weights.cells_of(self, block: Size, received: [Int]) -> [Int] {
 }
 
 // Whether a block's cells have their totals, up to the first that doesn't fit.
-spec fn Weights.is_gathered(
+spec fn Weights.is_filled(
   self,
   block: Int,
   amounts: [Int],
   drainages: [Drainage],
   cells: [Int],
-  outcome: Outcome,
+  outcome: BlockOutcome,
 ) -> Bool {
   start = block << @block_bits
   count = (outcome.first_overflow else start + cells.size) - start
