@@ -238,7 +238,7 @@ bench/outlets.stet or bench/means.stet.
 These hold for all meshes, amounts, outlets and values, and are about the tuned code that really runs.
 They take the weights as given, so they don't show that rain lands in the right place. That and two
 other limits are under [Where the proofs stop](#where-the-proofs-stop). The claims are on the calls
-of `Mesh`, `Weights` and `MeanWeights`, and in proved.stet, shares.stet and overlaps.stet.
+of `Mesh`, `Weights` and `MeanWeights`, and in proved.stet, shares.stet and cuts.stet.
 
 - **Nothing is lost or made up.** What's delivered plus what's unmapped is exactly the source total.
 - **A masked cell receives nothing,** even if it's an outlet. Without outlets, a masked source cell's

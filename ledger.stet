@@ -3,8 +3,7 @@
 // None of this runs. Claims use it to say that strips, gathers and links add up to the same thing.
 part proofs/ledger
 
-import ./overlaps { Overlap }
-import ./shares { rounded, whole }
+import ./shares { Overlap, rounded, whole }
 
 // Asks what one destination cell receives from these source amounts, or with `no_cell`, what's
 // unmapped. Two sets of weights that answer every query alike give the same transfers.

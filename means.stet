@@ -8,7 +8,7 @@ import parallel
 import ./cover { Cover, Coverage, Field, Mean, Patch, means_stay_in_range }
 import ./mesh { Cell, DifferentWidths, Mesh, check_widths, list_cells, page_size }
 import ./neighbors { Index, Neighbor, Neighborhood, cluster_at }
-import ./overlaps { Piece, Scale, measure_cell }
+import ./pieces { Piece, Scale, measure_cell }
 import ./repeats { Repeats, mix }
 
 // Destination cells are grouped in about this many sections, and one thread finds each one's

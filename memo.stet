@@ -3,9 +3,9 @@
 import ./geometry { Corner }
 import ./ledger { is_in_order }
 import ./neighbors { Neighbor }
-import ./overlaps { Overlap, has_one_more_cell }
+import ./overlaps { has_one_more_cell }
 import ./repeats { mix }
-import ./shares { Fraction }
+import ./shares { Fraction, Overlap }
 
 // A neighbor, and the cut after it. That's 0 if it shares no area.
 data Known { shape: Size, offset: Corner, cut: Fraction }

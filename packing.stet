@@ -4,10 +4,10 @@ part proofs/packing
 import ./batches { Batch, Delivery, Link, Route, routed }
 import ./gathers { BlockBits, Gather, Planned, Planner, planned_answer }
 import ./ledger { Division, Query, are_consecutive, due, last_cut, no_cell }
-import ./overlaps { Overlap, Overlaps }
+import ./overlaps { Overlaps }
 import ./plans { Run, unmapped_from_strips, unmapped_from_strip }
 import ./repeats { Repeats, mix }
-import ./shares { Span, whole }
+import ./shares { Overlap, Span, whole }
 import ./strips {
   Cuts, Strip, cut_before, has_lanes_in_order, is_run, lanes, max_rows, max_strips, unmapped_start,
 }

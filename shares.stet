@@ -14,6 +14,10 @@ pub type Fraction = Int where 0 <= it <= whole
 // The part of an amount that lies between two cuts.
 pub data Span { from: Fraction, to: Fraction } where from <= to
 
+// A destination cell, and the cut where its share ends. A source cell's overlaps divide it from 0
+// up, and each begins where the one before it ends.
+pub data Overlap { cell: u32, cut: Fraction }
+
 // That fraction of the amount, to the nearest whole number. A half is rounded away from zero, so
 // that evaporation exactly undoes the same amount of rain.
 pub spec fn rounded(amount: Int, fraction: Int) -> Int {

@@ -7,6 +7,7 @@ part transfers, drainage, listing, proofs/weights, proofs/transfers, proofs/drai
 import bitset { BitSet }
 import parallel
 import ./batches { Batch, Route, routed, stays_in_its_block }
+import ./finder { Finder }
 import ./gathers { BlockBits, max_block_size }
 import ./ledger {
   Division, Query, amount_at, are_consecutive, due, is_nonnegative, last_cut, no_cell,
@@ -18,7 +19,7 @@ import ./outlets {
   OutletRule, are_known, is_in, only_parts_are_taken, other_cells_get_nothing, outlets_lose_nothing,
   outlets_only_add,
 }
-import ./overlaps { Finder, is_well_found }
+import ./overlaps { is_well_found }
 import ./packing { Packer }
 import ./shares { rounded, whole }
 import ./strips { ends_in_zeros, lanes, table_size, unmapped_start }

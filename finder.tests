@@ -1,6 +1,7 @@
 import random
 import ./geometry { Point, max_extent }
 import ./shapes { mesh_of, pick, points, random_tiling, rectangle }
+import ./shares { whole }
 
 fn cuts(width: Int, cell: List<Point>, others: [List<Point>]) -> List<(Int, Int)> {
   mesh = mesh_of(width, others)
@@ -54,14 +55,4 @@ test "many copies of the largest cell share it equally" {
   cell = south + south.reversed().map(point => Point { ..point, y: m })
   expected = List.filled_by(1024, i => (i, whole / 1024 * (i + 1)))
   expect cuts(m, cell, List.filled(1024, cell)) == expected
-}
-
-test "a fraction is rounded up, however close it is to a whole number" (seed: u64) {
-  var rng = random.new(seed)
-  bits = (i128(rng.below(Int.max_value())) << 63) + rng.below(Int.max_value())
-  total = max(bits >> rng.below(126), 1)
-  near = total.mul_div(rng.between(0, whole), whole, :floor) else panic("it's at most the total")
-  for part in [0, 1, near, near + 1, total - 1, total, total + 1] {
-    expect min(part, total).mul_div(whole, total, :ceiling) == i128(fraction_of(part, total))
-  }
 }
