@@ -3,17 +3,15 @@ import cpu/simd512
 import ./clip { shared_area }
 import ./cuts { cut_up }
 import ./memo { Memo }
-import ./mesh { Cell, Mesh, are_on_page, list_cells, outline_of, page_size }
-import ./neighbors { Index, Neighbor, Neighborhood, cluster_at }
+import ./mesh { Mesh, outline_of, page_size }
+import ./neighbors { Index, Neighbor, Search }
 import ./overlaps { Overlaps, has_one_more_cell, is_well_found }
 import ./pieces { Piece, Scale, measure, measure_cell }
 import ./shares { Overlap }
 
 // Holds what one thread reuses from cell to cell. Its memo is only good for one pair of meshes.
 pub type Finder {
-  cells: List<Cell> = [],
-  neighborhood: Neighborhood = Neighborhood.new(),
-  neighbors: List<Neighbor> = [],
+  search: Search = Search.new(),
   pieces: List<Piece> = [],
   memo: Memo = Memo.new(),
   pub readonly overlaps: Overlaps = Overlaps {},
@@ -34,51 +32,29 @@ pub simd fn Finder.find(edit self, source: Mesh, page: Int, destination: Mesh, i
   simd512.enable()
   @overlaps.all.clear()
   @overlaps.starts[0] = 0
-  list_cells(source, page, edit @cells)
-  var done = 0, cluster_end = 0
-  for i in 0..@cells.size {
-    invariant are_on_page(@cells, source, page),
-      @overlaps.are_found(done, source, page),
-      @overlaps.are_open_in(destination)
+  var done = 0
+  @search.each_cell(source, page, destination, index, (cell, neighbors) => {
+    invariant @overlaps.are_found(done, source, page), @overlaps.are_open_in(destination)
     invariant @overlaps.starts[done] == @overlaps.all.size
-    invariant if i == 0 {
-      done == 0 and cluster_end == 0
-    } else {
-      done <= @cells[i - 1].number % page_size + 1 and @neighborhood.is_open_in(destination)
-    }
 
-    if i == cluster_end {
-      (bounds, end) = cluster_at(@cells, i)
-      @neighborhood.move_to(bounds, destination, index)
-      cluster_end = end
-    }
-
-    cell = @cells[i]
-    @neighborhood.find(cell.bounds, edit @neighbors)
-    if @neighbors.is_empty() { continue }
+    if neighbors.is_empty() { return }
 
     k = cell.number % page_size
     @overlaps.pass_over(done, k)
     prove @overlaps.are_found(k, source, page)
     spec before = @overlaps
-    @divide(source, cell.shape, destination)
+    @memo.recall(cell.shape, neighbors, edit @overlaps.all, (same, edit overlaps) => {
+      divide_cell(source, cell.shape, destination, same, edit @pieces, edit overlaps)
+    })
+
     (@overlaps.starts[k + 1], done) = (@overlaps.all.size, k + 1)
     prove every j in 0..k {
       @overlaps.all[@overlaps.starts[j]..@overlaps.starts[j + 1]]
         == before.all[before.starts[j]..before.starts[j + 1]]
     }
-  }
+  })
 
   @overlaps.pass_over(done, page_size)
-}
-
-// Appends the overlaps of the source cell whose neighbors have just been found.
-inline fn Finder.divide(edit self, source: Mesh, shape: Size, destination: Mesh) {
-  claim has_one_more_cell((old @overlaps).all, @overlaps.all, @neighbors)
-
-  @memo.recall(shape, @neighbors, edit @overlaps.all, (neighbors, edit overlaps) => {
-    divide_cell(source, shape, destination, neighbors, edit @pieces, edit overlaps)
-  })
 }
 
 // Appends the overlaps of a source cell that has this shape and these neighbors.

@@ -6,8 +6,8 @@ part proofs/means
 
 import parallel
 import ./cover { Cover, Coverage, Field, Mean, Patch, means_stay_in_range }
-import ./mesh { Cell, DifferentWidths, Mesh, check_widths, list_cells, page_size }
-import ./neighbors { Index, Neighbor, Neighborhood, cluster_at }
+import ./mesh { DifferentWidths, Mesh, check_widths, page_size }
+import ./neighbors { Index, Search }
 import ./pieces { Piece, Scale, measure_cell }
 import ./repeats { Repeats, mix }
 
@@ -104,24 +104,14 @@ fn find_section(
   claim result.is_found(first, source, destination)
 
   var section = Section { entries: List.filled(count, Entry {}), patches: [] }
-  var repeats = Repeats.new(), neighborhood = Neighborhood.new()
-  var cells = List<Cell>(), neighbors = List<Neighbor>(), pieces = List<Piece>()
+  var repeats = Repeats.new(), search = Search.new(), pieces = List<Piece>()
   for page in first / page_size..(first + count).ceil_div(page_size) {
     invariant section.is_found(first, source, destination)
 
-    list_cells(destination, page, edit cells)
-    var start = 0
-    while start < cells.size {
-      (bounds, end) = cluster_at(cells, start)
-      neighborhood.move_to(bounds, source, index)
-      for cell in cells[start..end] {
-        neighborhood.find(cell.bounds, edit neighbors)
-        scale = measure_cell(destination, cell.shape, source, neighbors, edit pieces)
-        section.store(cell.number - first, pieces, scale, edit repeats)
-      }
-
-      start = end
-    }
+    search.each_cell(destination, page, source, index, (cell, neighbors) => {
+      scale = measure_cell(destination, cell.shape, source, neighbors, edit pieces)
+      section.store(cell.number - first, pieces, scale, edit repeats)
+    })
   }
 
   section

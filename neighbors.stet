@@ -8,8 +8,20 @@ import ./boxes { Bounds, BoxTree, Node, fanout }
 import ./geometry { Corner, max_extent }
 import ./mesh { Cell, Mesh, Stretch, list_cells, page_size }
 
+// Calls `visit` with the bounds and the cells of each of a page's clusters, in order. `cells` is
+// only there to be reused.
+inline fn each_cluster(mesh: Mesh, page: Int, edit cells: List<Cell>, visit: fn(Bounds, [Cell])) {
+  list_cells(mesh, page, edit cells)
+  var start = 0
+  while start < cells.size {
+    (bounds, end) = cluster_at(cells, start)
+    visit(bounds, cells[start..end])
+    start = end
+  }
+}
+
 // Returns the bounds and the end of the cluster that begins at `start`, among a page's cells.
-pub inline fn cluster_at(cells: [Cell], start: Size) -> (Bounds, Size) {
+inline fn cluster_at(cells: [Cell], start: Size) -> (Bounds, Size) {
   claim start < result.1 <= cells.size
 
   var bounds = cells[start].bounds, end = start + 1
@@ -28,25 +40,22 @@ pub type Index { clusters: List<Stretch>, tree: BoxTree }
 
 const index_parts = 64
 
+// The clusters of some consecutive pages and the box of each, with a list to reuse for their cells.
+data IndexPart { clusters: List<Stretch> = [], boxes: List<Bounds> = [], cells: List<Cell> = [] }
+
 pub fn Index.new(mesh: Mesh) -> Index {
   pages = mesh.size().ceil_div(page_size)
-  (clusters, boxes, _) = parallel.fold(
+  IndexPart { clusters, boxes, .. } = parallel.fold(
     pages,
     (pages / 64).clamp(1, index_parts),
-    (List<Stretch>(), List<Bounds>(), List<Cell>()),
-    (edit found, page) => {
-      list_cells(mesh, page, edit found.2)
-      var start = 0
-      while start < found.2.size {
-        (bounds, end) = cluster_at(found.2, start)
-        found.0.push(Stretch.new(mesh, found.2[start], found.2[end - 1]))
-        found.1.push(bounds)
-        start = end
-      }
-    },
+    IndexPart {},
+    (edit found, page) => each_cluster(mesh, page, edit found.cells, (bounds, cluster) => {
+      found.clusters.push(Stretch.new(mesh, cluster[0], cluster[cluster.size - 1]))
+      found.boxes.push(bounds)
+    }),
     (edit found, take later) => {
-      found.0.extend(later.0)
-      found.1.extend(later.1)
+      found.clusters.extend(later.clusters)
+      found.boxes.extend(later.boxes)
     },
   )
 
@@ -57,13 +66,38 @@ pub fn Index.new(mesh: Mesh) -> Index {
 // wide cell may be a neighbor twice, once at each end.
 pub data Neighbor { cell: u32, shape: Size, offset: Corner }
 
+// Holds the lists that one thread reuses as it looks for neighbors.
+pub type Search {
+  cells: List<Cell> = [],
+  neighborhood: Neighborhood = Neighborhood {},
+  neighbors: List<Neighbor> = [],
+}
+
+pub fn Search.new() -> Search { Search {} }
+
+// Calls `visit` with each unmasked cell of a page in turn, and its neighbors in the indexed mesh.
+pub inline fn Search.each_cell(
+  edit self,
+  own_mesh: Mesh,
+  page: Int,
+  mesh: Mesh,
+  index: Index,
+  visit: fn(Cell, [Neighbor]),
+) {
+  each_cluster(own_mesh, page, edit @cells, (bounds, cluster) => {
+    @neighborhood.move_to(bounds, mesh, index)
+    for cell in cluster {
+      @neighborhood.find(cell.bounds, edit @neighbors)
+      visit(cell, @neighbors)
+    }
+  })
+}
+
 // The cells that are near one cluster, in the order of their numbers. Their bounds are kept side by
 // side too, to be tested many at a time.
-pub type Neighborhood { clusters: List<u32> = [], cells: List<Cell> = [], nodes: List<Node> = [] }
+type Neighborhood { clusters: List<u32> = [], cells: List<Cell> = [], nodes: List<Node> = [] }
 
-pub fn Neighborhood.new() -> Neighborhood { Neighborhood {} }
-
-pub spec fn Neighborhood.is_open_in(self, mesh: Mesh) -> Bool {
+spec fn Neighborhood.is_open_in(self, mesh: Mesh) -> Bool {
   every cell in @cells { mesh.is_open(cell.number) }
 }
 
@@ -82,7 +116,7 @@ fn shifted(box: Bounds, shift: Int) -> Bounds {
 }
 
 // Collects the cells of a mesh whose bounds overlap these.
-pub fn Neighborhood.move_to(edit self, bounds: Bounds, mesh: Mesh, index: Index) {
+fn Neighborhood.move_to(edit self, bounds: Bounds, mesh: Mesh, index: Index) {
   claim @is_open_in(mesh)
 
   @cells.clear()
@@ -118,7 +152,7 @@ fn Neighborhood.collect(edit self, bounds: Bounds, shift: Int, mesh: Mesh, index
 }
 
 // Replaces `found` with the neighbors of a cell that's within the neighborhood's bounds, in order.
-pub inline fn Neighborhood.find(self, bounds: Bounds, edit found: List<Neighbor>) {
+inline fn Neighborhood.find(self, bounds: Bounds, edit found: List<Neighbor>) {
   claim every neighbor in found {
     any cell in @cells { cell.number == neighbor.cell }
   }
