@@ -1,4 +1,4 @@
-// A tree of bounding boxes, for finding the cells that may overlap a given one.
+// A tree of bounding boxes, for finding those that overlap a given box.
 //
 // It's packed once, in the order of a space-filling curve. Unlike equal bins, it doesn't slow down
 // when a mesh is far finer in one region than in the rest.
@@ -81,23 +81,24 @@ pub inline fn Node.overlapping(self, box: Bounds) -> u16 {
   })
 }
 
-// Child k of node n is number n * fanout + k in the level below, or in `cells` below level 0.
-pub type BoxTree { levels: List<List<Node>>, cells: List<u32>, bounds: Bounds }
+// Child k of node n is number n * fanout + k in the level below, or a position in `numbers` below
+// level 0. That list has the boxes' own numbers, in the order of the curve.
+pub type BoxTree { levels: List<List<Node>>, numbers: List<u32>, bounds: Bounds }
 
-data Placed { position: Int, cell: u32 }
+data Placed { position: Int, number: u32 }
 
-// Builds a tree in which box i stands for cell i. The bounds of no corners are left out.
+// Builds a tree of some boxes, which are numbered from 0. Any that are `nowhere` are left out.
 pub fn BoxTree.new(boxes: [Bounds]) -> BoxTree {
   var order = List<Placed>()
-  for cell, box in boxes {
+  for number, box in boxes {
     if box != nowhere {
-      order.push(Placed { position: curve_position(box), cell: u32(cell) })
+      order.push(Placed { position: curve_position(box), number: u32(number) })
     }
   }
 
   parallel.sort_by_int(edit order, placed => placed.position)
 
-  var levels = List<List<Node>>(), children = parallel.map(order, placed => boxes[placed.cell])
+  var levels = List<List<Node>>(), children = parallel.map(order, placed => boxes[placed.number])
   while children.size > fanout {
     decreases children.size
 
@@ -107,7 +108,7 @@ pub fn BoxTree.new(boxes: [Bounds]) -> BoxTree {
   }
 
   levels.push([Node.of(children)])
-  BoxTree { levels, cells: order.map(placed => placed.cell), bounds: join_all(children) }
+  BoxTree { levels, numbers: order.map(placed => placed.number), bounds: join_all(children) }
 }
 
 fn join_all(boxes: [Bounds]) -> Bounds {
@@ -133,8 +134,8 @@ fn spread_bits(n: u32) -> u64 {
   (bits | (bits << 1)) & 0x5555_5555_5555_5555
 }
 
-// Replaces `found` with the cells whose boxes share some area with `box` once they're moved east by
-// `shift`, in no particular order.
+// Replaces `found` with the numbers of the boxes that share some area with `box` once they're moved
+// east by `shift`, in no particular order.
 pub fn BoxTree.find(self, box: Bounds, shift: Int, edit found: List<u32>) {
   found.clear()
 
@@ -145,7 +146,7 @@ pub fn BoxTree.find(self, box: Bounds, shift: Int, edit found: List<u32>) {
   @search(@levels.size - 1, 0, Bounds { ..box, west: i32(west), east: i32(east) }, edit found)
 }
 
-// allow(deep-input): A tree of 2^32 cells has 8 levels.
+// allow(deep-input): A tree of 2^32 boxes has 8 levels.
 simd fn BoxTree.search(self, level: Int, node: Int, box: Bounds, edit found: List<u32>) {
   decreases level
 
@@ -153,6 +154,10 @@ simd fn BoxTree.search(self, level: Int, node: Int, box: Bounds, edit found: Lis
   while hits != 0 {
     child = node * fanout + masks.first_set_bit(hits)
     hits = masks.clear_first_set_bit(hits)
-    if level == 0 { found.push(@cells[child]) } else { @search(level - 1, child, box, edit found) }
+    if level == 0 {
+      found.push(@numbers[child])
+    } else {
+      @search(level - 1, child, box, edit found)
+    }
   }
 }

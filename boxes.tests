@@ -1,6 +1,6 @@
 import random { Rng }
 
-// Returns a box on a map of this width. One in eight is a masked cell's.
+// Returns a box on a map of this width. One in eight is nowhere.
 fn random_box(edit rng: Rng, width: Int) -> Bounds {
   if rng.below(8) == 0 { return Bounds.around([]) }
   size = max(width >> rng.below(6), 1)
@@ -25,8 +25,8 @@ test "the tree finds the same boxes as looking at each one" (seed: u64) {
     box = random_box(edit rng, width)
     for shift in [-width, 0, width] {
       tree.find(box, shift, edit found)
-      cells = List.filled_by(count, cell => u32(cell))
-      expect found.sorted() == cells.filter(cell => overlaps(box, boxes[cell], shift))
+      numbers = List.filled_by(count, number => u32(number))
+      expect found.sorted() == numbers.filter(number => overlaps(box, boxes[number], shift))
     }
   }
 }

@@ -42,6 +42,7 @@ pub proof fn rounding_keeps_order(amount: Int, from: Int, to: Int) {
   claim if amount >= 0 { 0 <= near <= far <= amount } else { amount <= far <= near <= 0 }
 }
 
+// Works out a cut, for links and unmapped parts. Strips use `portion_by_halves`.
 pub fn portion(amount: Int, fraction: Fraction) -> Int {
   claim never panics
   claim result == rounded(amount, fraction)
@@ -55,7 +56,7 @@ pub fn portion(amount: Int, fraction: Fraction) -> Int {
   // The result is between 0 and the amount, so it fits in an Int.
   proof rounding_keeps_order(amount, 0, fraction)
 
-  // The claim above proves that this never wraps. A checked conversion slows a transfer by a fifth.
+  // The claims above prove that this never wraps, so it needs no check.
   Int.wrap((i128(amount) * fraction + half) >> fraction_bits)
 }
 

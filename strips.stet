@@ -141,12 +141,13 @@ internal simd fn split(
     own_amounts = amounts.chunk(number, lanes)
     own_cuts = cuts[strip.first_cuts..Int(strip.first_cuts) + strip.cut_count]
     edit shares = table[Int(strip.first_row) * lanes..(strip.rest_row() + 1) * lanes]
-    split_exactly(own_cuts, own_amounts, edit shares)
+    split_strip(own_cuts, own_amounts, edit shares)
   }
 }
 
-// No cut is further from 0 than the next, or on the other side, so these differences never wrap.
-inline fn split_exactly(cuts: [Cuts], amounts: [Int], edit shares: [Int]) {
+// Writes one strip's rows of shares. No cut is further from 0 than the next, or on the other side,
+// so their differences never wrap.
+inline fn split_strip(cuts: [Cuts], amounts: [Int], edit shares: [Int]) {
   require amounts.size == lanes, shares.size == (cuts.size + 1) * lanes
   proved require has_lanes_in_order(cuts)
   claim every at, share in shares {

@@ -49,7 +49,7 @@ test "a cut is never rounded the wrong way, however close it is to a half" (seed
   }
 }
 
-test "cuts are exact where floats would run out of digits" {
+test "a thousand amounts in a row, each of 52 bits, are cut exactly" {
   var rng = random.new(1)
   for amount in 2_267_630_786_522_000..2_267_630_786_523_000 {
     expect_exact_cut(edit rng, amount, whole)

@@ -241,8 +241,9 @@ fn Weights.fill_block_wide(
   BlockOutcome { unmapped }
 }
 
-// Returns the part of this amount that a transfer would report as unmapped if it were in this
-// source cell. A coupler can give that part to another model, such as the land's.
+// Returns the part of this amount that no destination cell would get a share of, if it were in this
+// source cell. A transfer reports that part as unmapped, unless it sends it to an outlet. A coupler
+// can give it to another model instead, such as the land's.
 pub fn Weights.unmapped_part(self, source: Int, amount: Int) -> Int {
   require 0 <= source < @source_size
   claim result == @left_of(source, amount)
