@@ -78,7 +78,7 @@ internal fn Packer.add_strip(edit self, overlaps: Overlaps, first: Size) {
   all = overlaps.between(first, first + lanes - 1)
   if cut_count < max_rows and not is_scattered(all, @block_bits) {
     @make_room(u8(cut_count))
-    add_rows(edit @cuts, overlaps, first, cut_count, unmapped_lanes)
+    add_rows(edit @cuts, overlaps, first, cut_count)
     strip = @end_strip(u8(cut_count), unmapped_lanes)
     proof unmapped_parts_match(strip, cells, first)
     plan_shares(edit @planner, overlaps, first, strip, u8(@strips.size - 1 - @run_start))
@@ -118,10 +118,18 @@ inline fn survey(overlaps: Overlaps, first: Size) -> (Size, u8, Cuts) {
     own = overlaps.of(first + lane)
     last_cuts[lane] = own.last()?.cut else 0
     unmapped_lanes |= u8(last_cuts[lane] < whole) << lane
-    cut_count = max(cut_count, own.size - Int(last_cuts[lane] == whole))
+    cut_count = max(cut_count, count_cuts(own))
   }
 
   (cut_count, unmapped_lanes, last_cuts)
+}
+
+// Returns how many cuts a cell with these overlaps needs. There's one after each, except that if
+// nothing is unmapped, the last overlap takes the rest of the amount.
+inline fn count_cuts(overlaps: [Overlap]) -> Size {
+  claim result == cuts_needed(Division { source: 0, overlaps })
+
+  overlaps.size - Int(overlaps.last()?.cut == whole)
 }
 
 // Whether a strip's overlaps fall in so many groups that most lanes of its gathers would be idle,
@@ -147,35 +155,27 @@ fn Packer.make_room(edit self, cut_count: u8) {
 }
 
 // Appends a strip's rows of cuts.
-fn add_rows(
-  edit cuts: List<Cuts>,
-  overlaps: Overlaps,
-  first: Size,
-  count: Size,
-  unmapped_lanes: u8,
-) {
+fn add_rows(edit cuts: List<Cuts>, overlaps: Overlaps, first: Size, count: Size) {
   spec cells = overlaps.divisions(first, lanes)
   spec start = (old cuts).size
 
-  proved require are_consecutive(cells, first), marks_unmapped(unmapped_lanes, cells)
+  proved require are_consecutive(cells, first)
   proved require every cell in cells { cuts_needed(cell) <= count }
   claim cuts.size == start + count, (old cuts).is_prefix_of(cuts)
   claim has_cuts(cuts[start..], cells), has_lanes_in_order(cuts[start..])
 
   cuts.grow_by(count, [0; lanes])
-  fill_rows(edit cuts[cuts.size - count..], overlaps, first, unmapped_lanes)
+  fill_rows(edit cuts[cuts.size - count..], overlaps, first)
 }
 
-inline fn fill_rows(edit rows: [Cuts], overlaps: Overlaps, first: Size, unmapped_lanes: u8) {
+inline fn fill_rows(edit rows: [Cuts], overlaps: Overlaps, first: Size) {
   spec cells = overlaps.divisions(first, lanes)
 
-  proved require marks_unmapped(unmapped_lanes, cells)
   claim has_cuts(rows, cells)
 
   for lane in 0..lanes {
     own = overlaps.of(first + lane)
-    count = own.size - 1 + ((unmapped_lanes >> lane) & 1)
-    fill_lane(edit rows, lane, own[..count])
+    fill_lane(edit rows, lane, own[..count_cuts(own)])
   }
 }
 
@@ -249,9 +249,7 @@ fn plan_shares(edit planner: Planner, overlaps: Overlaps, first: Size, strip: St
 
   proved require number == planner.run.strips.size - 1, planner.run.strips[number] == strip
   proved require first == planner.run.first_source + number * lanes
-  proved require strip.cuts.size == strip.cut_count,
-    has_cuts(strip.cuts, cells),
-    marks_unmapped(strip.unmapped_lanes, cells)
+  proved require strip.cuts.size == strip.cut_count, has_cuts(strip.cuts, cells)
   claim every query: Query {
     planner.answer(query) == (old planner).answer(query) + given(cells, query)
   }
@@ -262,10 +260,9 @@ fn plan_shares(edit planner: Planner, overlaps: Overlaps, first: Size, strip: St
     }
 
     own = overlaps.of(first + lane)
-    count = own.size - 1 + ((strip.unmapped_lanes >> lane) & 1)
+    count = count_cuts(own)
     spec cell = cells[lane]
     spec before = planner
-    prove count == cuts_needed(cell)
     for i, overlap in own {
       invariant every query: Query {
         planner.answer(query) == before.answer(query) + cell.given(i, query)
