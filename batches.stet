@@ -267,6 +267,10 @@ fn Batch.split_for(
   @split_whole_strips(delivery, padded, proof_only(amounts), start, size, edit table, edit unmapped)
 }
 
+// A strip takes 8 bytes, and a cache line has 64.
+const strips_per_line = 8
+
+// Does the work of `split_for`, given amounts for the run that fill its last strip.
 fn Batch.split_whole_strips(
   self,
   delivery: Delivery,
@@ -284,7 +288,13 @@ fn Batch.split_whole_strips(
   claim unmapped == old unmapped + delivery.answer(Query { amounts, cell: no_cell })
 
   strips = @strips_of(delivery)
-  for next_run in max_strips + 8..=2 * max_strips by 8 { strips.prefetch(next_run) }
+
+  // Transfers mostly wait for memory, so this asks for the next run's strips, a cache line at a
+  // time. They follow these in the batch's list, and a prefetch may go past the end of a slice. It
+  // starts one line in, since the run before asked for the first along with this run's strips.
+  for next_run in max_strips + strips_per_line..=2 * max_strips by strips_per_line {
+    strips.prefetch(next_run)
+  }
 
   nonzero = nonzero_strips(own[..strips.size * lanes])
   chosen = with_earlier(nonzero, delivery.reach) & delivery.first_strips

@@ -132,18 +132,32 @@ inline fn count_cuts(overlaps: [Overlap]) -> Size {
   overlaps.size - Int(overlaps.last()?.cut == whole)
 }
 
-// Whether a strip's overlaps fall in so many groups that most lanes of its gathers would be idle,
-// or in so many blocks that it would be split over and over. Both are counted roughly, from a
-// sample.
+// The limits for `is_scattered` are rules of thumb. They choose between gathers and links, which
+// give the same totals, so they only affect time and memory.
+//
+// A sample this small is quick, and keeps the limit on its groups to 32, which 64 bits can count.
+const sample_size = 128
+
+// With fewer shares than this for each group, over half of a gather's lanes would be idle.
+const least_shares_per_group = lanes / 2
+
+// A strip is split again for each block that it reaches, but a link's share is worked out just
+// once. This leaves room for a strip in an ordered mesh, which may lie where a few blocks meet.
+const max_blocks_reached = 4
+
+// Whether a strip's overlaps are spread over too many groups or blocks for gathers to be worth it.
+// Each group or block sets one of 64 bits, so a count may come out low.
 fn is_scattered(overlaps: [Overlap], block_bits: Int) -> Bool {
-  sample = overlaps.first_items(128)
+  sample = overlaps.first_items(sample_size)
   var groups: u64 = 0, blocks: u64 = 0
   for overlap in sample {
     groups |= 1 << (mix(0, overlap.cell / lanes) >> 58)
     blocks |= 1 << ((overlap.cell >> block_bits) % 64)
   }
 
-  groups.count_ones() > max(lanes, sample.size / 4) or blocks.count_ones() > 4
+  // A group for each cell is always allowed, since the run's other strips may fill those gathers.
+  max_groups = max(lanes, sample.size / least_shares_per_group)
+  groups.count_ones() > max_groups or blocks.count_ones() > max_blocks_reached
 }
 
 // Ends the run if it has no room for a strip with this many rows of cuts.

@@ -60,14 +60,26 @@ pub fn portion(amount: Int, fraction: Fraction) -> Int {
   Int.wrap((i128(amount) * fraction + half) >> fraction_bits)
 }
 
-// `portion` for vectors, which can only multiply numbers of 32 bits in full.
+// `portion` for vectors, which can only multiply numbers of 32 bits in full. It's long
+// multiplication, with each number in two halves:
+//
+//     size * fraction = high * coarse * 2^64 + (low * coarse + high * fine) * 2^32 + low * fine
+//
+// The cut is that plus a half, which is 2^61, without its last 62 bits. The operators wrap only so
+// that no check gets in the way of the vectors: the claim shows that nothing is lost.
 pub inline fn portion_by_halves(amount: Int, fraction: Fraction) -> Int {
   claim result == portion(amount, fraction)
 
+  // The size is cut with a half going up, so with its sign back, a half goes away from zero.
   size = u64.wrap(if amount < 0 { 0 -% amount } else { amount })
   (low, high) = (size & 0xffff_ffff, size >> 32)
   (fine, coarse) = (u64(fraction) & 0xffff_ffff, u64(fraction) >> 32)
+
+  // This is all but the first term, in units of 2^32, so the half is 2^29. Nothing is added to the
+  // bits that are dropped, so they can't carry. It fits, as high <= 2^31 and coarse <= 2^30.
   middle = ((low * fine) >> 32) +% low * coarse +% high * fine +% (1 << 29)
+
+  // Dropping 62 bits turns units of 2^64 into fours, and takes 30 bits off units of 2^32.
   cut = Int.wrap(((high * coarse) <<% 2) +% (middle >> 30))
   if amount < 0 { 0 -% cut } else { cut }
 }

@@ -19,7 +19,7 @@ spec fn Delivery.is_ready(
   amounts: [Int],
   start: Size,
 ) -> Bool {
-  every i in 0..1 << 56 {
+  every i: Size {
     gathered(@gathers, chosen, table, i) == @answer(Query { amounts, cell: start + i })
   }
 }
@@ -58,7 +58,7 @@ proof fn gathers_are_ready(
 
   claim delivery.is_ready(chosen, table, amounts, start)
 
-  prove every i in 0..1 << 56 {
+  prove every i: Size {
     gathered(delivery.gathers, chosen, table, i)
       == delivery.answer(Query { amounts, cell: start + i })
   } by {

@@ -14,19 +14,20 @@ spec fn drained_to(drainages: [Drainage], block: Int, cell: Int) -> Int {
   drainages.sum(drainage => drainage.sent_to(block, cell))
 }
 
-// Whether a drainage does just what the outlets of these source cells should.
+// Whether a drainage does just what the outlets of these source cells should. It doesn't know
+// how many destination cells there are, so this covers every Size, as any position in a list is
+// one. That leaves out `no_cell`, whose change is the opposite of the total.
 spec fn Drainage.is_of(self, rule: OutletRule, first: Int, end: Int, bits: BlockBits) -> Bool {
-  @total == rule.change(first, no_cell) - rule.change(end, no_cell) and every cell in 0..1 << 56 {
+  @total == rule.change(first, no_cell) - rule.change(end, no_cell) and every cell: Size {
     @sent_to(cell >> bits, cell) == rule.change(end, cell) - rule.change(first, cell)
   }
 }
 
 // The same for all the source cells before `end`.
 spec fn are_drained(drainages: [Drainage], rule: OutletRule, end: Int, bits: BlockBits) -> Bool {
-  drainages.sum(drainage => drainage.total) == -rule.change(end, no_cell)
-    and every cell in 0..1 << 56 {
-      drained_to(drainages, cell >> bits, cell) == rule.change(end, cell)
-    }
+  drainages.sum(drainage => drainage.total) == -rule.change(end, no_cell) and every cell: Size {
+    drained_to(drainages, cell >> bits, cell) == rule.change(end, cell)
+  }
 }
 
 // Each source cell is in just one batch, so each part is sent once.
