@@ -1,5 +1,7 @@
 // Moves amounts such as rainfall between two climate grids, without losing any, and carries means
 // such as temperatures.
+//
+// DESIGN.md says how the modules fit together, and which to read first.
 
 pub module
 
