@@ -1,12 +1,31 @@
 # regrid
 
-Moves rain, or any other amount, from one climate grid to another without losing any. Give it two
-meshes of convex cells on a map that wraps east to west. It finds their overlaps once, on all cores,
-and each transfer then takes a millisecond or two for a million cells. What's delivered plus what's
-reported as unmapped is exactly the source total. It also carries means, for fields such as
-temperatures that aren't totals.
+This Stet package moves rain, or any other amount, from one climate grid to another without losing
+any. You give it two meshes of convex cells on a map that wraps east to west, such as an atmosphere's
+and an ocean's. It finds their overlaps once, on all cores, and each transfer then takes a few
+milliseconds for a million cells. It also carries means, for fields such as temperatures that aren't
+totals.
 
-Add it to a program with `stet add PATH/TO/THIS/FOLDER climate/regrid`.
+**It's proved** that what's delivered plus what's reported as unmapped is exactly the source total,
+that a masked cell receives nothing, and that no result is negative if no amount is. It's also proved
+that a mean stays between the least and the greatest of the values behind it.
+
+**It's only tested** that the overlaps match the true areas, so that rain lands in the right place,
+that a valid call never panics, and that the number of threads changes no result.
+[What's proved](#whats-proved) and [What's only tested](#whats-only-tested) have the details.
+
+## Your first transfer
+These commands make a project, and add the package to it. Give the path of the folder that has this
+README.
+
+```sh
+stet new rain tool empty
+cd rain
+stet add PATH/TO/THIS/FOLDER climate/regrid
+```
+
+Replace src/main.stet with this program. It moves the rain in two cells of air to a sea of three
+cells, on a map that's 360 wide.
 
 ```stet
 import climate/regrid { Mesh, Point, Weights }
@@ -28,13 +47,21 @@ fn main() {
   Console.print("{transfer.received} and {transfer.unmapped} unmapped")
 }
 ```
+
+Then `stet run` prints what each sea cell received:
+
 ```text
 [33, 667, 0] and 300 unmapped
 ```
 
-For a larger example, which draws a storm on an ocean of hexagons, run
-`stet build demo/main.stet -o tmp/demo && tmp/demo`.
+The third sea cell is *masked*, so it receives nothing. The 300 fell from x = 40 to 50, where there's
+no sea, so it's *unmapped*. For real grids, use `stet release` and run out/main, since `stet run`
+doesn't optimize.
 
+For a larger example, which draws a storm on an ocean of hexagons, run
+`stet build demo/main.stet -o tmp/demo && tmp/demo` in this package's folder.
+
+## The calls
 | Call | What it does |
 |-|-|
 | `Mesh.new(width)` | Starts a mesh on a map where x and x + width are the same place. |
@@ -50,6 +77,7 @@ For a larger example, which draws a storm on an ocean of hexagons, run
 | `mean_weights.means(values, missing, least_coverage)` | Returns each destination cell's mean and coverage. The last two arguments are optional. It fails if there isn't one value, and one mark if any are given, for each source cell, or if the least coverage is outside 0 to 1,000,000. |
 
 A call panics if it's asked about a cell that doesn't exist, or given a width outside 1 to 10^9.
+Weights don't follow a mesh that grows, so find them again after you add a cell.
 
 ## Describing your data
 - **Coordinates are integers,** such as millionths of a degree. The width can be up to 10^9, y can
@@ -57,13 +85,15 @@ A call panics if it's asked about a cell that doesn't exist, or given a width ou
 - **Areas are those on the flat map.** For true areas on a globe, make y proportional to the sine of
   the latitude, as demo/grids.stet does.
 - **Each edge takes the shorter way around the map,** so 350 to 20 and -10 to 20 are the same edge.
-  For a cell that spans half the map or more, add corners along its edges. Corners may go in either
-  direction, and may repeat.
+  For a cell that spans half the map or more, add corners along its edges. Otherwise a rectangle from
+  0 to 200 is taken as the other side of the map, from 200 to 360, and nothing warns you. Corners may
+  go in either direction, and may repeat.
 - **Amounts are totals,** such as grams in a cell, and not depths or rates per area. They may be
-  negative. Each share is rounded by less than one unit, and the same way at every step, so choose a
-  unit that's small beside a typical amount. To turn a depth into a total without overflowing on the
-  way, use `depth.mul_div(twice_area, 2 * unit, :half_even)`, where `unit` is your unit of area as
-  measured on the map.
+  negative. Each share is rounded by less than one unit, and the same way at every step, so an
+  amount of 1 over four equal cells always goes to the second. Choose a unit that's small beside a
+  typical amount. To turn a depth into a total without overflowing on the way, use
+  `depth.mul_div(twice_area, 2 * unit, :half_even)`, where `unit` is your unit of area as measured on
+  the map.
 - **An amount is unmapped** if it's in a masked source cell, or falls where there's no unmasked
   destination cell. An outlet can take it instead.
 - **Cells of one mesh shouldn't overlap.** If they do, nothing is lost or made up, but the area
@@ -71,7 +101,7 @@ A call panics if it's asked about a cell that doesn't exist, or given a width ou
   that differs from its destination.
 - **Add a repeated cell as a masked cell,** such as the column that many ocean grids repeat at the
   seam. Otherwise the copy takes a share of its own, and nothing warns you:
-  - **The unmapped part shrinks first,** so the copy takes rain that should go to a river's mouth or
+  - **The unmapped part shrinks first,** so the copy takes rain that should go to an outlet or
     a land model. Say that a source cell from x = 0 to 20 has 1,000, and only 0 to 10 is sea. That sea
     cell and the outlet should get 500 each. With a copy at 360 to 370, the sea cell and its copy get
     500 each, and the outlet gets nothing.
@@ -85,7 +115,8 @@ Take the destination cells that overlap a source cell, in the order of their num
 comes a *cut*: the amount times the fraction of the source cell's true area that has been shared out
 so far. Round each cut to the nearest unit, and a half away from zero. A cell receives its cut minus
 the one before, and what's left after the last is unmapped. For example, if two cells cover a sixth
-and five sixths, an amount of 3 is cut at 0.5 and 3, so they receive 1 and 2.
+and five sixths, an amount of 3 is cut at 0.5 and 3, so they receive 1 and 2. Renumbering the cells
+can move a unit: in the other order, the cuts are at 2.5 and 3, and the larger cell receives all 3.
 
 A transfer gives exactly those numbers, within two limits:
 - **A cut that's within a hundredth of a unit of a half,** but not on it, may go either way.
@@ -93,9 +124,10 @@ A transfer gives exactly those numbers, within two limits:
   but the rounding of the weights begins to show. At the largest amounts, near 2^63, a cut can be
   about 3 units from its exact value.
 
-## Sending rain to a river's mouth
-A transfer may be given *outlets*, with an entry for each source cell: the number of a destination
-cell, or none. With the weights from the first example:
+## Sending unmapped rain to an outlet
+Rain that falls on land can go to an *outlet*, such as the sea cell at a river's mouth. Give the
+transfer an entry for each source cell: the number of a destination cell, or none. Add these lines to
+the end of the first example's `main`:
 
 ```stet
 outlets: List<Int?> = [none, 1]  // The second cell's land drains to sea cell 1.
@@ -110,12 +142,15 @@ Console.print("{drained.received} and {drained.unmapped} unmapped")
   unmapped, goes whole to its outlet, on top of what that cell receives anyway.
 - **Outlets are for that call alone.** They can be anywhere, and many source cells may share one.
 - **A part stays unmapped if it has no outlet, or if its outlet is masked,** since a masked cell never
-  receives anything. To find such mouths in your table, use `mesh.is_masked`.
+  receives anything. To find such outlets in your table, use `mesh.is_masked`.
 - **A number that no destination cell has fails** with `unknown_outlet`, even if there's no rain to
   send. The failure names the first source cell that has one. A wrong number of entries fails with
   `wrong_size`, and an empty list doesn't stand for "no outlets".
 
 ## Bringing a temperature back
+A temperature isn't a total to be split, so each destination cell gets a mean of the source cells that
+overlap it. This is a whole src/main.stet too.
+
 ```stet
 import climate/regrid { MeanWeights, Mesh, Point }
 
@@ -172,8 +207,90 @@ of both cells for each of their overlaps, and *coverage* isn't rounded. So a rec
 hexagons, with any 64-bit values, is within 0.52 at a coverage of 10,000, and within 2.4 at a
 coverage of 1.
 
+## What's proved
+These hold for all meshes, amounts, outlets and values, and are about the tuned code that really runs.
+They take the weights as given, so they don't show that rain lands in the right place. That and two
+other limits are under [Where the proofs stop](#where-the-proofs-stop). The claims are on the calls
+of `Mesh`, `Weights` and `MeanWeights`, and in proved.stet, shares.stet and cuts.stet.
+
+- **Nothing is lost or made up.** What's delivered plus what's unmapped is exactly the source total.
+- **A masked cell receives nothing,** even if it's an outlet. Without outlets, a masked source cell's
+  amount changes nothing that any cell receives.
+- **A cell is masked only if it was added as masked.** A cell that `add_cell` refuses leaves the mesh
+  as it was.
+- **The answers of `unmapped_part` add up** to the unmapped total of a transfer without outlets.
+- **If no amount is negative,** no cell's result is, and nor is the unmapped total.
+- **Each cell gets just its shares, and what it gets as an outlet.** Each amount is cut where its
+  weights say, and each cut is rounded to the nearest unit, with a half away from zero. Each share is
+  added to its cell once, even if a total overflows along the way. ledger.stet states the rule.
+- **A share is less than one unit from the amount times its stored weight,** which is more precise
+  than the fraction that `list` shows. Opposite amounts have opposite shares, and working one out
+  never overflows.
+- **Outlets move just the unmapped parts.** Each part that has an unmasked outlet is added to that
+  cell once, and taken off the unmapped total. outlets.stet states the rule. If every source cell has
+  an unmasked outlet, nothing is unmapped.
+- **A transfer fails just for a wrong size, an outlet that doesn't exist, or a final total that doesn't
+  fit.** It names the first source cell with such an outlet, or the first destination cell with such
+  a total. If no amount is negative and the source total fits, so does every final total.
+- **`Weights.new` fails only if the widths differ.**
+
+These are about means:
+
+- **A mean is never below the least, or above the greatest,** value of the counting cells that have
+  a weight for its cell. If all the counting cells have one value, every mean is that value.
+- **A masked cell has no mean, coverage or area,** and a masked or missing source cell's value
+  changes no mean or coverage.
+- **A cell has a mean just when** a counting cell has a weight for it, and its reported coverage is
+  no less than the least coverage.
+- **Each mean and coverage is worked out exactly from the weights,** and then rounded to the nearest
+  whole number. A mean within 1/256 of a half goes away from zero, and coverage stops at 1,000,000.
+- **`means` fails only for a wrong size, or a least coverage that's out of range,** and
+  `MeanWeights.new` only if the widths differ.
+
+### Where the proofs stop
+- **That the weights match the true areas is only tested.** Weights that missed an overlap, or had
+  the wrong size for one, would keep every rule above. Its rain would then be unmapped or go to
+  another cell, and a mean would be off or missing. So getting the numbers that you'd work out by
+  hand is proved only in part: for amounts up to 10^12, a cut is rounded as it is by hand *if* its
+  stored fraction is no less than the true one, and at most 10^-14 more. That "if" is only tested.
+- **That a valid call never panics is only tested.** The rules above are about calls that end without
+  a panic. Indexes and arithmetic that aren't proved safe are checked at run time. The sums that may
+  wrap in a transfer are proved not to, or to be noticed and done again in 128 bits.
+- **That threads and vector instructions change no result is assumed.** Stet promises both, and the
+  scripts below try them.
+
+## What's only tested
+The tests and the scripts in test/ check these, and no proof covers them:
+
+- That the weights match the shared areas, that a source cell is cut in the order of the destination
+  cells' numbers, and that cells which only touch get no weight. Random meshes are compared with a
+  slow clipper that uses exact fractions.
+- That nothing is unmapped from a cell that's fully covered.
+- That whole transfers give the numbers that you'd work out by hand from the true areas, and that the
+  largest amounts are cut within 3 units. The tests choose amounts that put cuts on halves, on random
+  meshes and on cells with 100,000 pieces.
+- That every result, weight and refusal is the same as that of a plain version in plain.tests, to the
+  last bit, whichever clipper measured a cell. test/coupled.sh checks a whole coupled run against
+  digests from before any tuning, with and without AVX-512.
+- That `list` agrees with transfers.
+- That `twice_area` is right, and that means and coverages follow the true areas within the limits
+  above. Random meshes are compared with the slow clipper, and one mean has 300,000 pieces.
+- That results don't depend on the threads, or on AVX-512. Each of these scripts builds its program
+  with and without AVX-512, and sets `STET_CORES` to 1, 2, 3 and 8. test/grids.sh runs million-cell
+  grids. test/awkward.sh runs shuffled meshes, totals that overflow along the way or in many places at
+  once, and a mesh of 34 million cells. test/means.sh takes means on the coupled run's grids, where
+  just the cells that overlap the sea have to get one. test/outlets.sh tries outlets, including masked
+  ones, unknown ones and ones that overflow.
+- That `add_cell` accepts valid cells and refuses the rest, such as those that aren't convex, and that
+  it stores the shape that it's given, with just the corners where it turns.
+- That a program which adds the package can be proved and released. test/released.sh releases the
+  examples above, and programs that make other calls, each in a new project with no saved proofs.
+  test/every_call.sh does the same for one that makes every call. Such a program has none of the
+  package's claims to prove, unless its own rest on them, and the script tries it both ways.
+
 ## Speed
-From 1,036,800 rectangles (a quarter of a degree) to 1,520,640 hexagons, on a Xeon with AVX-512:
+These times are from 1,036,800 rectangles (a quarter of a degree) to 1,520,640 hexagons, on a Xeon
+with AVX-512:
 
 | | 1 core | 4 cores |
 |-|-:|-:|
@@ -234,81 +351,7 @@ a mesh of only a few cells can't use them all. The cells that make `Weights.new`
 `stet build bench/main.stet -o tmp/bench && tmp/bench`, or the same with bench/coupled.stet,
 bench/outlets.stet or bench/means.stet.
 
-## What's proved
-These hold for all meshes, amounts, outlets and values, and are about the tuned code that really runs.
-They take the weights as given, so they don't show that rain lands in the right place. That and two
-other limits are under [Where the proofs stop](#where-the-proofs-stop). The claims are on the calls
-of `Mesh`, `Weights` and `MeanWeights`, and in proved.stet, shares.stet and cuts.stet.
-
-- **Nothing is lost or made up.** What's delivered plus what's unmapped is exactly the source total.
-- **A masked cell receives nothing,** even if it's an outlet. Without outlets, a masked source cell's
-  amount changes nothing that any cell receives.
-- **A cell is masked only if it was added as masked.** A cell that `add_cell` refuses leaves the mesh
-  as it was.
-- **The answers of `unmapped_part` add up** to the unmapped total of a transfer without outlets.
-- **If no amount is negative,** no cell's result is, and nor is the unmapped total.
-- **Each cell gets just its shares, and what it gets as an outlet.** Each amount is cut where its
-  weights say, and each cut is rounded to the nearest unit, with a half away from zero. Each share is
-  added to its cell once, even if a total overflows along the way. ledger.stet states the rule.
-- **A share is less than one unit from the amount times its stored weight,** which is more precise
-  than the fraction that `list` shows. Opposite amounts have opposite shares, and working one out
-  never overflows.
-- **Outlets move just the unmapped parts.** Each part that has an unmasked outlet is added to that
-  cell once, and taken off the unmapped total. outlets.stet states the rule. If every source cell has
-  an unmasked outlet, nothing is unmapped.
-- **A transfer fails just for a wrong size, an outlet that doesn't exist, or a final total that doesn't
-  fit.** It names the first source cell with such an outlet, or the first destination cell with such
-  a total. If no amount is negative and the source total fits, so does every final total.
-- **`Weights.new` fails only if the widths differ.**
-
-These are about means:
-
-- **A mean is never below the least, or above the greatest,** value of the counting cells that have
-  a weight for its cell. If all the counting cells have one value, every mean is that value.
-- **A masked cell has no mean, coverage or area,** and a masked or missing source cell's value
-  changes no mean or coverage.
-- **A cell has a mean just when** a counting cell has a weight for it, and its reported coverage is
-  no less than the least coverage.
-- **Each mean and coverage is worked out exactly from the weights,** and then rounded to the nearest
-  whole number. A mean within 1/256 of a half goes away from zero, and coverage stops at 1,000,000.
-- **`means` fails only for a wrong size, or a least coverage that's out of range,** and
-  `MeanWeights.new` only if the widths differ.
-
-### Where the proofs stop
-- **That the weights match the true areas is only tested.** Weights that missed an overlap, or had
-  the wrong size for one, would keep every rule above. Its rain would then be unmapped or go to
-  another cell, and a mean would be off or missing. So getting the numbers that you'd work out by
-  hand is proved only in part: for amounts up to 10^12, a cut is rounded as it is by hand *if* its
-  stored fraction is no less than the true one, and at most 10^-14 more. That "if" is only tested.
-- **That a valid call never panics is only tested.** The rules above are about calls that end without
-  a panic. Indexes and arithmetic that aren't proved safe are checked at run time. The sums that may
-  wrap in a transfer are proved not to, or to be noticed and done again in 128 bits.
-- **That threads and vector instructions change no result is assumed.** Stet promises both, and the
-  scripts below try them.
-
-## What's only tested
-- That the weights match the shared areas, that a source cell is cut in the order of the destination
-  cells' numbers, and that cells which only touch get no weight. Random meshes are compared with a
-  slow clipper that uses exact fractions.
-- That nothing is unmapped from a cell that's fully covered.
-- That whole transfers give the numbers that you'd work out by hand from the true areas, and that the
-  largest amounts are cut within 3 units. The tests choose amounts that put cuts on halves, on random
-  meshes and on cells with 100,000 pieces.
-- That every result, weight and refusal is the same as that of a plain version in plain.tests, to the
-  last bit, whichever clipper measured a cell. test/coupled.sh checks a whole coupled run against
-  digests from before any tuning.
-- That `list` agrees with transfers.
-- That `twice_area` is right, and that means and coverages follow the true areas within the limits
-  above. Random meshes are compared with the slow clipper, and one mean has 300,000 pieces.
-- That results don't depend on the threads, or on AVX-512. Each of these scripts builds its program
-  with and without AVX-512, and sets `STET_CORES` to 1, 2, 3 and 8. test/grids.sh runs million-cell
-  grids. test/awkward.sh runs shuffled meshes, totals that overflow along the way or in many places at
-  once, and a mesh of 34 million cells. test/means.sh takes means on the coupled run's grids, where
-  just the cells that overlap the sea have to get one. test/outlets.sh tries outlets, including masked
-  ones, unknown ones and ones that overflow.
-- That `add_cell` accepts valid cells and refuses the rest, such as those that aren't convex, and that
-  it stores the shape that it's given, with just the corners where it turns.
-- That a program which adds the package can be proved and released. test/released.sh releases the
-  examples above, and programs that make other calls, each in a new project with no saved proofs.
-  test/every_call.sh does the same for one that makes every call. Such a program has none of the
-  package's claims to prove, unless its own rest on them, and the script tries it both ways.
+## Changing the package
+DESIGN.md says how the code fits together and what to read first, and NOTES.md has the rules that
+must always hold. To check a change, run `stet prove --thorough` and then
+`stet test --thorough --scripts`.

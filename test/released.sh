@@ -5,9 +5,7 @@ set -e
 . test/support/importer.sh
 
 # Prints README.md's example with this number.
-example() {
-  awk -v wanted="$1" '/^```/ { is_shown = /stet/ && ++count == wanted; next } is_shown' README.md
-}
+example() { block stet "$1"; }
 
 # Prints the first example up to its weights, and then ends its main with these lines.
 with_weights() {
@@ -29,6 +27,10 @@ means='for mean in MeanWeights.new(sea, air).means([280_000, 290_000, -999]) {
 
 example 1 | ship
 expect "[33, 667, 0] and 300 unmapped"
+
+# A newcomer runs it without releasing it.
+(cd "$work/project/rain" && stet run > "$work/printed")
+block text 1 | diff - "$work/printed"
 
 with_weights "$transfer" "$(example 2)" | ship
 expect "[33, 667, 0] and 300 unmapped" "[33, 967, 0] and 0 unmapped"
