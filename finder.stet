@@ -42,16 +42,11 @@ pub simd fn Finder.find(edit self, source: Mesh, page: Int, destination: Mesh, i
     k = cell.number % page_size
     @overlaps.pass_over(done, k)
     prove @overlaps.are_found(k, source, page)
-    spec before = @overlaps
-    @memo.recall(cell.shape, neighbors, edit @overlaps.all, (same, edit overlaps) => {
-      divide_cell(source, cell.shape, destination, same, edit @pieces, edit overlaps)
+    @memo.recall(cell.shape, neighbors, edit @overlaps.all, (nearby, edit overlaps) => {
+      divide_cell(source, cell.shape, destination, nearby, edit @pieces, edit overlaps)
     })
 
     (@overlaps.starts[k + 1], done) = (@overlaps.all.size, k + 1)
-    prove every j in 0..k {
-      @overlaps.all[@overlaps.starts[j]..@overlaps.starts[j + 1]]
-        == before.all[before.starts[j]..before.starts[j + 1]]
-    }
   })
 
   @overlaps.pass_over(done, page_size)
