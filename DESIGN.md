@@ -76,7 +76,8 @@ packing. A thread finds the weights of a *section* of destination cells. Each ce
 A module's own tests are in the .tests file with its name. true_cuts.tests and true_means.tests compare
 whole calls with the exact fractions of model.tests, and like_plain.tests compares them with the
 untuned version in plain.tests. Their helpers are in shapes.tests, samples.tests and
-test/support/helpers.stet. The scripts in test/ run built programs, most of which are in bench/.
+test/support/helpers.stet. The scripts in test/ build and run the programs in bench/ and stress/, and
+release others that import the package.
 
 Keep the spec functions and the slow models apart from the code that they check, however alike they
 look. Otherwise one slip would change both.

@@ -4,6 +4,6 @@
 set -e
 . test/support/builds.sh
 
-build test/support/awkward.stet
+build stress/awkward.stet
 run
 test "$(grep -c -e succeeds -e overflows "$work/printed")" -eq 46

@@ -5,7 +5,7 @@
 // each cut can be worked out here for any amount.
 import random { Rng }
 import regrid { Mesh, Transfer, Weights }
-import ./helpers { Outcome, band, outcome_of }
+import ../test/support/helpers { Outcome, band, outcome_of }
 
 const source_width = 4
 const destination_width = 13
